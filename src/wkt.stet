@@ -1,0 +1,130 @@
+// Reads a POLYGON or a MULTIPOLYGON in well-known text (WKT), with coordinates in metres.
+import ./grid { Coordinate }
+import ./outline { Outline, Point, RingKind }
+
+pub table Mistake | message: Str {
+  not_a_polygon   | "expected POLYGON or MULTIPOLYGON"
+  no_opening      | "expected an opening bracket"
+  no_closing      | "expected a comma or a closing bracket"
+  no_number       | "expected a plain decimal number"
+  too_far         | "a coordinate is beyond 100,000 km"
+  open_ring       | "a ring doesn't end where it starts"
+  trailing_text   | "expected the end of the outline"
+}
+
+pub data ParseError { mistake: Mistake, offset: Size }
+
+type Parser { text: [u8], at: Size = 0 }
+
+// Replaces `outline` with the one in `text`. `corners` is scratch space.
+pub fn parse(text: [u8], edit outline: Outline, edit corners: List<Point>) {
+  outline.clear()
+  var parser = Parser { text }
+  is_multiple = parser.eat_word("MULTIPOLYGON")
+  if not is_multiple and not parser.eat_word("POLYGON") { fail parser.error(:not_a_polygon) }
+
+  has_heights = parser.eat_word("Z")
+  if not parser.eat_word("EMPTY") {
+    if is_multiple { parser.open_list() }
+    loop {
+      parser.polygon(has_heights, edit outline, edit corners)
+      if not is_multiple or parser.ends_list() { break }
+    }
+  }
+
+  parser.skip_spaces()
+  if parser.at < text.size { fail parser.error(:trailing_text) }
+}
+
+fn Parser.polygon(edit self, has_heights: Bool, edit outline: Outline, edit corners: List<Point>) {
+  @open_list()
+  var kind = RingKind.roof
+  loop {
+    @ring(has_heights, edit corners)
+    outline.add_ring(corners, kind)
+    if @ends_list() { break }
+    kind = :courtyard
+  }
+}
+
+fn Parser.ring(edit self, has_heights: Bool, edit corners: List<Point>) {
+  corners.clear()
+  @open_list()
+  loop {
+    x = @coordinate()
+    y = @coordinate()
+    if has_heights { _ = @coordinate() }
+    corners.push(Point { x, y })
+    if @ends_list() { break }
+  }
+
+  if corners[0] != corners[corners.size - 1] { fail @error(:open_ring) }
+}
+
+// Reads metres as the nearest number of millimetres. Halves round away from zero.
+fn Parser.coordinate(edit self) -> Coordinate {
+  @skip_spaces()
+  text = @text
+  var at: Int = @at, digits = 0, metres = 0
+  is_negative = text.get(at) == '-'
+  if is_negative or text.get(at) == '+' { at += 1 }
+
+  while at < text.size and text[at].is_digit() {
+    metres = metres * 10 + Int(text[at] - '0')
+    if metres > grid.max_coordinate / 1000 { fail @error(:too_far) }
+    digits += 1
+    at += 1
+  }
+
+  // Only four decimal places can affect the rounding.
+  var tenths_of_mm = metres * 10_000
+  if text.get(at) == '.' {
+    at += 1
+    var place = 1000
+    while at < text.size and text[at].is_digit() {
+      tenths_of_mm += place * Int(text[at] - '0')
+      place /= 10
+      digits += 1
+      at += 1
+    }
+  }
+
+  is_complete = at >= text.size or text[at].is_space() or text[at] is ',' | ')'
+  if digits == 0 or not is_complete { fail @error(:no_number) }
+
+  mm = (tenths_of_mm + 5) / 10
+  coordinate = Coordinate.of(if is_negative { -mm } else { mm }) else fail @error(:too_far)
+  @at = at
+  coordinate
+}
+
+fn Parser.open_list(edit self) {
+  if not @eat('(') { fail @error(:no_opening) }
+}
+
+// Consumes the comma or the bracket that follows an item, and returns true for the bracket.
+fn Parser.ends_list(edit self) -> Bool {
+  if @eat(',') { return false }
+  if not @eat(')') { fail @error(:no_closing) }
+  true
+}
+
+fn Parser.eat(edit self, mark: u8) -> Bool {
+  @skip_spaces()
+  if @text.get(@at) != mark { return false }
+  @at += 1
+  true
+}
+
+fn Parser.eat_word(edit self, word: Str) -> Bool {
+  @skip_spaces()
+  if not @text[@at..].first_items(word.size).equals_no_case_ascii(word) { return false }
+  @at += word.size
+  true
+}
+
+fn Parser.skip_spaces(edit self) {
+  while @at < @text.size and @text[@at].is_space() { @at += 1 }
+}
+
+fn Parser.error(self, mistake: Mistake) -> ParseError { ParseError { mistake, offset: @at } }
