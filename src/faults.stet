@@ -1,0 +1,99 @@
+// Finds the outlines that have no meaningful area, such as those that cross themselves.
+//
+// Looking for edges that cross isn't enough, since an outline can also pass through itself at a
+// corner. So a line is swept northward, and the layers of roof along it are counted too.
+import ./outline { Edge, Outline, Point, cross }
+
+pub table Fault  | reason: Str {
+  crosses_itself | "crosses itself"
+  rings_clash    | "courtyard outside the roof or parts that overlap"
+  no_area        | "no area"
+}
+
+// An edge as the sweep meets it. Stepping eastward over it adds `layers` layers of roof.
+data Wall { south: Point, north: Point, layers: Int }
+
+// Scratch space, which is reused from one outline to the next.
+pub type Sweep {
+  walls: List<Wall> = [],
+  active: List<Wall> = [],  // The walls that go on north of the line, from west to east.
+}
+
+pub fn Sweep.new() -> Sweep { Sweep {} }
+
+pub fn Sweep.find_fault(edit self, outline: Outline) -> Fault? {
+  for ring in 0..outline.ring_count() {
+    if not @is_one_layer(outline.ring(ring)) { return :crosses_itself }
+  }
+
+  if outline.ring_count() > 1 and not @is_one_layer(outline.edges) { return :rings_clash }
+
+  // One layer that's all negative is a courtyard with no roof around it.
+  if outline.twice_area < 0 { return :rings_clash }
+  if outline.twice_area == 0 { :no_area } else { none }
+}
+
+// True if no edges cross, and all that they enclose is enclosed once, in the same direction.
+fn Sweep.is_one_layer(edit self, edges: [Edge]) -> Bool {
+  @walls.clear()
+  @active.clear()
+  for edge in edges { @walls.push(wall_of(edge)) }
+  @walls.sort_by(wall => wall.south.y)
+
+  var next = 0, fewest_layers = 0, most_layers = 0
+  while @next_stop(next) is some(y) {
+    @active.retain(wall => wall.north.y > y)
+    while next < @walls.size and @walls[next].south.y == y {
+      wall = @walls[next]
+      next += 1
+      if @active.any(other => walls_cross(wall, other)) { return false }
+      if wall.north.y > y {
+        @active.insert(@active.partition_point(other => starts_east_of(wall, other)), wall)
+      }
+    }
+
+    var layers = 0
+    for i in 1..@active.size {
+      layers += @active[i - 1].layers
+      if fewest_layers <= layers <= most_layers { continue }
+
+      // There's no ground between two walls that run together.
+      if are_in_line(@active[i - 1], @active[i]) { continue }
+      fewest_layers = min(fewest_layers, layers)
+      most_layers = max(most_layers, layers)
+      if most_layers - fewest_layers > 1 { return false }
+    }
+  }
+
+  true
+}
+
+// The next y at which a wall starts or ends. `next` is the first wall that hasn't started.
+fn Sweep.next_stop(self, next: Size) -> Int? {
+  var stop: Int? = @walls.get(next)?.south.y
+  for wall in @active { stop = min(stop else wall.north.y, wall.north.y) }
+  stop
+}
+
+fn wall_of(edge: Edge) -> Wall {
+  if edge.start.y > edge.end.y {
+    Wall { south: edge.end, north: edge.start, layers: 1 }
+  } else {
+    Wall { south: edge.start, north: edge.end, layers: -1 }
+  }
+}
+
+// 1 if the point is west of the wall's line, -1 if it's east, and 0 if it's on it.
+fn Wall.side_of(self, point: Point) -> Int { Int(cross(@south, @north, point).sign()) }
+
+// Walls that only touch, or that run together, don't cross.
+fn walls_cross(a: Wall, b: Wall) -> Bool {
+  a.side_of(b.south) * a.side_of(b.north) < 0 and b.side_of(a.south) * b.side_of(a.north) < 0
+}
+
+fn starts_east_of(wall: Wall, other: Wall) -> Bool {
+  side = other.side_of(wall.south)
+  if side == 0 { other.side_of(wall.north) < 0 } else { side < 0 }
+}
+
+fn are_in_line(a: Wall, b: Wall) -> Bool { a.side_of(b.south) == 0 and a.side_of(b.north) == 0 }
