@@ -12,6 +12,16 @@ pub type CellSize = Int where 1 <= it <= max_cell_size
 pub const area_per_square_mm = 1_000_000
 pub type CellArea = i128 where 0 <= it <= 100_000_000_000_000_000_000
 
+// Square cells that go on in every direction. The origin is the south-west corner of the cell in
+// column 0 and row 0. Columns count eastward, and rows northward.
+pub data Grid { cell_size: CellSize, origin_x: Coordinate = 0, origin_y: Coordinate = 0 }
+
+pub fn Grid.column_of(self, x: Int) -> Int { (x - @origin_x).floor_div(@cell_size) }
+pub fn Grid.row_of(self, y: Int) -> Int { (y - @origin_y).floor_div(@cell_size) }
+pub fn Grid.west_of(self, column: Int) -> Int { @origin_x + column * @cell_size }
+pub fn Grid.south_of(self, row: Int) -> Int { @origin_y + row * @cell_size }
+pub fn Grid.cell_area(self) -> CellArea { i128(@cell_size) * @cell_size * area_per_square_mm }
+
 // A roof covers `area` in each of `length` cells of a row, from `column` eastward. The inside of a
 // large roof takes one run for each row, however wide it is.
 pub data Run { row: Int, column: Int, length: Size, area: CellArea }

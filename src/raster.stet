@@ -1,0 +1,129 @@
+// Walks an outline through the grid, to find how much of its roof is in each cell.
+//
+// Within a row, an edge that heads south has roof to its east, and one that heads north takes that
+// roof away again. So a cell's roof is a signed sum: for each edge, the part of the cell that lies
+// east of it. Only the cells that an edge passes through are visited. For all the others in the
+// row, that part is a plain rectangle, which is carried along as a height.
+import ./fractions { Fraction }
+import ./grid { Grid, Run, area_per_square_mm }
+import ./outline { Edge, Outline }
+
+// What one edge adds to one cell. `cover` is the height that it adds to every cell further east.
+data Fragment { row: Int, column: Int, cover: Int, area: Fraction }
+
+// Scratch space, which is reused from one outline to the next. Each list grows with the number of
+// cells along the outline, and not with the number inside it.
+pub type Rasterizer {
+  grid: Grid,
+  pub readonly runs: List<Run> = [],
+  fragments: List<Fragment> = [],
+  terms: List<Fraction> = [],
+}
+
+pub fn Rasterizer.new(grid: Grid) -> Rasterizer { Rasterizer { grid } }
+
+// Replaces `runs` with the cells that the roof overlaps, from the south-west and row by row. The
+// outline must have no fault.
+pub fn Rasterizer.rasterize(edit self, outline: Outline) {
+  @fragments.clear()
+  @runs.clear()
+  for edge in outline.edges { @walk(edge) }
+  @fragments.sort_by(fragment => (fragment.row, fragment.column))
+  @add_up_rows()
+}
+
+// Follows an edge from its west end to its east end, a cell at a time.
+//
+// Distances from west to east are multiplied by the edge's `height`, which makes them whole numbers
+// wherever it enters a row. `reach` is the distance from that entry to the current cell's east
+// side, and `gap` is the distance to that side from where the edge leaves the row, or ends.
+fn Rasterizer.walk(edit self, edge: Edge) {
+  sign = (edge.start.y - edge.end.y).sign()
+  if sign == 0 { return }
+
+  (west, east) = if edge.start.x <= edge.end.x {
+    (edge.start, edge.end)
+  } else {
+    (edge.end, edge.start)
+  }
+
+  size = @grid.cell_size
+  width = east.x - west.x
+  height = (east.y - west.y).abs()
+  row_step = (east.y - west.y).sign()
+
+  var column = @grid.column_of(west.x)
+  var row = @grid.row_of(if row_step > 0 { west.y } else { west.y - 1 })
+  row_exit = @grid.south_of(if row_step > 0 { row + 1 } else { row })
+  var rise = min(height, (row_exit - west.y).abs())  // The height of the part in this row.
+  var remaining = height
+  var reach = (@grid.west_of(column + 1) - west.x) * height
+
+  while remaining > 0 {
+    // Until the edge leaves the row, it makes a triangle with each cell's east side. A cell gets
+    // that triangle, less the one that the cells before it have had.
+    var triangle: i128 = 0
+    while reach < rise * width {
+      grown = i128(reach) * reach
+      area = Fraction { numerator: sign * (grown - triangle), denominator: i128(width) * height }
+      @fragments.push(Fragment { row, column, cover: 0, area })
+      triangle = grown
+      column += 1
+      reach += size * height
+    }
+
+    // By the last cell that has become a trapezoid. An edge with no width takes the first branch.
+    gap = reach - rise * width
+    trapezoid = i128(rise) * (reach + gap)
+    area = if triangle == 0 {
+      Fraction { numerator: sign * trapezoid, denominator: height }
+    } else {
+      Fraction {
+        numerator: sign * (trapezoid * width - triangle),
+        denominator: i128(width) * height,
+      }
+    }
+
+    @fragments.push(Fragment { row, column, cover: sign * rise, area })
+
+    remaining -= rise
+    rise = min(remaining, size)
+    reach = gap
+    row += row_step
+  }
+}
+
+// Turns the sorted fragments into runs. Rings are closed, so `cover` is back at 0 after each row.
+fn Rasterizer.add_up_rows(edit self) {
+  size = @grid.cell_size
+  var next = 0, cover = 0
+  while next < @fragments.size {
+    Fragment { row, column, .. } = @fragments[next]
+    @terms.clear()
+    @terms.push(Fraction { numerator: 2 * cover * size, denominator: 1 })
+    while @fragments.get(next) is some(fragment)
+        and fragment.row == row
+        and fragment.column == column {
+      @terms.push(fragment.area)
+      cover += fragment.cover
+      next += 1
+    }
+
+    @add_run(Run { row, column, length: 1, area: fractions.total_area(@terms) })
+
+    // `cover` is only a true height before a gap, since until then some edge may be half walked.
+    if cover != 0 and @fragments[next].column > column + 1 {
+      length = @fragments[next].column - column - 1
+      @add_run(Run {
+        row,
+        column: column + 1,
+        length,
+        area: i128(cover) * size * area_per_square_mm,
+      })
+    }
+  }
+}
+
+fn Rasterizer.add_run(edit self, run: Run) {
+  if run.area > 0 { @runs.push(run) }
+}
