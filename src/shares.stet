@@ -4,7 +4,9 @@
 // go to the cells that lost most by that rounding, and are spaced evenly among cells that tie.
 import ./grid { Run }
 
-pub type Residents = Int where 0 <= it <= 1_000_000_000_000
+// This limit keeps the product of residents and a cell's area within 128 bits.
+pub const max_residents = 1_000_000_000_000
+pub type Residents = Int where 0 <= it <= max_residents
 
 // Each of `cells` cells is due `whole` people, and `remainder` parts in the roof's area of another.
 data Quota { cells: Size, whole: Size, remainder: i128 }

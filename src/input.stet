@@ -1,0 +1,64 @@
+// Reads buildings from CSV, a line at a time, so that only one outline is ever in memory.
+import csv
+import system
+import ./outline { Outline, Point }
+import ./shares { Residents }
+import ./survey { Building }
+import ./wkt
+
+pub data BadInput { line: Int, message: Text }
+
+data Columns { id: Size, residents: Size, wkt: Size }
+
+pub type BuildingReader {
+  rows: csv.LineReader,
+  columns: Columns? = none,
+  outline: Outline,
+  corners: List<Point> = [],
+}
+
+pub fn BuildingReader.new() -> BuildingReader {
+  rows = csv.named_line_reader_with(csv.Options { max_row_bytes: system.no_limit })
+  BuildingReader { rows, outline: Outline() }
+}
+
+// Takes the next line, and calls `visit` if it completes a building.
+pub fn BuildingReader.add_line(edit self, text: [u8], visit: fn(Building, Outline)) {
+  outcome = @rows.add_line(text)
+  if outcome is :invalid(kind) { fail @error("{kind.message()}") }
+  if @columns is none and not @rows.names.is_empty() {
+    @columns = Columns { id: @column("id"), residents: @column("residents"), wkt: @column("wkt") }
+  }
+
+  if outcome is not :row { return }
+  columns = @columns else panic("the header comes before any row")
+  residents = read_residents(@rows.row[columns.residents]) else fail @error(
+    "residents must be a whole number from 0 to {shares.max_residents.with_commas()}"
+  )
+  wkt.parse(@rows.row[columns.wkt], edit @outline, edit @corners) catch e {
+    fail @error("{e.mistake.message}, at character {e.offset + 1} of the outline")
+  }
+
+  visit(Building { id: @rows.row[columns.id], line: @rows.line, residents }, @outline)
+}
+
+// Call this after the last line.
+pub fn BuildingReader.finish(edit self) {
+  if @rows.end() is :invalid(kind) { fail @error("{kind.message()}") }
+  if @columns is none { fail BadInput { line: 1, message: "there's no header" } }
+}
+
+fn BuildingReader.column(self, name: Str) -> Size {
+  names = @rows.names.map(heading => heading.trim().lower_ascii())
+  if names.count(heading => heading == name) > 1 { fail @error("two columns are named {name}") }
+  names.find_where(heading => heading == name) else fail @error("no column is named {name}")
+}
+
+fn BuildingReader.error(self, message: Str) -> BadInput { BadInput { line: @rows.line, message } }
+
+// A GIS often exports 4 as 4.000.
+fn read_residents(text: Str) -> Residents? {
+  (whole, places) = text.trim().cut('.')
+  if places is some(digits) and digits.bytes.any(digit => digit != '0') { return none }
+  Residents.of(try whole.parse_digits(10))
+}

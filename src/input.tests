@@ -1,0 +1,48 @@
+// Returns each building's id, line, residents and area in square metres.
+fn buildings_in(text: Str) -> List<(Text, Int, Int, i128)> {
+  var reader = BuildingReader(), found = List<(Text, Int, Int, i128)>()
+  for line in text.lines() {
+    reader.add_line(line, (building, traced) => {
+      found.push((building.id, building.line, building.residents, traced.twice_area / 2_000_000))
+    })
+  }
+
+  reader.finish()
+  found
+}
+
+const header = "id,residents,wkt\n"
+const roof = `"POLYGON ((0 0,4 0,4 3,0 0))"`
+
+test "columns are found by name, in any order and case" {
+  expect buildings_in("WKT,roof,Residents,ID\n{roof},iron,4.00,\"a, b\"\n\n{roof},,0,c")
+    == [("a, b", 2, 4, 6), ("c", 4, 0, 6)]
+  expect buildings_in(header).is_empty()
+}
+
+test "an outline may take several lines, or a very long one" {
+  expect buildings_in("{header}a,1,\"POLYGON ((0 0,4\n0,4 3,\n0 0))\"") == [("a", 2, 1, 6)]
+  expect buildings_in("{header}a,1,\"POLYGON ((0 0,{"4 0,".repeat(300_000)}4 3,0 0))\"")
+    == [("a", 2, 1, 6)]
+}
+
+test "residents are never guessed" {
+  residents = each("", "-1", "2.5", "many", "1000000000001")
+  message = "residents must be a whole number from 0 to 1,000,000,000,000"
+  expect mistake_in("{header}a,{residents},{roof}") == "2: {message}"
+}
+
+fn mistake_in(text: Str) -> Text {
+  _ = buildings_in(text) catch e { return "{e.line}: {e.message}" }
+  "none"
+}
+
+test "a mistake is reported with its line" {
+  expect mistake_in("") == "1: there's no header"
+  expect mistake_in("id,wkt") == "1: no column is named residents"
+  expect mistake_in("id,ID,residents,wkt") == "1: two columns are named id"
+  expect mistake_in("{header}a,1,{roof}\nb,1,\"POLYGON ((0 0,") == "3: a quote isn't closed"
+  expect mistake_in("{header}a,1").starts_with("2: ")
+  expect mistake_in("{header}a,1,POINT (1 1)")
+    == "2: expected POLYGON or MULTIPOLYGON, at character 1 of the outline"
+}
