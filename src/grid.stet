@@ -25,3 +25,9 @@ pub fn Grid.cell_area(self) -> CellArea { i128(@cell_size) * @cell_size * area_p
 // A roof covers `area` in each of `length` cells of a row, from `column` eastward. The inside of a
 // large roof takes one run for each row, however wide it is.
 pub data Run { row: Int, column: Int, length: Size, area: CellArea }
+
+// How many of a cell's `parts` equal parts an area covers. It's rounded up, so that a small roof
+// never shows as no roof.
+pub fn Grid.parts_covered(self, area: i128, parts: Int) -> i128 {
+  (area * parts + @cell_area() - 1) / @cell_area()
+}

@@ -1,0 +1,32 @@
+// Saves a survey's results in a folder.
+import io
+import ./survey { Survey }
+import ./tables
+
+// In the order that they're saved.
+table Product | file_name: Str {
+  cells       | "cells.csv"
+  left_out    | "left-out.csv"
+  totals      | "totals.txt"
+}
+
+fn Product.path(self, folder: Path) -> Path { "{folder}/{@file_name}" }
+
+pub fn would_replace(folder: Path, file: Path) -> Bool {
+  Product.all.any(product => io.is_same_file(product.path(folder), file))
+}
+
+// The totals are removed first and saved last. So if they're there, every file is from the same
+// run.
+pub fn save(folder: Path, survey: Survey) {
+  io.make_folders(folder)
+  _lock = io.lock("{folder}/")
+  io.remove(Product.totals.path(folder))
+  for product in Product.all {
+    io.save_with(product.path(folder), write => match product {
+      :cells => tables.write_cells(survey, write)
+      :left_out => write(tables.left_out(survey))
+      :totals => write(tables.totals(survey))
+    })
+  }
+}
