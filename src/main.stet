@@ -2,9 +2,11 @@
 import cli
 import io
 import system
+import ./images { Frame, Picture }
 import ./input { BadInput, BuildingReader }
-import ./options { Options }
+import ./options { Options, Window }
 import ./output
+import ./png
 import ./survey { Survey }
 import ./tables
 
@@ -39,13 +41,38 @@ fn run(options: Options) {
   }
 }
 
+// One stray outline, far from the rest, would otherwise make images that no viewer can open.
+const max_cells_without_window = 1_000_000_000
+
+fn choose_frame(survey: Survey, window: Window?) -> Frame {
+  frame = if window is some(area) {
+    Frame {
+      west: survey.grid.column_of(area.west.units),
+      south: survey.grid.row_of(area.south.units),
+      east: survey.grid.column_of(area.east.units - 1),
+      north: survey.grid.row_of(area.north.units - 1),
+    }
+  } else {
+    Frame.around(survey.cells)
+  }
+
+  (columns, rows) = (frame.columns(), frame.rows())
+  needs_window = window is none and i128(columns) * rows > max_cells_without_window
+  if needs_window or max(columns, rows) > png.max_side {
+    message = "the images would be {columns} by {rows} cells. Choose less to show with --window"
+    fail Failure { cause: :bad_request, message }
+  }
+
+  frame
+}
+
 fn write_results(options: Options, survey: Survey) {
   folder = options.out.path()
   if options.file.path() is some(file) and output.would_replace(folder, file) {
     fail Failure { cause: :bad_request, message: "the results would replace the input" }
   }
 
-  output.save(folder, survey)
+  output.save(folder, survey, Picture(choose_frame(survey, options.window), survey.cells))
   io.with_stdout(write => write(tables.totals(survey)))
 
   // Degrees that are read as metres shrink most roofs to nothing.

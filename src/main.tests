@@ -1,5 +1,8 @@
 // These tests run the real main on a simulated machine.
-import server/scenarios { CommandResult, check_concurrent, read_file, run_command, write_file }
+import server/scenarios {
+  CommandResult, check_concurrent, read_file, read_file_bytes, run_command, write_file,
+}
+import ./png_reader
 
 const homes = `
   id,residents,wkt
@@ -70,7 +73,8 @@ test "files that can't be used" with scenarios {
 }
 
 test "a grid that's out of range is refused" with scenarios {
-  grid = each("0", "0.0005", "10000.001", "1 --origin 5", "1 --origin 0,100000001")
+  grid =
+    each("0", "0.0005", "10000.001", "1 --origin 5", "1 --window 0,0,0,5", "1 --origin 0,100000001")
   with_tool(() => {
     expect run_command("in --out map --cell {grid}").exit_code == 2
   })
@@ -87,4 +91,51 @@ test "outlines in degrees get a hint" with scenarios {
 
 test "two runs into one folder don't mix their files" with scenarios {
   with_tool(() => check_concurrent("in --cell 10 --out map", "in --cell 7 --out map"))
+}
+
+// Expects each of the cells to be a square of 32 pixels, in its shade.
+fn expect_image(name: Str, shades: [List<u8>]) {
+  rows = shades.map(row => row.flat_map(shade => List.filled(32, shade)))
+  file = read_file_bytes(name) else panic("the image wasn't written")
+  expect png_reader.pixels(file) == rows.flat_map(row => List.filled(32, row))
+}
+
+test "a neighbourhood's images" with scenarios {
+  with_tool(() => {
+    _ = run_command("in --cell 10 --out map")
+    expect_image("map/residents.png", [[255, 0], [40, 40]])
+    expect_image("map/roof.png", [[224, 0], [26, 23]])
+    expect read_file("map/roof.pgw") == "0.3125\n0\n0\n-0.3125\n0.15625\n19.84375\n"
+    expect read_file("map/residents.pgw") == read_file("map/roof.pgw")
+    expect read_file("map/legend.txt") is some(legend) and legend.contains("to 20 (dark red)")
+  })
+}
+
+test "a window changes the images, and not the totals" with scenarios {
+  with_tool(() => {
+    expect run_command("in --cell 10 --out map --window 10,-0.001,30,20")
+      == CommandResult { stdout: totals }
+    expect_image("map/residents.png", [[0, 0], [255, 0], [0, 0]])
+  })
+}
+
+test "no buildings make a blank map" with scenarios {
+  with_tool(() => {
+    expect run_command("- --cell 10 --out map", input: "id,residents,wkt").exit_code == 0
+    expect read_file("map/cells.csv") == cells_header
+    expect_image("map/roof.png", [[0]])
+  })
+}
+
+test "a stray roof needs a window, and is still counted" with scenarios {
+  with_tool(() => {
+    write_file(
+      "in",
+      "{homes}far,1,\"POLYGON ((250000 9850000,250001 9850000,250000 9850001,250000 9850000))\"",
+    )
+    expect run_command("in --cell 10 --out map")
+      == refusal(2, "the images would be 25001 by 985001 cells. Choose less to show with --window")
+    expect run_command("in --cell 10 --out map --window 0,0,20,20").stdout
+      .contains("residents counted: 27")
+  })
 }

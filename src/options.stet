@@ -9,10 +9,15 @@ pub data Options {
   out: cli.File,     // the folder to write to
   cell: CellMetres,  // the length of a cell's side
   origin: Origin?,   // a corner of the grid, if it isn't 0,0
+  window: Window?,   // what the images show, if it isn't every roof
 }
 
 pub Options is cli.Cli {
-  file as "FILE", out as "--out FOLDER", cell as "--cell METRES", origin as "--origin X,Y"
+  file as "FILE",
+  out as "--out FOLDER",
+  cell as "--cell METRES",
+  origin as "--origin X,Y",
+  window as "--window W,S,E,N"
 }
 
 pub fn Options.grid(self) -> Grid {
@@ -35,8 +40,24 @@ pub Origin is FromText {
   misfit = "must be X,Y in metres, with at most three decimal places"
 
   fn read(text: Str) -> Origin? {
-    [x, y] = text.split(',').list() else return none
-    Origin { x: try read_coordinate(x), y: try read_coordinate(y) }
+    [x, y] = text.split(',').map(read_coordinate) else return none
+    Origin { x: try x, y: try y }
+  }
+}
+
+pub data Window { west: Metres, south: Metres, east: Metres, north: Metres }
+
+pub Window is Shown {
+  fn text(self) -> Text { "{@west},{@south},{@east},{@north}" }
+}
+
+pub Window is FromText {
+  misfit = "must be WEST,SOUTH,EAST,NORTH in metres, with at most three decimal places"
+
+  fn read(text: Str) -> Window? {
+    [west, south, east, north] = text.split(',').map(read_coordinate) else return none
+    window = Window { west: try west, south: try south, east: try east, north: try north }
+    if window.west < window.east and window.south < window.north { window } else { none }
   }
 }
 

@@ -49,7 +49,7 @@ pub fn totals(survey: Survey) -> Text {
 }
 
 // Appends `units` divided by 10 to the power `places`, without trailing zeros.
-inline fn add_decimal(edit text: Text, units: i128, places: Size) {
+pub inline fn add_decimal(edit text: Text, units: i128, places: Size) {
   one = 10.pow(places)
   whole = units.abs() / one
   if units < 0 { text.push('-') }
