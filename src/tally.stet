@@ -12,25 +12,29 @@ pub fn Totals.add(edit self, other: Totals) {
 const strip_length = 8
 
 pub type Tally {
-  // The key is a row, and the column where the strip starts.
-  strips: Map<(Int, Int), [Totals; strip_length]> = Map(),
+  // By row, and then by the column where the strip starts.
+  rows: Map<Int, Map<Int, [Totals; strip_length]>> = Map(),
 }
 
 pub fn Tally.new() -> Tally { Tally {} }
 
 pub fn Tally.add(edit self, column: Int, row: Int, totals: Totals) {
   offset = column.floor_mod(strip_length)
-  edit strip = @strips.get_or_insert_by((row, column - offset), () => [Totals {}; strip_length])
+  edit strips = @rows.get_or_insert_by(row, () => Map())
+  edit strip = strips.get_or_insert_by(column - offset, () => [Totals {}; strip_length])
   strip[offset].add(totals)
 }
 
 // Passes on the column, row and totals of each cell that has a building, in the order that a map is
 // read: from north to south, and from west to east.
 pub fn Tally.each_cell<E>(self, visit: fn(Int, Int, Totals) fails E) {
-  for (row, first_column) in @strips.keys().sorted_by(key => (-key.0, key.1)) {
-    strip = @strips.get((row, first_column)) else panic("the key came from this map")
-    for offset, totals in strip {
-      if totals.buildings > 0 { visit(first_column + offset, row, totals) }
+  for row in reverse @rows.keys().sorted() {
+    strips = @rows.get(row) else panic("the key came from this map")
+    for first_column in strips.keys().sorted() {
+      strip = strips.get(first_column) else panic("the key came from this map")
+      for offset, totals in strip {
+        if totals.buildings > 0 { visit(first_column + offset, row, totals) }
+      }
     }
   }
 }
