@@ -35,6 +35,8 @@ pub fn Sweep.find_fault(edit self, outline: Outline) -> Fault? {
 
 // True if no edges cross, and all that they enclose is enclosed once, in the same direction.
 fn Sweep.is_one_layer(edit self, edges: [Edge]) -> Bool {
+  if is_convex_quadrilateral(edges) { return true }
+
   @walls.clear()
   @active.clear()
   for edge in edges { @walls.push(wall_of(edge)) }
@@ -66,6 +68,15 @@ fn Sweep.is_one_layer(edit self, edges: [Edge]) -> Bool {
   }
 
   true
+}
+
+// Most homes are, and need no sweep. A quadrilateral is convex if its diagonals cross.
+fn is_convex_quadrilateral(edges: [Edge]) -> Bool {
+  [a, b, c, d] = edges else return false
+  walls_cross(
+    wall_of(Edge { start: a.start, end: c.start }),
+    wall_of(Edge { start: b.start, end: d.start }),
+  )
 }
 
 // The next y at which a wall starts or ends. `next` is the first wall that hasn't started.

@@ -27,9 +27,26 @@ pub fn Rasterizer.new(grid: Grid) -> Rasterizer { Rasterizer { grid } }
 pub fn Rasterizer.rasterize(edit self, outline: Outline) {
   @fragments.clear()
   @runs.clear()
+  if @only_cell(outline) is some(run) {
+    @add_run(run)
+    return
+  }
+
   for edge in outline.edges { @walk(edge) }
   @fragments.sort_by(fragment => (fragment.row, fragment.column))
   @add_up_rows()
+}
+
+// On a coarse grid most homes lie in a single cell, and need no walk.
+fn Rasterizer.only_cell(self, outline: Outline) -> Run? {
+  corner = (try outline.edges.first()).start
+  (column, row) = (@grid.column_of(corner.x), @grid.row_of(corner.y))
+  (west, south, size) = (@grid.west_of(column), @grid.south_of(row), @grid.cell_size)
+  for edge in outline.edges {
+    if not (0 <= edge.start.x - west <= size and 0 <= edge.start.y - south <= size) { return none }
+  }
+
+  Run { row, column, length: 1, area: outline.area() }
 }
 
 // Follows an edge from its west end to its east end, a cell at a time.
