@@ -1,0 +1,78 @@
+#!/usr/bin/env python3
+"""Runs large inputs through the built program, $PROGRAM, and checks the files against each other."""
+import csv
+import os
+import struct
+import subprocess
+import zlib
+from fractions import Fraction
+from pathlib import Path
+
+import town
+
+
+def area(ring):
+    twice = sum(x0 * y1 - x1 * y0 for (x0, y0), (x1, y1) in zip(ring, ring[1:]))
+    return Fraction(abs(twice), 2_000_000)
+
+
+def read_table(name):
+    return list(csv.DictReader(Path("map", name).read_text().splitlines()))
+
+
+def check_image(name, cells):
+    """The cells that have a roof are coloured, and no others."""
+    file = Path("map", name).read_bytes()
+    width, height = struct.unpack(">II", file[16:24])
+    stream, at = b"", 8
+    while at < len(file):
+        size, kind = struct.unpack(">I4s", file[at : at + 8])
+        if kind == b"IDAT":
+            stream += file[at + 8 : at + 8 + size]
+        at += size + 12
+    pixels = zlib.decompress(stream)
+    assert len(pixels) == (width + 1) * height
+
+    columns, rows = [int(c["column"]) for c in cells], [int(c["row"]) for c in cells]
+    west, north = min(columns), max(rows)
+    zoom = width // (max(columns) - west + 1)
+    assert len(pixels) - pixels.count(0) == len(cells) * zoom * zoom
+    for column, row in zip(columns, rows):
+        assert pixels[(north - row) * zoom * (width + 1) + 1 + (column - west) * zoom]
+
+
+def check(buildings, cell):
+    lines = (town.csv_line(i, people, rings) for i, (people, rings, _) in enumerate(buildings))
+    command = [os.environ["PROGRAM"], "-", "--cell", str(cell), "--out", "map"]
+    printed = subprocess.check_output(command, input="id,residents,wkt\n" + "".join(lines), text=True)
+    totals = dict(line.split(": ") for line in printed.splitlines())
+    cells = read_table("cells.csv")
+
+    crossed = [f"b{i}" for i, (_, _, crosses) in enumerate(buildings) if crosses]
+    assert [row["id"] for row in read_table("left-out.csv")] == crossed
+
+    counted = [(people, rings) for people, rings, crosses in buildings if not crosses]
+    residents = sum(people for people, _ in counted)
+    assert sum(int(c["residents"]) for c in cells) == int(totals["residents counted"]) == residents
+
+    roof = sum(area(rings[0]) - sum(map(area, rings[1:])) for _, rings in counted)
+    rounding = Fraction(sum(int(c["buildings"]) for c in cells), 10**12)
+    assert Fraction(totals["roof area in m2"]) == roof
+    assert roof <= sum(Fraction(c["roof_m2"]) for c in cells) < roof + rounding
+
+    check_image("residents.png", cells)
+    check_image("roof.png", cells)
+
+
+settlement = list(town.buildings(50_000))
+check(settlement, 100)
+check(settlement, 5)
+
+# One roof with 200,000 corners, along a saw-toothed wall.
+saw = [(50_000 + 37 * (i % 2), 3 * i) for i in range(200_000)]
+check([(1234, [saw + [(0, 600_000), (0, 0), saw[0]]], False)], 7)
+
+# Every limit at once: the most residents, under the longest roof, in the largest cells.
+far = 10**11
+sliver = [(-far, 1), (far, 12_345_678), (far - 1, 30_000_001), (-far, 1)]
+check([(10**12, [sliver], False)], 10_000)
