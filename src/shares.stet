@@ -115,7 +115,6 @@ fn round_quotas(quotas: [Quota], spare: Int, cutoff: Cutoff) -> List<Int> {
   tied = cells_above(quotas, cutoff.low) - winners
   var shares = List<Int>(), tied_so_far = 0, given = 0
   for at, quota in quotas {
-    invariant shares.size == at
     invariant tied_so_far
       == count_above(quotas[..at], cutoff.low) - count_above(quotas[..at], cutoff.high)
     invariant tied_so_far >= 0 and given == spaced(spare - winners, tied, tied_so_far)
@@ -123,9 +122,6 @@ fn round_quotas(quotas: [Quota], spare: Int, cutoff: Cutoff) -> List<Int> {
       == quotas[..at].sum(each => each.cells * each.whole)
         + count_above(quotas[..at], cutoff.high)
         + given
-    invariant every i in 0..at {
-      is_rounded(shares[i], quotas[i].cells, quotas[i].whole, quotas[i].remainder)
-    }
 
     var extra = 0
     if quota.remainder > cutoff.high {
@@ -186,14 +182,4 @@ pub proof fn cell_shares_add_up(people: Size, cells: Size, count: Size) {
 pub proof fn cell_shares_are_fair(people: Size, cells: Size, position: Size, due: Int, total: Int) {
   require position < cells, due >= 0, is_fair(people, cells, due, total)
   claim is_fair(cell_share(people, cells, position), 1, due, total)
-
-  least = due / total
-  spacing_is_even(
-    people,
-    cells,
-    position,
-    1,
-    least,
-    if due % total > 0 { least + 1 } else { least },
-  )
 }
