@@ -13,6 +13,7 @@ data Columns { id: Size, residents: Size, wkt: Size }
 pub type BuildingReader {
   rows: csv.LineReader,
   columns: Columns? = none,
+  all_residents: Int = 0,  // If this fits, then so does every total that's made from it.
   outline: Outline,
   corners: List<Point> = [],
 }
@@ -35,6 +36,9 @@ pub fn BuildingReader.add_line(edit self, text: [u8], visit: fn(Building, Outlin
   residents = read_residents(@rows.row[columns.residents]) else fail @error(
     "residents must be a whole number from 0 to {shares.max_residents.with_commas()}"
   )
+  @all_residents =
+    @all_residents.checked_add(residents) else fail @error("there are too many residents to add up")
+
   wkt.parse(@rows.row[columns.wkt], edit @outline, edit @corners) catch e {
     fail @error("{e.mistake.message}, at character {e.offset + 1} of the outline")
   }

@@ -46,3 +46,13 @@ test "a mistake is reported with its line" {
   expect mistake_in("{header}a,1,POINT (1 1)")
     == "2: expected POLYGON or MULTIPOLYGON, at character 1 of the outline"
 }
+
+test "a total that would overflow is refused" {
+  var reader = BuildingReader()
+  reader.all_residents = Int.max_value()
+  reader.add_line(header, (_, _) => {})
+  expect reader.add_line("a,1,{roof}", (_, _) => {}) fails BadInput {
+    line: 2,
+    message: "there are too many residents to add up",
+  }
+}
