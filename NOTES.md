@@ -13,3 +13,15 @@
 5. An outline that crosses itself is listed, and adds nothing to any cell or total.
 6. Every building is either counted or listed. Nobody silently disappears.
 7. The scratch space for a roof grows with its outline, and not with the grid or the other roofs.
+
+## Other rules that a user would notice
+- An outline is also left out if a courtyard strays outside the roof, if its courtyards or its parts overlap, or if it has no area. Rings may touch, share a wall, and go either way around.
+- Two buildings that overlap, or that have the same id, are both counted. So `roof_fraction` can be above 1.
+- `roof_fraction` is rounded up to nine places. The total roof area is exact, and the cells' areas can add up to more by under a square micrometre for each building in each cell.
+- People who are left over among cells that tie are spaced evenly through them, row by row from the south-west. Of two cells that tie for one person, the southern or western one wins.
+- A row that can't be read stops the run before anything is written. That includes a ring that isn't closed, a number with an exponent, and residents that are blank or fractional. `4.0` is 4, and the heights in a `POLYGON Z` are ignored.
+- Coordinates are within 100,000 km of zero, and a building has at most a trillion residents, so that the arithmetic fits in 128 bits.
+- If the roofs span more than a billion cells, the run writes nothing and asks for `--window`, since that usually means a stray outline. A window is limited only by the PNG format.
+- A small map is drawn with up to 32 pixels to a cell's side. With no roofs, the images show one transparent cell.
+- In left-out.csv, an id that a spreadsheet would run as a formula gets a `'` in front.
+- The results never replace the input file, and two runs into one folder take turns.
