@@ -15,7 +15,7 @@
 7. The scratch space for a roof grows with its outline, and not with the grid or the other roofs.
 
 ## Other rules that a user would notice
-- An outline is also left out if a courtyard strays outside the roof, if its courtyards or its parts overlap, or if it has no area. Rings may touch, share a wall, and go either way around.
+- An outline is also left out if a courtyard strays outside the roof of its own part, if its courtyards or its parts overlap, or if it has no area. Rings may touch, share a wall, and go either way around.
 - Two buildings that overlap, or that have the same id, are both counted. So `roof_fraction` can be above 1.
 - `roof_fraction` is rounded up to nine places. The total roof area is exact, and the cells' areas can add up to more by under a square micrometre for each building in each cell.
 - People who are left over among cells that tie are spaced evenly through them, row by row from the south-west. Of two cells that tie for one person, the southern or western one wins.

@@ -2,7 +2,7 @@
 //
 // Looking for edges that cross isn't enough, since an outline can also pass through itself at a
 // corner. So a line is swept northward, and the layers of roof along it are counted too.
-import ./outline { Edge, Outline, Point, cross }
+import ./outline { Edge, Outline, Point, Section, cross }
 
 pub table Fault  | reason: Str {
   crosses_itself | "crosses itself"
@@ -22,19 +22,25 @@ pub type Sweep {
 pub fn Sweep.new() -> Sweep { Sweep {} }
 
 pub fn Sweep.find_fault(edit self, outline: Outline) -> Fault? {
-  for ring in 0..outline.ring_count() {
-    if not @is_one_layer(outline.ring(ring)) { return :crosses_itself }
+  for ring in outline.rings {
+    if not @is_one_layer(outline, ring) { return :crosses_itself }
   }
 
-  if outline.ring_count() > 1 and not @is_one_layer(outline.edges) { return :rings_clash }
+  // Each part is checked alone, or another part's roof could make up for a stray courtyard.
+  if outline.rings.size > outline.parts.size {
+    for part in outline.parts {
+      // One layer that's all negative is a courtyard with no roof around it.
+      if part.twice_area < 0 or not @is_one_layer(outline, part) { return :rings_clash }
+    }
+  }
 
-  // One layer that's all negative is a courtyard with no roof around it.
-  if outline.twice_area < 0 { return :rings_clash }
+  if outline.parts.size > 1 and not @is_one_layer(outline, outline.whole()) { return :rings_clash }
   if outline.twice_area == 0 { :no_area } else { none }
 }
 
 // True if no edges cross, and all that they enclose is enclosed once, in the same direction.
-fn Sweep.is_one_layer(edit self, edges: [Edge]) -> Bool {
+fn Sweep.is_one_layer(edit self, outline: Outline, section: Section) -> Bool {
+  edges = outline.edges[section.first..section.end]
   if is_convex_quadrilateral(edges) { return true }
 
   @walls.clear()

@@ -43,6 +43,19 @@ test "rings that don't fit together" {
   expect fault_in(text) == :rings_clash
 }
 
+test "a courtyard isn't taken from another part's roof" {
+  stray = "(11 1,12 1,12 2,11 1)"
+  other = "((10 0,14 0,14 4,10 4,10 0))"
+  parts = each(
+    "((0 0,4 0,4 4,0 4,0 0),{stray}),{other}",
+    "{other},((0 0,4 0,4 4,0 4,0 0),{stray})",
+    "((0 0,0 0),{stray}),{other}",                                 // Its own roof has no area.
+    "((0 0,10 0,10 4,0 4,0 0),(9 0,10 0,11 0,10 4,9 0)),{other}",  // It's half in each part.
+  )
+  expect fault_in("MULTIPOLYGON ({parts})") == :rings_clash
+  expect fault_in("MULTIPOLYGON (({square}),((10 0,14 0,14 4,10 4,10 0),{stray}))") is none
+}
+
 test "outlines with no area" {
   rings = each("EMPTY", "((1 1))", "((0 0,1 1,3 3,0 0))", "({square},{square})")
   expect fault_in("POLYGON {rings}") == :no_area
@@ -77,18 +90,20 @@ fn any_cross(all: [(Point, Point)]) -> Bool {
 }
 
 fn plain_fault(rings: [(List<Point>, outline.RingKind)]) -> Fault? {
-  var layers = List.filled(81, 0)
+  var parts = List<List<Int>>()  // How many layers of roof each has over each point.
   for (ring, kind) in rings {
     counts = windings(ring)
     winds_once = counts.all(n => n is 0 | 1) or counts.all(n => n is 0 | -1)
     if any_cross(sides(ring)) or not winds_once { return :crosses_itself }
+    if kind is :roof { parts.push(List.filled(81, 0)) }
     for i, n in counts {
-      layers[i] += if kind is :roof { n.abs() } else { -n.abs() }
+      parts[parts.size - 1][i] += if kind is :roof { n.abs() } else { -n.abs() }
     }
   }
 
   if any_cross(rings.flat_map(ring => sides(ring.0))) { return :rings_clash }
-  if layers.any(n => n < 0 or n > 1) { return :rings_clash }
+  layers = List.filled_by(81, i => parts.sum(each => each[i]))
+  if parts.any(each => each.any(n => n < 0)) or layers.any(n => n > 1) { return :rings_clash }
   if layers.has(1) { none } else { :no_area }
 }
 

@@ -9,10 +9,14 @@ pub data Edge { start: Point, end: Point }
 
 pub type RingKind = roof | courtyard
 
+// The edges from `first` up to `end`, which are one or more whole rings.
+pub data Section { first: Size, end: Size, twice_area: i128 }
+
 pub type Outline {
   pub readonly edges: List<Edge> = [],
   pub readonly twice_area: i128 = 0,  // In square millimetres, less the courtyards.
-  ring_ends: List<Size> = [],
+  pub readonly rings: List<Section> = [],
+  pub readonly parts: List<Section> = [],  // Each is a roof's ring and those of its courtyards.
 }
 
 // Twice the area of the triangle, which is positive if `c` is left of the line from `a` to `b`.
@@ -25,13 +29,15 @@ pub fn Outline.new() -> Outline { Outline {} }
 // Empties the outline, and keeps its memory for the next building.
 pub fn Outline.clear(edit self) {
   @edges.clear()
-  @ring_ends.clear()
+  @rings.clear()
+  @parts.clear()
   @twice_area = 0
 }
 
-// The corners may go either way around, since mappers trace in both directions.
+// The corners may go either way around, since mappers trace in both directions. A courtyard
+// belongs to the last roof that was added.
 pub fn Outline.add_ring(edit self, corners: [Point], kind: RingKind) {
-  require corners.size > 0
+  require corners.size > 0, kind is :roof or @parts.size > 0
 
   first_edge = @edges.size
   var twice_area: i128 = 0, start = corners[corners.size - 1]
@@ -48,14 +54,19 @@ pub fn Outline.add_ring(edit self, corners: [Point], kind: RingKind) {
   }
 
   @twice_area += twice_area
-  @ring_ends.push(@edges.size)
+  ring = Section { first: first_edge, end: @edges.size, twice_area }
+  @rings.push(ring)
+  match kind {
+    :roof => @parts.push(ring)
+    :courtyard => {
+      edit roof = @parts[@parts.size - 1]
+      roof = Section { ..roof, end: ring.end, twice_area: roof.twice_area + twice_area }
+    }
+  }
 }
 
-pub fn Outline.ring_count(self) -> Size { @ring_ends.size }
-
-pub fn Outline.ring(self, index: Size) -> [Edge] {
-  first_edge = if index == 0 { 0 } else { @ring_ends[index - 1] }
-  @edges[first_edge..@ring_ends[index]]
+pub fn Outline.whole(self) -> Section {
+  Section { first: 0, end: @edges.size, twice_area: @twice_area }
 }
 
 // The exact area of the roof, in square micrometres.
