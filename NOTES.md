@@ -2,7 +2,7 @@
 
 ## Open questions
 - **What do the mappers' files look like?** SPEC.md names no format. The command reads CSV with WKT outlines in metres, as QGIS exports them. It doesn't project longitudes and latitudes.
-- **Is an outline that only touches itself "crossing"?** Taken as no, since its area is still clear, and leaving it out would lose its residents.
+- **Is an outline that only touches itself "crossing"?** Taken as no, since its area is still clear, and leaving it out would lose its residents. But a spike with no width that goes in one side of a wall and out the other does cross it, so that outline is listed, though its area is clear too.
 - **How small is "however small"?** Corners are rounded to the millimetre as they're read. Any roof that has some area after that is counted. One that has none overlaps no cell, so it's listed and left out.
 
 ## Rules that must always hold
@@ -15,7 +15,8 @@
 7. The scratch space for a roof grows with its outline, and not with the grid or the other roofs.
 
 ## Other rules that a user would notice
-- An outline is also left out if a courtyard strays outside the roof of its own part, if its courtyards or its parts overlap, or if it has no area. Rings may touch, share a wall, and go either way around.
+- An outline is also left out if a courtyard strays outside the roof of its own part, if its courtyards or its parts overlap, or if it has no area. Rings may touch, share a wall, and go either way around, but not cross.
+- A corner that changes no shape never changes whether an outline is counted.
 - Two buildings that overlap, or that have the same id, are both counted. So `roof_fraction` can be above 1.
 - `roof_fraction` is rounded up to nine places. The total roof area is exact, and the cells' areas can add up to more by under a square micrometre for each building in each cell.
 - People who are left over among cells that tie are spaced evenly through them, row by row from the south-west. Of two cells that tie for one person, the southern or western one wins.

@@ -1,7 +1,9 @@
 // Finds the outlines that have no meaningful area, such as those that cross themselves.
 //
-// Looking for edges that cross isn't enough, since an outline can also pass through itself at a
-// corner. So a line is swept northward, and the layers of roof along it are counted too.
+// A line is swept northward twice. The first sweep looks for edges that cross. That isn't enough,
+// since a ring may be traced twice or lie in the wrong place, so the second counts the layers of
+// roof along the line.
+import ./crossings
 import ./outline { Edge, Outline, Point, Section, cross }
 
 pub table Fault  | reason: Str {
@@ -10,13 +12,14 @@ pub table Fault  | reason: Str {
   no_area        | "no area"
 }
 
-// An edge as the sweep meets it. Stepping eastward over it adds `layers` layers of roof.
-data Wall { south: Point, north: Point, layers: Int }
+// An edge as the sweep meets it. Stepping eastward over it adds `layers` layers of roof. If it's
+// level, `south` is its west end.
+data Wall { edge: Size, south: Point, north: Point, layers: Int }
 
 // Scratch space, which is reused from one outline to the next.
 pub type Sweep {
   walls: List<Wall> = [],
-  active: List<Wall> = [],  // The walls that go on north of the line, from west to east.
+  active: List<Wall> = [],  // The walls that the line has reached, and hasn't left behind.
 }
 
 pub fn Sweep.new() -> Sweep { Sweep {} }
@@ -44,17 +47,35 @@ fn Sweep.is_one_layer(edit self, outline: Outline, section: Section) -> Bool {
   if is_convex_quadrilateral(edges) { return true }
 
   @walls.clear()
-  @active.clear()
-  for edge in edges { @walls.push(wall_of(edge)) }
-  @walls.sort_by(wall => wall.south.y)
+  for i, edge in edges { @walls.push(wall_of(section.first + i, edge)) }
+  @walls.sort_by(wall => sweep_order(wall.south))
+  not @any_cross(outline) and @layers_agree()
+}
 
+fn Sweep.any_cross(edit self, outline: Outline) -> Bool {
+  @active.clear()
+  for wall in @walls {
+    @active.retain(other => sweep_order(other.north) >= sweep_order(wall.south))
+    for other in @active {
+      if wall.is_west_of(other) or other.is_west_of(wall) { continue }
+      if crossings.edges_cross(outline, wall.edge, other.edge) { return true }
+    }
+
+    @active.push(wall)
+  }
+
+  false
+}
+
+// No walls may cross, so that the active ones stay in order from west to east.
+fn Sweep.layers_agree(edit self) -> Bool {
+  @active.clear()
   var next = 0, fewest_layers = 0, most_layers = 0
   while @next_stop(next) is some(y) {
     @active.retain(wall => wall.north.y > y)
     while next < @walls.size and @walls[next].south.y == y {
       wall = @walls[next]
       next += 1
-      if @active.any(other => walls_cross(wall, other)) { return false }
       if wall.north.y > y {
         @active.insert(@active.partition_point(other => starts_east_of(wall, other)), wall)
       }
@@ -79,9 +100,9 @@ fn Sweep.is_one_layer(edit self, outline: Outline, section: Section) -> Bool {
 // Most homes are, and need no sweep. A quadrilateral is convex if its diagonals cross.
 fn is_convex_quadrilateral(edges: [Edge]) -> Bool {
   [a, b, c, d] = edges else return false
-  walls_cross(
-    wall_of(Edge { start: a.start, end: c.start }),
-    wall_of(Edge { start: b.start, end: d.start }),
+  crossings.cross_between_corners(
+    Edge { start: a.start, end: c.start },
+    Edge { start: b.start, end: d.start },
   )
 }
 
@@ -92,21 +113,22 @@ fn Sweep.next_stop(self, next: Size) -> Int? {
   stop
 }
 
-fn wall_of(edge: Edge) -> Wall {
-  if edge.start.y > edge.end.y {
-    Wall { south: edge.end, north: edge.start, layers: 1 }
+fn sweep_order(point: Point) -> (Int, Int) { (point.y, point.x) }
+
+fn wall_of(index: Size, edge: Edge) -> Wall {
+  if sweep_order(edge.start) > sweep_order(edge.end) {
+    Wall { edge: index, south: edge.end, north: edge.start, layers: 1 }
   } else {
-    Wall { south: edge.start, north: edge.end, layers: -1 }
+    Wall { edge: index, south: edge.start, north: edge.end, layers: -1 }
   }
+}
+
+fn Wall.is_west_of(self, other: Wall) -> Bool {
+  max(@south.x, @north.x) < min(other.south.x, other.north.x)
 }
 
 // 1 if the point is west of the wall's line, -1 if it's east, and 0 if it's on it.
 fn Wall.side_of(self, point: Point) -> Int { Int(cross(@south, @north, point).sign()) }
-
-// Walls that only touch, or that run together, don't cross.
-fn walls_cross(a: Wall, b: Wall) -> Bool {
-  a.side_of(b.south) * a.side_of(b.north) < 0 and b.side_of(a.south) * b.side_of(a.north) < 0
-}
 
 fn starts_east_of(wall: Wall, other: Wall) -> Bool {
   side = other.side_of(wall.south)

@@ -1,3 +1,4 @@
+import arrays
 import random
 import ./wkt
 
@@ -21,10 +22,35 @@ test "outlines that cross themselves" {
   expect fault_in("POLYGON ((-9 -9,20 -9,20 20,-9 20,-9 -9),{ring})") == :crosses_itself
 }
 
+test "a wall that's crossed is crossed, wherever the corners are" {
+  ring = each(
+    "0 0,4 0,4 2,-2 2,4 2,4 4,0 4,0 0",                          // A spike through the far wall.
+    "0 0,4 0,4 2,0 2,-2 2,0 2,4 2,4 4,0 4,0 0",                  // It has corners on that wall.
+    "0 0,4 0,4 2,-2 2,4 2,4 4,0 4,0 2,0 0",                      // The wall has one on it.
+    "0 0,4 0,4 2,0 2,-2 3,0 2,4 2,4 4,0 4,0 0",                  // It bends there.
+    "0 0,4 0,4 4,-1 -1,4 4,0 4,0 0",                             // It leaves by the roof's corner.
+    "0 0,4 0,4 2,0 2,0 3,-2 3,0 3,0 2,4 2,4 4,0 4,0 0",          // It runs along the wall first.
+    "0 0,4 0,4 2,0 2,0 0,1 0,1 -1,1 0,0 0,0 2,4 2,4 4,0 4,0 0",  // And around a corner.
+    "2 0,-2 0,-2 -2,2 2,0 2,0 -2,2 0",                           // Three walls through one point.
+    "2 0,0 0,-2 0,-2 -2,0 0,2 2,0 2,0 0,0 -2,2 0",               // Each has a corner there.
+  )
+  expect fault_in("POLYGON (({ring}))") == :crosses_itself
+}
+
+test "nor do corners decide whether one ring crosses another" {
+  spike = each("-1 3", "0 3,-1 3,0 3")
+  expect fault_in("POLYGON ({square},(2 3,{spike},2 3,3 2,3 4,2 3))") == :rings_clash
+  expect fault_in("MULTIPOLYGON (({square}),((-3 3,0 3,1 3,0 3,-3 3,-4 4,-4 2,-3 3)))")
+    == :rings_clash
+}
+
 test "outlines that only touch themselves are counted" {
   text = each(
     "POLYGON ((0 0,1 1,2 0,2 2,1 1,0 2,0 0))",  // Two wings that meet at a point.
     "POLYGON ((0 0,4 0,4 4,9 7,4 4,0 4,0 0))",  // A spike with no width.
+    "POLYGON ((0 0,4 0,4 2,0 2,4 2,4 4,0 4,0 0))",  // One that stops at the far wall.
+    "POLYGON ((0 0,4 0,4 2,0 2,0 3,1 3,0 3,0 2,4 2,4 4,0 4,0 0))",  // Or turns back from it.
+    "POLYGON ((0 0,6 0,6 6,0 6,0 0,2 2,2 4,4 2,2 2,0 0))",  // A courtyard that's reached by a slit.
     "POLYGON ({square},(0 3,2 2,2 4,0 3))",  // A courtyard that reaches the outer wall.
     "MULTIPOLYGON (({square}),((6 1,8 1,8 3,6 3,6 1)))",  // Parts that share a wall.
     "MULTIPOLYGON (({square},(1 1,5 1,5 5,1 5,1 1)),((2 2,3 2,3 3,2 2)))",  // A hut in a courtyard.
@@ -83,10 +109,63 @@ fn windings(ring: [Point]) -> List<Int> {
   })
 }
 
-fn any_cross(all: [(Point, Point)]) -> Bool {
-  all.any(((a, b)) => all.any(((c, d)) => {
-    turn(a, b, c) * turn(a, b, d) < 0 and turn(c, d, a) * turn(c, d, b) < 0
-  }))
+// The same ring, with a corner at every point of the lattice that it passes.
+fn in_steps(ring: [Point]) -> List<Point> {
+  sides(ring).flat_map(((a, b)) => {
+    steps = (b.x - a.x).gcd(b.y - a.y) / spacing
+    List.filled_by(steps, i => Point {
+      x: a.x + (b.x - a.x) * i / steps,
+      y: a.y + (b.y - a.y) * i / steps,
+    })
+  })
+}
+
+fn corner(ring: [Point], i: Int) -> Point { ring[i.floor_mod(ring.size)] }
+
+// Whether the point is left of the ring's corner, going by angles.
+fn is_left(ring: [Point], i: Int, point: Point) -> Bool {
+  at = corner(ring, i)
+  angles = arrays.map([corner(ring, i + 1), point, corner(ring, i - 1)], to => {
+    F64(to.y - at.y).atan2(F64(to.x - at.x))
+  })
+
+  [0, 1, 2].count(n => angles[n] < angles[(n + 1) % 3]) == 2
+}
+
+// Whether the trace steps onto the wall from one side, and off it on the other.
+fn steps_through(trace: [Point], wall: [Point]) -> Bool {
+  for first, point in trace {
+    for met, wall_point in wall {
+      from = corner(trace, first - 1)
+      if point != wall_point or [corner(wall, met - 1), corner(wall, met + 1)].has(from) {
+        continue
+      }
+
+      var i = first, j = met
+      while corner(wall, j - 1) != corner(wall, j + 1) {
+        i += 1
+        if corner(trace, i) == corner(wall, j + 1) {
+          j += 1
+        } else if corner(trace, i) == corner(wall, j - 1) {
+          j -= 1
+        } else {
+          if is_left(wall, met, from) != is_left(wall, j, corner(trace, i)) { return true }
+          break
+        }
+      }
+    }
+  }
+
+  false
+}
+
+fn any_cross(rings: [List<Point>]) -> Bool {
+  all = rings.flat_map(sides)
+  stepped = rings.map(in_steps)
+  stepped.any(trace => stepped.any(wall => steps_through(trace, wall)))
+    or all.any(((a, b)) => all.any(((c, d)) => {
+      turn(a, b, c) * turn(a, b, d) < 0 and turn(c, d, a) * turn(c, d, b) < 0
+    }))
 }
 
 fn plain_fault(rings: [(List<Point>, outline.RingKind)]) -> Fault? {
@@ -94,14 +173,14 @@ fn plain_fault(rings: [(List<Point>, outline.RingKind)]) -> Fault? {
   for (ring, kind) in rings {
     counts = windings(ring)
     winds_once = counts.all(n => n is 0 | 1) or counts.all(n => n is 0 | -1)
-    if any_cross(sides(ring)) or not winds_once { return :crosses_itself }
+    if any_cross([ring]) or not winds_once { return :crosses_itself }
     if kind is :roof { parts.push(List.filled(81, 0)) }
     for i, n in counts {
       parts[parts.size - 1][i] += if kind is :roof { n.abs() } else { -n.abs() }
     }
   }
 
-  if any_cross(rings.flat_map(ring => sides(ring.0))) { return :rings_clash }
+  if any_cross(rings.map(ring => ring.0)) { return :rings_clash }
   layers = List.filled_by(81, i => parts.sum(each => each[i]))
   if parts.any(each => each.any(n => n < 0)) or layers.any(n => n > 1) { return :rings_clash }
   if layers.has(1) { none } else { :no_area }
@@ -125,3 +204,85 @@ test "the sweep agrees with the plain version, on a lattice where rings often to
     expect sweep.find_fault(traced) == plain_fault(rings)
   }
 }
+
+fn fault_of(rings: [(List<Point>, outline.RingKind)]) -> Fault? {
+  var traced = Outline(), sweep = Sweep()
+  for (ring, kind) in rings { traced.add_ring(ring, kind) }
+  sweep.find_fault(traced)
+}
+
+fn lattice_point(edit rng: random.Rng) -> Point {
+  Point { x: rng.below(4) * spacing, y: rng.below(4) * spacing }
+}
+
+// A triangle or a quadrilateral, with up to two spikes that may bend.
+fn spiky_ring(edit rng: random.Rng) -> List<Point> {
+  var ring = List.filled_by(3 + rng.below(2), _ => lattice_point(edit rng))
+  for _ in 0..rng.below(3) {
+    base = rng.below(ring.size)
+    for tip in base + 1..=base + 1 + rng.below(3) {
+      ring.insert(tip, ring[tip - 1])
+      ring.insert(tip, lattice_point(edit rng))
+    }
+  }
+
+  ring
+}
+
+test "a fault belongs to the shape, and not to how it was traced or which way it faces" (
+  seed: u64,
+) {
+  var rng = random.new(seed)
+  for _ in 0..50 {
+    var rings: List<(List<Point>, outline.RingKind)> = [(spiky_ring(edit rng), :roof)]
+    if rng.below(3) == 0 {
+      rings.push((spiky_ring(edit rng), if rng.below(2) == 0 { :roof } else { :courtyard }))
+    }
+
+    fault = fault_of(rings)
+    expect fault == plain_fault(rings)
+
+    retraced = rings.map(((ring, kind)) => {
+      corners = sides(ring).flat_map(((a, b)) => {
+        // Two walls that cross on the lattice often do so at a sixth of their lengths.
+        [0, 1, 2, 3, 4, 5]
+          .filter(i => i == 0 or rng.below(2) == 0)
+          .map(i => Point { x: a.x + (b.x - a.x) * i / 6, y: a.y + (b.y - a.y) * i / 6 })
+      })
+
+      start = rng.below(corners.size)
+      (List.filled_by(corners.size, i => corner(corners, start - i)), kind)
+    })
+
+    expect fault_of(retraced) == fault
+    turned = retraced.map(((ring, kind)) => (ring.map(p => Point { x: -p.y, y: p.x }), kind))
+    expect fault_of(turned) == fault
+  }
+}
+
+test "walking around the outside of some fences touches them often, and crosses nothing" (
+  fences: Set<(Small, Small, Bool)>,
+) {
+  // A fence goes east or north from its point. The walk takes the rightmost one at each point.
+  ways = [(1, 0), (0, 1), (-1, 0), (0, -1)]
+  var ring = List<Point>(), x = 0, y = 0, way = 0
+  loop {
+    ring.push(Point { x, y })
+    (x, y, way) = (x + ways[way].0, y + ways[way].1, (way + 3) % 4)
+    loop {
+      (east, north) = ways[way]
+      fence = (min(x, x + east), min(y, y + north), north != 0)
+      if fence == (0, 0, false) or fences.any(each => (Int(each.0), Int(each.1), each.2) == fence) {
+        break
+      }
+
+      way = (way + 1) % 4
+    }
+
+    if (x, y, way) == (0, 0, 0) { break }
+  }
+
+  expect fault_of([(ring, :roof)]) is none | some(:no_area)
+}
+
+type Small = Int where 0 <= it <= 2

@@ -50,6 +50,7 @@ pub fn Outline.add_ring(edit self, corners: [Point], kind: RingKind) {
 
   if (twice_area < 0) == (kind is :roof) {
     for edit edge in @edges[first_edge..] { edge = Edge { start: edge.end, end: edge.start } }
+    @edges[first_edge..].reverse()
     twice_area = -twice_area
   }
 
@@ -67,6 +68,21 @@ pub fn Outline.add_ring(edit self, corners: [Point], kind: RingKind) {
 
 pub fn Outline.whole(self) -> Section {
   Section { first: 0, end: @edges.size, twice_area: @twice_area }
+}
+
+// The edge that starts where this one ends.
+pub fn Outline.edge_after(self, edge: Size) -> Size {
+  ring = @ring_with(edge)
+  if edge + 1 < ring.end { edge + 1 } else { ring.first }
+}
+
+pub fn Outline.edge_before(self, edge: Size) -> Size {
+  ring = @ring_with(edge)
+  if edge > ring.first { edge - 1 } else { ring.end - 1 }
+}
+
+fn Outline.ring_with(self, edge: Size) -> Section {
+  @rings[@rings.partition_point(ring => ring.end <= edge)]
 }
 
 // The exact area of the roof, in square micrometres.

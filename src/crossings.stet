@@ -1,0 +1,89 @@
+// Decides whether two edges of an outline cross, or only touch.
+//
+// One stretch of an outline crosses another if it arrives from one side and leaves by the other. It
+// may do that between corners, at a corner, or after running along the other for a while. So a
+// corner that changes no shape makes no difference.
+import ./outline { Edge, Outline, Point, cross }
+
+// Takes the edges' positions in the outline. A corner belongs to the edge that starts there.
+pub fn edges_cross(outline: Outline, a: Size, b: Size) -> Bool {
+  cross_between_corners(outline.edges[a], outline.edges[b])
+    or cross_from_corner(outline, a, b)
+    or cross_from_corner(outline, b, a)
+}
+
+pub fn cross_between_corners(a: Edge, b: Edge) -> Bool { straddles(a, b) and straddles(b, a) }
+
+fn straddles(edge: Edge, line: Edge) -> Bool {
+  cross(line.start, line.end, edge.start).sign() * cross(line.start, line.end, edge.end).sign() < 0
+}
+
+fn cross_from_corner(outline: Outline, edge: Size, other: Size) -> Bool {
+  corner = outline.edges[edge].start
+  Edge { start, end } = outline.edges[other]
+  (corner == start or is_between(corner, start, end))
+    and (passes_through(outline, corner, edge, other)
+      or passes_through(outline, corner, other, edge))
+}
+
+// Whether the trace arrives at the wall from one side, and next leaves it by the other. Both of
+// those edges go on from `meeting`.
+fn passes_through(outline: Outline, meeting: Point, trace_edge: Size, wall_edge: Size) -> Bool {
+  var at = meeting, trace = trace_edge, wall = wall_edge
+  came_from = bearing(outline, wall, at, corner_behind(outline, trace, at))
+  if came_from is not :left | :right { return false }
+
+  loop {
+    target = outline.edges[trace].end
+    heading = bearing(outline, wall, at, target)
+    match heading {
+      :left | :right => return heading != came_from
+      :around_tip => return false
+      :ahead => {
+        end = outline.edges[wall].end
+        at = if is_between(target, at, end) { target } else { end }
+        if at == end { wall = outline.edge_after(wall) }
+      }
+      :behind => {
+        if at == outline.edges[wall].start { wall = outline.edge_before(wall) }
+        start = outline.edges[wall].start
+        at = if is_between(target, at, start) { target } else { start }
+      }
+    }
+
+    if at == target { trace = outline.edge_after(trace) }
+  }
+}
+
+// The tip of a spike has no sides, so whatever meets it only touches it.
+type Bearing = left | right | ahead | behind | around_tip
+
+// Where `target` lies for someone who's walking along the wall, and has got to `at`.
+fn bearing(outline: Outline, wall: Size, at: Point, target: Point) -> Bearing {
+  (behind, ahead) = (corner_behind(outline, wall, at), outline.edges[wall].end)
+  if is_same_way(at, behind, ahead) { return :around_tip }
+  if is_same_way(at, ahead, target) { return :ahead }
+  if is_same_way(at, behind, target) { return :behind }
+
+  (left_before, left_after) = (cross(behind, at, target) > 0, cross(at, ahead, target) > 0)
+  turns_left = cross(behind, at, ahead) > 0
+  is_left = if turns_left { left_before and left_after } else { left_before or left_after }
+  if is_left { :left } else { :right }
+}
+
+fn corner_behind(outline: Outline, edge: Size, at: Point) -> Point {
+  start = outline.edges[edge].start
+  if at == start { outline.edges[outline.edge_before(edge)].start } else { start }
+}
+
+fn is_between(point: Point, a: Point, b: Point) -> Bool {
+  cross(point, a, b) == 0 and dot(point, a, b) < 0
+}
+
+fn is_same_way(from: Point, a: Point, b: Point) -> Bool {
+  cross(from, a, b) == 0 and dot(from, a, b) > 0
+}
+
+fn dot(from: Point, a: Point, b: Point) -> i128 {
+  i128(a.x - from.x) * (b.x - from.x) + i128(a.y - from.y) * (b.y - from.y)
+}
