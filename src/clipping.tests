@@ -42,21 +42,28 @@ fn shoelace(ring: [Vertex]) -> (Integer, Integer) {
 // The first ring is the roof, and the rest are courtyards. The result is in square micrometres,
 // rounded up.
 pub fn area_in_square(rings: [List<Point>], west: Int, south: Int, size: Int) -> i128 {
+  area_of_parts([copy rings], west, south, size)
+}
+
+// The same, for a building in several parts. Only their sum is rounded.
+pub fn area_of_parts(parts: [List<List<Point>>], west: Int, south: Int, size: Int) -> i128 {
   var top = Integer.from_int(0), bottom = Integer.from_int(1)
-  for i, corners in rings {
-    var ring = corners.map(corner => Vertex {
-      x: Integer.from_int(corner.x - west),
-      y: Integer.from_int(corner.y - south),
-      w: Integer.from_int(1),
-    })
+  for rings in parts {
+    for i, corners in rings {
+      var ring = corners.map(corner => Vertex {
+        x: Integer.from_int(corner.x - west),
+        y: Integer.from_int(corner.y - south),
+        w: Integer.from_int(1),
+      })
 
-    for (a, b, c) in [(1, 0, 0), (0, 1, 0), (-1, 0, size), (0, -1, size)] {
-      ring = clip(ring, a, b, c)
+      for (a, b, c) in [(1, 0, 0), (0, 1, 0), (-1, 0, size), (0, -1, size)] {
+        ring = clip(ring, a, b, c)
+      }
+
+      (numerator, denominator) = shoelace(ring)
+      top = top.mul(denominator).add(numerator.mul(bottom).mul_int(if i == 0 { 1 } else { -1 }))
+      bottom = bottom.mul(denominator)
     }
-
-    (numerator, denominator) = shoelace(ring)
-    top = top.mul(denominator).add(numerator.mul(bottom).mul_int(if i == 0 { 1 } else { -1 }))
-    bottom = bottom.mul(denominator)
   }
 
   division = top.mul_int(500_000).div_rem_floor(bottom) else panic("w is positive")

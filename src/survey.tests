@@ -1,5 +1,8 @@
+import random
 import ./clipping
+import ./drawing
 import ./outline { Point }
+import ./wkt
 
 type Near = Int where -6 <= it <= 6
 type Corners = List<(Near, Near)> where 3 <= it.size <= 5
@@ -61,4 +64,69 @@ test "the smallest roof in the largest cell is counted, and a bow tie is listed"
   survey.add_ring(2, [(0, 0), (6, 5), (6, 0), (0, 1)], 3)
   expect survey.all_cells() == [(0, 0, Totals { buildings: 1, residents: 5, area: 500_000 })]
   expect survey.left_out == [LeftOut { id: "home", line: 2, residents: 3, fault: :crosses_itself }]
+}
+
+// What each cell holds, by column and row.
+fn Survey.by_cell(self) -> Map<(Int, Int), Totals> {
+  Map.of(@all_cells(), ((column, row, totals)) => ((column, row), totals))
+}
+
+fn clipped_areas(parts: [drawing.Part], plan: Grid) -> Map<(Int, Int), i128> {
+  var areas = Map<(Int, Int), i128>()
+  size = plan.cell_size
+  for row in -40 / size - 2..=40 / size {
+    for column in -40 / size - 2..=40 / size {
+      (west, south) = (plan.origin_x + column * size, plan.origin_y + row * size)
+      area = clipping.area_of_parts(parts, west, south, size)
+      if area != 0 { areas[(column, row)] = area }
+    }
+  }
+
+  areas
+}
+
+test "buildings with parts and courtyards reach just the cells under their roofs" (seed: u64) {
+  set_time_limit(120s)
+  var rng = random.new(seed), traced = Outline(), corners = List<Point>()
+  size = [4, 7, 10, 25, 100][rng.below(5)]
+  var survey =
+    Survey(Grid { cell_size: size, origin_x: rng.below(size), origin_y: rng.below(size) })
+  for line in 0..3 {
+    var parts = drawing.sound_building(edit rng)
+    is_tangled = rng.below(4) == 0
+    if is_tangled { drawing.tangle(edit rng, edit parts) }
+    residents = rng.below([3, 500, shares.max_residents][rng.below(3)] + 1)
+
+    before = copy survey
+    wkt.parse(drawing.as_wkt(parts), edit traced, edit corners)
+    survey.add(Building { id: "home", line, residents }, traced)
+    if is_tangled {
+      listed = LeftOut { id: "home", line, residents, fault: :crosses_itself }
+      expect survey.left_out == before.left_out + [listed]
+      expect survey.all_cells() == before.all_cells() and survey.counted == before.counted
+      continue
+    }
+
+    var counted = copy before.counted
+    counted.add(Totals {
+      buildings: 1,
+      residents,
+      area: clipping.area_of_parts(parts, -50, -50, 100),
+    })
+
+    expect survey.counted == counted and survey.left_out == before.left_out
+
+    (areas, now) = (clipped_areas(parts, survey.grid), survey.by_cell())
+    total = areas.values().sum()
+    var expected = before.by_cell(), placed = 0
+    for cell, area in areas {
+      edit totals = expected.get_or_insert(cell, Totals {})
+      share = (now.get(cell)?.residents else 0) - totals.residents
+      expect (share * total - residents * area).abs() < total
+      totals.add(Totals { buildings: 1, residents: share, area })
+      placed += share
+    }
+
+    expect now == expected and placed == residents
+  }
 }
