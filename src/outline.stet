@@ -18,6 +18,33 @@ pub type Outline {
   pub readonly rings: List<Section> = [],
   pub readonly parts: List<Section> = [],  // Each is a roof's ring and those of its courtyards.
 }
+  claim is_closed(@edges)
+  claim @twice_area == enclosed(@edges)
+
+// As many edges end at each point as start there.
+pub spec fn is_closed(edges: [Edge]) -> Bool {
+  every point: Point {
+    edges.count(edge => edge.start == point) == edges.count(edge => edge.end == point)
+  }
+}
+
+// Twice the area on the left of some closed rings, by the trapezoid formula.
+pub spec fn enclosed(edges: [Edge]) -> Int { edges.sum(edge => trapezoid(edge.start, edge.end)) }
+
+pub spec fn trapezoid(from: Point, to: Point) -> Int { (from.x + to.x) * (to.y - from.y) }
+
+// The same, for the ring through some corners.
+pub spec fn enclosed_by(corners: [Point]) -> Int {
+  range_list(0, corners.size).sum(i => side_to(corners, i))
+}
+
+spec fn side_to(corners: [Point], i: Int) -> Int {
+  if 0 <= i < corners.size {
+    trapezoid(corners[if i == 0 { corners.size - 1 } else { i - 1 }], corners[i])
+  } else {
+    0
+  }
+}
 
 // Twice the area of the triangle, which is positive if `c` is left of the line from `a` to `b`.
 pub fn cross(a: Point, b: Point, c: Point) -> i128 {
@@ -39,21 +66,19 @@ pub fn Outline.clear(edit self) {
 pub fn Outline.add_ring(edit self, corners: [Point], kind: RingKind) {
   require corners.size > 0, kind is :roof or @parts.size > 0
 
-  first_edge = @edges.size
-  var twice_area: i128 = 0, start = corners[corners.size - 1]
-  for end in corners {
-    if end == start { continue }
-    @edges.push(Edge { start, end })
-    twice_area += cross(corners[0], start, end)
-    start = end
-  }
+  // A roof adds its area, and a courtyard takes its own away.
+  spec area = enclosed_by(corners).abs()
+  claim @twice_area == old @twice_area + if kind is :roof { area } else { -area }
 
+  first_edge = @edges.size
+  var twice_area = add_edges(edit @edges, corners)
   if (twice_area < 0) == (kind is :roof) {
-    for edit edge in @edges[first_edge..] { edge = Edge { start: edge.end, end: edge.start } }
-    @edges[first_edge..].reverse()
+    turn_around(edit @edges[first_edge..])
     twice_area = -twice_area
   }
 
+  prove @edges == old @edges + @edges[first_edge..]
+  proof rings_join(old @edges, @edges[first_edge..])
   @twice_area += twice_area
   ring = Section { first: first_edge, end: @edges.size, twice_area }
   @rings.push(ring)
@@ -64,6 +89,77 @@ pub fn Outline.add_ring(edit self, corners: [Point], kind: RingKind) {
       roof = Section { ..roof, end: ring.end, twice_area: roof.twice_area + twice_area }
     }
   }
+}
+
+// Adds the ring through the corners, and returns twice the area on its left.
+fn add_edges(edit edges: List<Edge>, corners: [Point]) -> i128 {
+  require corners.size > 0
+  claim (old edges).is_prefix_of(edges)
+  claim is_closed(edges[old edges.size..])
+  claim result == enclosed(edges[old edges.size..]) and result == enclosed_by(corners)
+
+  last = corners[corners.size - 1]
+  var twice_area: i128 = 0, start = last
+  spec var added: [Edge] = []
+  for at, end in corners {
+    invariant edges == old edges + added
+    invariant start == if at == 0 { last } else { corners[at - 1] }
+    invariant enclosed(added) == range_list(0, at).sum(i => side_to(corners, i))
+    invariant twice_area
+      == trapezoid(corners[0], last) + enclosed(added) + trapezoid(start, corners[0])
+    invariant every point: Point {
+      added.count(edge => edge.start == point) + Int(point == start)
+        == added.count(edge => edge.end == point) + Int(point == last)
+    }
+
+    if end == start { continue }
+    edges.push(Edge { start, end })
+    spec added = added + [Edge { start, end }]
+    twice_area += cross(corners[0], start, end)
+    start = end
+  }
+
+  prove edges[old edges.size..] == added
+  twice_area
+}
+
+fn turn_around(edit ring: [Edge]) {
+  claim enclosed(ring) == -enclosed(old ring)
+  claim if is_closed(old ring) { is_closed(ring) }
+
+  for edit edge in ring { edge = Edge { start: edge.end, end: edge.start } }
+  prove ring == (old ring).map(edge => Edge { start: edge.end, end: edge.start })
+  prove enclosed(ring) == -enclosed(old ring)
+  prove if is_closed(old ring) { is_closed(ring) }
+  ring.reverse()
+}
+
+// Around closed rings, whatever goes up comes down again.
+pub proof fn closed_rings_balance(edges: [Edge], level: fn(Point) -> Int) {
+  require is_closed(edges)
+  claim edges.sum(edge => level(edge.start) - level(edge.end)) == 0
+
+  spec starts = edges.map(edge => edge.start)
+  spec ends = edges.map(edge => edge.end)
+  prove every point: Point {
+    starts.count_of(point) == edges.count(edge => edge.start == point)
+  }
+
+  prove every point: Point {
+    ends.count_of(point) == edges.count(edge => edge.end == point)
+  }
+
+  prove is_permutation(starts, ends)
+  permutation_sum(starts, ends, level)
+  prove starts.sum(level) == edges.sum(edge => level(edge.start))
+  prove ends.sum(level) == edges.sum(edge => level(edge.end))
+  prove edges.sum(edge => level(edge.start) - level(edge.end))
+    == edges.sum(edge => level(edge.start)) - edges.sum(edge => level(edge.end))
+}
+
+proof fn rings_join(a: [Edge], b: [Edge]) {
+  require is_closed(a), is_closed(b)
+  claim is_closed(a + b) and enclosed(a + b) == enclosed(a) + enclosed(b)
 }
 
 pub fn Outline.whole(self) -> Section {
