@@ -7,6 +7,7 @@
 import ./fractions { Fraction }
 import ./grid { Grid, Run, area_per_square_mm }
 import ./outline { Edge, Outline }
+import ./overlap
 
 // What one edge adds to one cell. `cover` is the height that it adds to every cell further east.
 data Fragment { row: Int, column: Int, cover: Int, area: Fraction }
