@@ -7,7 +7,12 @@
 import ./fractions { Fraction }
 import ./grid { Grid, Run, area_per_square_mm }
 import ./outline { Edge, Outline }
-import ./overlap
+import ./overlap {
+  Cell, climb, height_of, is_rising, own_parts, reach_to, shadow, signed, west_end, width_of, x_of,
+  y_of,
+}
+
+part proofs/walk
 
 // What one edge adds to one cell. `cover` is the height that it adds to every cell further east.
 data Fragment { row: Int, column: Int, cover: Int, area: Fraction }
@@ -19,6 +24,11 @@ pub type Rasterizer {
   pub readonly runs: List<Run> = [],
   fragments: List<Fragment> = [],
   terms: List<Fraction> = [],
+}
+
+// An edge passes through at most this many cells.
+pub spec fn cells_along(edge: Edge, plan: Grid) -> Int {
+  (width_of(edge) + height_of(edge)) / plan.cell_size + 3
 }
 
 pub fn Rasterizer.new(grid: Grid) -> Rasterizer { Rasterizer { grid } }
@@ -33,7 +43,14 @@ pub fn Rasterizer.rasterize(edit self, outline: Outline) {
     return
   }
 
-  for edge in outline.edges { @walk(edge) }
+  spec parts = overlap.common_parts(outline.edges)
+  proof overlap.parts_are_common(outline.edges)
+  for edge in outline.edges {
+    invariant are_whole(@fragments, parts)
+
+    @walk(edge, proof_only(Parts { count: parts }))
+  }
+
   @fragments.sort_by(fragment => (fragment.row, fragment.column))
   @add_up_rows()
 }
@@ -55,9 +72,18 @@ fn Rasterizer.only_cell(self, outline: Outline) -> Run? {
 // Distances from west to east are multiplied by the edge's `height`, which makes them whole numbers
 // wherever it enters a row. `reach` is the distance from that entry to the current cell's east
 // side, and `gap` is the distance to that side from where the edge leaves the row, or ends.
-fn Rasterizer.walk(edit self, edge: Edge) {
+fn Rasterizer.walk(edit self, edge: Edge, parts: ProofOnly<Parts>) {
+  spec trip = Trip { edge, plan: old @grid, parts: parts.count, before: old @fragments }
+  proved require parts.count > 0,
+    parts.count % own_parts(edge) == 0,
+    are_whole(@fragments, parts.count)
+  claim trip.is_done(@fragments)
+
   sign = (edge.start.y - edge.end.y).sign()
-  if sign == 0 { return }
+  if sign == 0 {
+    proof level_edge_owes_nothing(trip)
+    return
+  }
 
   (west, east) = if edge.start.x <= edge.end.x {
     (edge.start, edge.end)
@@ -77,14 +103,24 @@ fn Rasterizer.walk(edit self, edge: Edge) {
   var remaining = height
   var reach = (@grid.west_of(column + 1) - west.x) * height
 
+  proof walk_starts(trip.at(row, column, rise, remaining, reach))
   while remaining > 0 {
+    invariant trip.at(row, column, rise, remaining, reach).is_on_track(@fragments)
+    invariant reach <= size * height and rise >= 0
+
     // Until the edge leaves the row, it makes a triangle with each cell's east side. A cell gets
     // that triangle, less the one that the cells before it have had.
     var triangle: i128 = 0
     while reach < rise * width {
+      invariant trip.at(row, column, rise, remaining, reach).is_on_track(@fragments)
+      invariant reach - size * height <= rise * width
+        and triangle == triangle_of(reach - size * height)
+
       grown = i128(reach) * reach
       area = Fraction { numerator: sign * (grown - triangle), denominator: i128(width) * height }
-      @fragments.push(Fragment { row, column, cover: 0, area })
+      fragment = Fragment { row, column, cover: 0, area }
+      proof walk_goes_east(trip.at(row, column, rise, remaining, reach), @fragments, fragment)
+      @fragments.push(fragment)
       triangle = grown
       column += 1
       reach += size * height
@@ -102,13 +138,19 @@ fn Rasterizer.walk(edit self, edge: Edge) {
       }
     }
 
-    @fragments.push(Fragment { row, column, cover: sign * rise, area })
+    fragment = Fragment { row, column, cover: sign * rise, area }
+    spec here = trip.at(row, column, rise, remaining, reach)
+    proof last_cell_is_owed(here, @fragments, area, trapezoid, triangle, width)
+    proof walk_leaves_row(here, @fragments, fragment)
+    @fragments.push(fragment)
 
     remaining -= rise
     rise = min(remaining, size)
     reach = gap
     row += row_step
   }
+
+  proof walk_ends(trip.at(row, column, rise, remaining, reach), @fragments)
 }
 
 // Turns the sorted fragments into runs. Rings are closed, so `cover` is back at 0 after each row.
