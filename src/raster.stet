@@ -12,7 +12,7 @@ import ./overlap {
   y_of,
 }
 
-part proofs/walk
+part proofs/walk, proofs/rows
 
 // What one edge adds to one cell. `cover` is the height that it adds to every cell further east.
 data Fragment { row: Int, column: Int, cover: Int, area: Fraction }
@@ -20,7 +20,7 @@ data Fragment { row: Int, column: Int, cover: Int, area: Fraction }
 // Scratch space, which is reused from one outline to the next. Each list grows with the number of
 // cells along the outline, and not with the number inside it.
 pub type Rasterizer {
-  grid: Grid,
+  pub readonly grid: Grid,
   pub readonly runs: List<Run> = [],
   fragments: List<Fragment> = [],
   terms: List<Fraction> = [],
@@ -31,32 +31,73 @@ pub spec fn cells_along(edge: Edge, plan: Grid) -> Int {
   (width_of(edge) + height_of(edge)) / plan.cell_size + 3
 }
 
+pub spec fn covers(run: Run, cell: Cell) -> Bool {
+  cell.row == run.row and run.column <= cell.column < run.column + run.length
+}
+
+pub spec fn runs_at(runs: [Run], cell: Cell) -> Int { runs.count(run => covers(run, cell)) }
+
+pub spec fn area_at(runs: [Run], cell: Cell) -> Int {
+  runs.sum(run => if covers(run, cell) { run.area } else { 0 })
+}
+
+// The cell is in one run, which has this area. If the area is 0, it's in none.
+pub spec fn lists(runs: [Run], cell: Cell, area: Int) -> Bool {
+  runs_at(runs, cell) == Int(area > 0) and area_at(runs, cell) == area
+}
+
 pub fn Rasterizer.new(grid: Grid) -> Rasterizer { Rasterizer { grid } }
 
 // Replaces `runs` with the cells that the roof overlaps, from the south-west and row by row. The
 // outline must have no fault.
 pub fn Rasterizer.rasterize(edit self, outline: Outline) {
+  claim @grid == old @grid
+
+  // Each cell has just the roof that lies in it, and one that has none is in no run.
+  claim every cell: Cell {
+    lists(@runs, cell, overlap.roof_in(outline.edges, @grid, cell))
+  }
+
+  // The scratch space follows this outline's edges, whatever was rasterized before.
+  claim @fragments.size <= outline.edges.sum(edge => cells_along(edge, @grid))
+  claim @runs.size <= 2 * @fragments.size + 1 and @terms.size <= @fragments.size + 1
+
   @fragments.clear()
   @runs.clear()
+  @terms.clear()
   if @only_cell(outline) is some(run) {
+    proof one_cell_has_all(outline.edges, @grid, Cell { column: run.column, row: run.row })
     @add_run(run)
     return
   }
 
   spec parts = overlap.common_parts(outline.edges)
   proof overlap.parts_are_common(outline.edges)
-  for edge in outline.edges {
-    invariant are_whole(@fragments, parts)
+  for at, edge in outline.edges {
+    invariant are_from(@fragments, outline.edges[..at], @grid, parts)
 
     @walk(edge, proof_only(Parts { count: parts }))
   }
 
+  spec walked = @fragments
   @fragments.sort_by(fragment => (fragment.row, fragment.column))
-  @add_up_rows()
+  proof sheet_is_ready(
+    Sheet { fragments: @fragments, size: @grid.cell_size, parts },
+    walked,
+    outline.edges,
+    @grid,
+  )
+  @add_up_rows(proof_only(Parts { count: parts }))
 }
 
 // On a coarse grid most homes lie in a single cell, and need no walk.
 fn Rasterizer.only_cell(self, outline: Outline) -> Run? {
+  claim if result is some(run) {
+    run.length == 1
+      and run.area == outline.twice_area * 500_000
+      and Cell { column: run.column, row: run.row }.block().surrounds(@grid, outline.edges)
+  }
+
   corner = (try outline.edges.first()).start
   (column, row) = (@grid.column_of(corner.x), @grid.row_of(corner.y))
   (west, south, size) = (@grid.west_of(column), @grid.south_of(row), @grid.cell_size)
@@ -154,21 +195,42 @@ fn Rasterizer.walk(edit self, edge: Edge, parts: ProofOnly<Parts>) {
 }
 
 // Turns the sorted fragments into runs. Rings are closed, so `cover` is back at 0 after each row.
-fn Rasterizer.add_up_rows(edit self) {
+fn Rasterizer.add_up_rows(edit self, parts: ProofOnly<Parts>) {
+  spec sheet = Sheet { fragments: old @fragments, size: old @grid.cell_size, parts: parts.count }
+  proved require sheet.is_ready(), @runs.is_empty(), @terms.is_empty()
+  claim every cell: Cell { lists(@runs, cell, sheet.roof_in(cell)) }
+  claim @runs.size <= 2 * @fragments.size and @terms.size <= @fragments.size + 1
+
+  proof adding_starts(sheet)
+  prove sheet.parts > 0 and are_whole(@fragments, sheet.parts)
   size = @grid.cell_size
   var next = 0, cover = 0
   while next < @fragments.size {
+    invariant 0 <= next <= @fragments.size
+      and sheet.breaks_at(next)
+      and sheet.is_added_up_to(next, @runs)
+    invariant cover == cover_of(@fragments[..next])
+    invariant @runs.size <= 2 * next and @terms.size <= next + 1
+
+    spec first = next
+    spec before = @runs
     Fragment { row, column, .. } = @fragments[next]
     @terms.clear()
     @terms.push(Fraction { numerator: 2 * cover * size, denominator: 1 })
     while @fragments.get(next) is some(fragment)
         and fragment.row == row
         and fragment.column == column {
+      invariant sheet.has_terms(first, next, @terms) and @terms.size == next - first + 1
+      invariant cover == cover_of(@fragments[..next])
+      invariant every i in first..next { @fragments[i].cell() == Cell { column, row } }
+
       @terms.push(fragment.area)
       cover += fragment.cover
       next += 1
     }
 
+    prove sheet.is_one_cell(first, next)
+    proof terms_make_roof(sheet, first, next, @terms)
     @add_run(Run { row, column, length: 1, area: fractions.total_area(@terms) })
 
     // `cover` is only a true height before a gap, since until then some edge may be half walked.
@@ -181,9 +243,17 @@ fn Rasterizer.add_up_rows(edit self) {
         area: i128(cover) * size * area_per_square_mm,
       })
     }
+
+    proof adding_goes_on(sheet, first, next, before, @runs)
   }
 }
 
 fn Rasterizer.add_run(edit self, run: Run) {
+  claim every cell: Cell {
+    grows_by(old @runs, @runs, cell, if covers(run, cell) { run.area } else { 0 })
+  }
+
+  claim @runs.size <= old @runs.size + 1
+
   if run.area > 0 { @runs.push(run) }
 }
