@@ -25,6 +25,8 @@ pub type Sweep {
 pub fn Sweep.new() -> Sweep { Sweep {} }
 
 pub fn Sweep.find_fault(edit self, outline: Outline) -> Fault? {
+  claim if result is none { outline.twice_area > 0 }
+
   for ring in outline.rings {
     if not @is_one_layer(outline, ring) { return :crosses_itself }
   }
@@ -38,7 +40,7 @@ pub fn Sweep.find_fault(edit self, outline: Outline) -> Fault? {
   }
 
   if outline.parts.size > 1 and not @is_one_layer(outline, outline.whole()) { return :rings_clash }
-  if outline.twice_area == 0 { :no_area } else { none }
+  if outline.twice_area > 0 { none } else { :no_area }
 }
 
 // True if no edges cross, and all that they enclose is enclosed once, in the same direction.

@@ -16,7 +16,7 @@ data Quota { cells: Size, whole: Size, remainder: i128 }
 data Cutoff { low: i128, high: i128 }
 
 // Whether `people` can be what `cells` cells get, if each has `due / total` rounded down or up.
-spec fn is_fair(people: Int, cells: Int, due: Int, total: Int) -> Bool {
+pub spec fn is_fair(people: Int, cells: Int, due: Int, total: Int) -> Bool {
   total > 0 and is_rounded(people, cells, due / total, due % total)
 }
 
@@ -35,6 +35,7 @@ spec fn Cutoff.fits(self, quotas: [Quota], spare: Int) -> Bool {
 // Returns how many residents each run gets. `cell_share` divides that among the run's cells.
 pub fn share_out(residents: Residents, runs: [Run]) -> List<Int> {
   require runs.any(run => run.length > 0 and run.area > 0)
+  proved require runs.any(run => run.length > 0 and run.area > 0)
   claim result.size == runs.size
 
   // Nobody is lost or made up.
@@ -140,7 +141,7 @@ fn round_quotas(quotas: [Quota], spare: Int, cutoff: Cutoff) -> List<Int> {
 }
 
 // When `people` are spaced evenly along `cells` cells, this many are in the first `position`.
-spec fn spaced(people: Int, cells: Int, position: Int) -> Int {
+pub spec fn spaced(people: Int, cells: Int, position: Int) -> Int {
   if cells <= 0 { people } else { (people * position + cells / 2) / cells }
 }
 

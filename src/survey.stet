@@ -2,7 +2,8 @@
 import ./faults { Fault, Sweep }
 import ./grid { Grid, Run }
 import ./outline { Outline }
-import ./raster { Rasterizer }
+import ./overlap { Cell }
+import ./raster { Rasterizer, area_at, covers, runs_at }
 import ./shares { Residents }
 import ./tally { Tally, Totals }
 
@@ -10,6 +11,13 @@ import ./tally { Tally, Totals }
 pub data Building { id: Str, line: Int, residents: Residents }
 
 pub data LeftOut { id: Text, line: Int, residents: Residents, fault: Fault }
+
+spec fn LeftOut.describes(self, building: Building, fault: Fault) -> Bool {
+  @id == building.id
+    and @line == building.line
+    and @residents == building.residents
+    and @fault == fault
+}
 
 pub type Survey {
   pub readonly grid: Grid,
@@ -19,12 +27,70 @@ pub type Survey {
   sweep: Sweep,
   rasterizer: Rasterizer,
 }
+  // The residents of all the cells are those of the buildings that were counted.
+  claim @cells.residents() == @counted.residents
+  claim @rasterizer.grid == @grid
+
+// Whether a cell that has `area` of a roof has gained just that, one building, and its share of the
+// residents, rounded down or up. If it has none of the roof, it gains nothing.
+spec fn has_its_share(before: Totals, after: Totals, area: Int, residents: Int, roof: Int) -> Bool {
+  if area <= 0 { return after == before }
+  has_gained(before, after, area, residents * area, roof)
+}
+
+spec fn has_gained(before: Totals, after: Totals, area: Int, due: Int, roof: Int) -> Bool {
+  after.buildings == before.buildings + 1
+    and after.area == before.area + area
+    and shares.is_fair(after.residents - before.residents, 1, due, roof)
+}
+
+spec fn area_of(runs: [Run]) -> Int { runs.sum(run => run.length * run.area) }
 
 pub fn Survey.new(grid: Grid) -> Survey {
+  claim result.grid == grid and result.counted == Totals {} and result.left_out.is_empty()
+  claim every cell: Cell { result.cells.at(cell) == Totals {} }
+
   Survey { grid, cells: Tally(), sweep: Sweep(), rasterizer: Rasterizer(grid) }
 }
 
 pub fn Survey.add(edit self, building: Building, outline: Outline) {
+  claim @grid == old @grid
+  claim Sweep.find_fault.calls.size == 1
+
+  // A building with a fault is listed, and adds nothing to any cell or total.
+  claim every Sweep.find_fault(_, traced) returned found {
+    traced == outline
+      and if found is some(fault) {
+        @left_out.size == old @left_out.size + 1
+          and (old @left_out).is_prefix_of(@left_out)
+          and @left_out[@left_out.size - 1].describes(building, fault)
+          and identical(@cells, old @cells)
+          and @counted == old @counted
+      } else {
+        @left_out == old @left_out
+      }
+  }
+
+  // Any other is counted once, with all of its residents and all of its roof.
+  claim if @left_out == old @left_out {
+    @counted.buildings == old @counted.buildings + 1
+      and @counted.residents == old @counted.residents + building.residents
+      and @counted.area == old @counted.area + outline.twice_area * 500_000
+  }
+
+  // Its shares reach their own cells once, and a cell that it doesn't overlap gets nothing.
+  claim if @left_out == old @left_out {
+    every cell: Cell {
+      has_its_share(
+        (old @cells).at(cell),
+        @cells.at(cell),
+        overlap.roof_in(outline.edges, @grid, cell),
+        building.residents,
+        area_of(@rasterizer.runs),
+      )
+    }
+  }
+
   Building { id, line, residents } = building
   if @sweep.find_fault(outline) is some(fault) {
     @left_out.push(LeftOut { id, line, residents, fault })
@@ -32,17 +98,78 @@ pub fn Survey.add(edit self, building: Building, outline: Outline) {
   }
 
   @rasterizer.rasterize(outline)
+  proof overlap.some_cell_has_roof(outline.edges, @grid)
   add_roof(edit @cells, @rasterizer.runs, residents)
   @counted.add(Totals { buildings: 1, residents, area: outline.area() })
 }
 
 fn add_roof(edit cells: Tally, runs: [Run], residents: Residents) {
-  for i, people in shares.share_out(residents, runs) {
-    run = runs[i]
-    for position in 0..run.length {
-      share = shares.cell_share(people, run.length, position)
-      totals = Totals { buildings: 1, residents: share, area: run.area }
-      cells.add(run.column + position, run.row, totals)
+  proved require any cell: Cell { area_at(runs, cell) > 0 }
+  claim cells.residents() == (old cells).residents() + residents
+  claim every cell: Cell {
+    is_placed((old cells).at(cell), cells.at(cell), runs, cell, residents, area_of(runs))
+  }
+
+  prove runs.any(run => run.length > 0 and run.area > 0)
+  people = shares.share_out(residents, runs)
+  for i, run in runs {
+    invariant cells.residents() == (old cells).residents() + people[..i].sum()
+    invariant every cell: Cell {
+      is_placed((old cells).at(cell), cells.at(cell), runs[..i], cell, residents, area_of(runs))
     }
+
+    add_run(
+      edit cells,
+      run,
+      people[i],
+      proof_only(Due { due: residents * run.area, roof: area_of(runs) }),
+    )
+  }
+}
+
+// Each of a run's cells is due `due / roof` people.
+spec data Due { due: Int, roof: Int }
+
+// A cell that's in no run is left alone, and one that's in a single run gains its share.
+spec fn is_placed(
+  before: Totals,
+  after: Totals,
+  runs: [Run],
+  cell: Cell,
+  residents: Int,
+  roof: Int,
+) -> Bool {
+  if runs_at(runs, cell) == 0 { return after == before and area_at(runs, cell) == 0 }
+  runs_at(runs, cell) > 1
+    or has_gained(before, after, area_at(runs, cell), residents * area_at(runs, cell), roof)
+}
+
+fn add_run(edit cells: Tally, run: Run, people: Size, owed: ProofOnly<Due>) {
+  proved require owed.due >= 0, shares.is_fair(people, run.length, owed.due, owed.roof)
+  claim cells.residents() == (old cells).residents() + people
+  claim every cell: Cell {
+    if covers(run, cell) {
+      has_gained((old cells).at(cell), cells.at(cell), run.area, owed.due, owed.roof)
+    } else {
+      cells.at(cell) == (old cells).at(cell)
+    }
+  }
+
+  for position in 0..run.length {
+    invariant cells.residents()
+      == (old cells).residents()
+        + (if run.length == 0 { 0 } else { shares.spaced(people, run.length, position) })
+    invariant every cell: Cell {
+      if covers(run, cell) and cell.column < run.column + position {
+        has_gained((old cells).at(cell), cells.at(cell), run.area, owed.due, owed.roof)
+      } else {
+        cells.at(cell) == (old cells).at(cell)
+      }
+    }
+
+    share = shares.cell_share(people, run.length, position)
+    proof shares.cell_shares_are_fair(people, run.length, position, owed.due, owed.roof)
+    totals = Totals { buildings: 1, residents: share, area: run.area }
+    cells.add(run.column + position, run.row, totals)
   }
 }

@@ -1,4 +1,5 @@
 // The totals of every cell. Only the parts of the grid that have a roof take any memory.
+import ./overlap { Cell }
 
 pub data Totals { buildings: Int = 0, residents: Int = 0, area: i128 = 0 }
 
@@ -11,16 +12,60 @@ pub fn Totals.add(edit self, other: Totals) {
 // Neighbours in a row are kept together, so that a small roof's cells share a few cache lines.
 const strip_length = 8
 
-pub type Tally {
-  // By row, and then by the column where the strip starts.
-  rows: Map<Int, Map<Int, [Totals; strip_length]>> = Map(),
+type Strip = [Totals; strip_length]
+type Row = Map<Int, Strip>  // By the column where the strip starts.
+
+pub type Tally { rows: Map<Int, Row> = Map() }
+
+// What a cell holds.
+pub spec fn Tally.at(self, cell: Cell) -> Totals {
+  if @rows.get(cell.row) is some(strips) { in_row(strips, cell.column) } else { Totals {} }
 }
 
-pub fn Tally.new() -> Tally { Tally {} }
+spec fn in_row(strips: Row, column: Int) -> Totals {
+  offset = column.floor_mod(strip_length)
+  if strips.get(column - offset) is some(strip) { strip[offset] } else { Totals {} }
+}
+
+// The residents of all the cells.
+pub spec fn Tally.residents(self) -> Int { @rows.entry_list().sum(row => residents_in(row.value)) }
+
+spec fn residents_in(strips: Row) -> Int {
+  strips.entry_list().sum(strip => strip.value.sum(totals => totals.residents))
+}
+
+pub spec fn Totals.is_sum_of(self, a: Totals, b: Totals) -> Bool {
+  @buildings == a.buildings + b.buildings
+    and @residents == a.residents + b.residents
+    and @area == a.area + b.area
+}
+
+pub fn Tally.new() -> Tally {
+  claim result.residents() == 0
+  claim every cell: Cell { result.at(cell) == Totals {} }
+
+  Tally {}
+}
 
 pub fn Tally.add(edit self, column: Int, row: Int, totals: Totals) {
-  offset = column.floor_mod(strip_length)
+  claim @residents() == (old self).residents() + totals.residents
+  claim @at(Cell { column, row }).is_sum_of((old self).at(Cell { column, row }), totals)
+  claim every other: Cell {
+    other == Cell { column, row } or @at(other) == (old self).at(other)
+  }
+
   edit strips = @rows.get_or_insert_by(row, () => Map())
+  add_to_row(edit strips, column, totals)
+}
+
+fn add_to_row(edit strips: Row, column: Int, totals: Totals) {
+  claim residents_in(strips) == residents_in(old strips) + totals.residents
+  claim in_row(strips, column).is_sum_of(in_row(old strips, column), totals)
+  claim every other: Cell {
+    other.column == column or in_row(strips, other.column) == in_row(old strips, other.column)
+  }
+
+  offset = column.floor_mod(strip_length)
   edit strip = strips.get_or_insert_by(column - offset, () => [Totals {}; strip_length])
   strip[offset].add(totals)
 }
