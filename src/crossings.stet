@@ -5,16 +5,44 @@
 // corner that changes no shape makes no difference.
 import ./outline { Edge, Outline, Point, cross }
 
+// Each edge has one end on either side of the other's line.
+pub spec fn crosses(a: Edge, b: Edge) -> Bool {
+  are_opposite(orientation(a.start, a.end, b.start), orientation(a.start, a.end, b.end))
+    and are_opposite(orientation(b.start, b.end, a.start), orientation(b.start, b.end, a.end))
+}
+
+spec fn are_opposite(a: Int, b: Int) -> Bool { a < 0 < b or b < 0 < a }
+
+// Twice the triangle's area, which is positive if its corners go anticlockwise.
+pub spec fn orientation(a: Point, b: Point, c: Point) -> Int {
+  opaque
+
+  a.x * (b.y - c.y) + b.x * (c.y - a.y) + c.x * (a.y - b.y)
+}
+
 // Takes the edges' positions in the outline. A corner belongs to the edge that starts there.
 pub fn edges_cross(outline: Outline, a: Size, b: Size) -> Bool {
+  claim result or not crosses(outline.edges[a], outline.edges[b])
+
   cross_between_corners(outline.edges[a], outline.edges[b])
     or cross_from_corner(outline, a, b)
     or cross_from_corner(outline, b, a)
 }
 
-pub fn cross_between_corners(a: Edge, b: Edge) -> Bool { straddles(a, b) and straddles(b, a) }
+pub fn cross_between_corners(a: Edge, b: Edge) -> Bool {
+  claim result == crosses(a, b)
+
+  straddles(a, b) and straddles(b, a)
+}
 
 fn straddles(edge: Edge, line: Edge) -> Bool {
+  claim result == are_opposite(
+    orientation(line.start, line.end, edge.start),
+    orientation(line.start, line.end, edge.end),
+  )
+
+  prove cross(line.start, line.end, edge.start) == orientation(line.start, line.end, edge.start)
+  prove cross(line.start, line.end, edge.end) == orientation(line.start, line.end, edge.end)
   cross(line.start, line.end, edge.start).sign() * cross(line.start, line.end, edge.end).sign() < 0
 }
 

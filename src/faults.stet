@@ -3,8 +3,10 @@
 // A line is swept northward twice. The first sweep looks for edges that cross. That isn't enough,
 // since a ring may be traced twice or lie in the wrong place, so the second counts the layers of
 // roof along the line.
-import ./crossings
+import ./crossings { crosses, orientation }
 import ./outline { Edge, Outline, Point, Section, cross }
+
+part proofs/faults
 
 pub table Fault  | reason: Str {
   crosses_itself | "crosses itself"
@@ -24,10 +26,26 @@ pub type Sweep {
 
 pub fn Sweep.new() -> Sweep { Sweep {} }
 
+pub spec fn has_crossing(ring: [Edge]) -> Bool {
+  any i in 0..ring.size {
+    any j in 0..ring.size { crosses(ring[i], ring[j]) }
+  }
+}
+
+// Two edges of one of its rings cross between their corners.
+pub spec fn is_tangled(outline: Outline) -> Bool {
+  any ring in outline.rings { has_crossing(outline.edges[ring.first..ring.end]) }
+}
+
 pub fn Sweep.find_fault(edit self, outline: Outline) -> Fault? {
   claim if result is none { outline.twice_area > 0 }
+  claim if is_tangled(outline) { result == :crosses_itself }
 
-  for ring in outline.rings {
+  for at, ring in outline.rings {
+    invariant every each in outline.rings[..at] {
+      not has_crossing(outline.edges[each.first..each.end])
+    }
+
     if not @is_one_layer(outline, ring) { return :crosses_itself }
   }
 
@@ -45,25 +63,81 @@ pub fn Sweep.find_fault(edit self, outline: Outline) -> Fault? {
 
 // True if no edges cross, and all that they enclose is enclosed once, in the same direction.
 fn Sweep.is_one_layer(edit self, outline: Outline, section: Section) -> Bool {
+  claim if result and outline.rings.has(section) {
+    not has_crossing(outline.edges[section.first..section.end])
+  }
+
   edges = outline.edges[section.first..section.end]
-  if is_convex_quadrilateral(edges) { return true }
+  if is_convex_quadrilateral(edges) {
+    prove if outline.rings.has(section) { not has_crossing(edges) } by {
+      convex_sides_are_apart(edges)
+    }
+
+    return true
+  }
 
   @walls.clear()
-  for i, edge in edges { @walls.push(wall_of(section.first + i, edge)) }
+  for i, edge in edges {
+    invariant @walls.size == i
+    invariant every j, wall in @walls {
+      wall.edge == section.first + j and wall.is_in(outline.edges)
+    }
+
+    @walls.push(wall_of(section.first + i, edge))
+  }
+
+  spec made = @walls
   @walls.sort_by(wall => sweep_order(wall.south))
-  not @any_cross(outline) and @layers_agree()
+  if @any_cross(outline) { return false }
+  proof edges_are_apart(outline.edges, section, made, @walls)
+  @layers_agree()
 }
 
 fn Sweep.any_cross(edit self, outline: Outline) -> Bool {
+  proved require walls_are_sorted(@walls), every wall in @walls { wall.is_in(outline.edges) }
+  claim result or no_walls_cross(@walls)
+
   @active.clear()
-  for wall in @walls {
+  for at, wall in @walls {
+    invariant no_walls_cross(@walls[..at])
+    invariant every other in @active { other.is_in(outline.edges) }
+    invariant every i in 0..at {
+      @active.has(@walls[i]) or comes_before(@walls[i].north, @walls[at - 1].south)
+    }
+
     @active.retain(other => sweep_order(other.north) >= sweep_order(wall.south))
-    for other in @active {
-      if wall.is_west_of(other) or other.is_west_of(wall) { continue }
-      if crossings.edges_cross(outline, wall.edge, other.edge) { return true }
+    prove every i in 0..at {
+      @active.has(@walls[i]) or comes_before(@walls[i].north, wall.south)
+    }
+
+    if crosses_any(outline, wall, @active) { return true }
+    prove every i in 0..at { not walls_cross(wall, @walls[i]) } by {
+      if walls_cross(wall, @walls[i]) { crossing_walls_meet(wall, @walls[i]) }
     }
 
     @active.push(wall)
+  }
+
+  false
+}
+
+fn crosses_any(outline: Outline, wall: Wall, others: [Wall]) -> Bool {
+  proved require wall.is_in(outline.edges), every other in others { other.is_in(outline.edges) }
+  claim result or every other in others { not walls_cross(wall, other) }
+
+  for at, other in others {
+    invariant every each in others[..at] { not walls_cross(wall, each) }
+
+    proof walls_cross_as_edges(outline.edges, wall, other)
+    if wall.is_west_of(other) or other.is_west_of(wall) {
+      prove not walls_cross(wall, other) by {
+        if walls_cross(wall, other) { crossing_walls_meet(wall, other) }
+      }
+
+      continue
+    }
+
+    if crossings.edges_cross(outline, wall.edge, other.edge) { return true }
   }
 
   false

@@ -20,6 +20,15 @@ pub type Outline {
 }
   claim is_closed(@edges)
   claim @twice_area == enclosed(@edges)
+  claim every ring in @rings {
+    ring.first <= ring.end <= @edges.size and is_chain(@edges[ring.first..ring.end])
+  }
+
+// Each edge ends where the next one starts, and the last where the first does.
+pub spec fn is_chain(ring: [Edge]) -> Bool {
+  (every i in 1..ring.size { ring[i - 1].end == ring[i].start })
+    and (ring.is_empty() or ring[ring.size - 1].end == ring[0].start)
+}
 
 // As many edges end at each point as start there.
 pub spec fn is_closed(edges: [Edge]) -> Bool {
@@ -78,6 +87,10 @@ pub fn Outline.add_ring(edit self, corners: [Point], kind: RingKind) {
   }
 
   prove @edges == old @edges + @edges[first_edge..]
+  prove every ring in @rings {
+    @edges[ring.first..ring.end] == (old @edges)[ring.first..ring.end]
+  }
+
   proof rings_join(old @edges, @edges[first_edge..])
   @twice_area += twice_area
   ring = Section { first: first_edge, end: @edges.size, twice_area }
@@ -95,7 +108,7 @@ pub fn Outline.add_ring(edit self, corners: [Point], kind: RingKind) {
 fn add_edges(edit edges: List<Edge>, corners: [Point]) -> i128 {
   require corners.size > 0
   claim (old edges).is_prefix_of(edges)
-  claim is_closed(edges[old edges.size..])
+  claim is_closed(edges[old edges.size..]) and is_chain(edges[old edges.size..])
   claim result == enclosed(edges[old edges.size..]) and result == enclosed_by(corners)
 
   last = corners[corners.size - 1]
@@ -103,6 +116,13 @@ fn add_edges(edit edges: List<Edge>, corners: [Point]) -> i128 {
   spec var added: [Edge] = []
   for at, end in corners {
     invariant edges == old edges + added
+    invariant every i in 1..added.size { added[i - 1].end == added[i].start }
+    invariant if added.is_empty() {
+      start == last
+    } else {
+      added[0].start == last and added[added.size - 1].end == start
+    }
+
     invariant start == if at == 0 { last } else { corners[at - 1] }
     invariant enclosed(added) == range_list(0, at).sum(i => side_to(corners, i))
     invariant twice_area
@@ -126,6 +146,7 @@ fn add_edges(edit edges: List<Edge>, corners: [Point]) -> i128 {
 fn turn_around(edit ring: [Edge]) {
   claim enclosed(ring) == -enclosed(old ring)
   claim if is_closed(old ring) { is_closed(ring) }
+  claim if is_chain(old ring) { is_chain(ring) }
 
   for edit edge in ring { edge = Edge { start: edge.end, end: edge.start } }
   prove ring == (old ring).map(edge => Edge { start: edge.end, end: edge.start })

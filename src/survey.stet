@@ -71,6 +71,8 @@ pub fn Survey.add(edit self, building: Building, outline: Outline) {
       }
   }
 
+  claim if faults.is_tangled(outline) { @left_out.size > old @left_out.size }
+
   // Any other is counted once, with all of its residents and all of its roof.
   claim if @left_out == old @left_out {
     @counted.buildings == old @counted.buildings + 1
