@@ -21,3 +21,9 @@ code=0
 "$PROGRAM" homes.csv --cell 5 --out maps/second 2> errors || code=$?
 test "$code" = 3
 test ! -e maps/second/totals.txt
+
+# The input is handled as it arrives, and isn't kept until it ends. This one never does.
+code=0
+{ printf 'id,residents,wkt\nhome,5,nonsense\n'; while echo; do sleep 0.1; done; } 2> /dev/null |
+  timeout 30 "$PROGRAM" - --cell 10 --out maps/third 2> errors || code=$?
+test "$code" = 1

@@ -1,0 +1,82 @@
+// The scratch space for a roof grows with its outline, and not with the grid or the other roofs.
+//
+// These tests run the real steps under a limit on all the memory that they allocate, so they also
+// see a list that's added later.
+import random
+import sim
+import tasks
+import ./drawing
+import ./faults { Sweep }
+import ./grid { Grid }
+import ./input { BuildingReader }
+import ./outline { Outline, Point }
+import ./raster { Rasterizer }
+import ./shares
+import ./survey { Survey }
+
+fn with_memory(bytes: Int, work: fn()) {
+  tasks.isolated(limits: tasks.Limits { memory: bytes }, work)
+}
+
+test "the limit is enforced, so the tests below can fail" {
+  sim.allow_panics(1)
+  expect with_memory(100_000, () => {
+    var cells = List<Int>()
+    for cell in 0..50_000 { cells.push(cell) }
+  }) fails tasks.StopReport { reason: :memory, .. }
+}
+
+fn ring_of(corners: [(Int, Int)]) -> List<Point> { corners.map(((x, y)) => Point { x, y }) }
+
+test "a slanted roof is walked and shared in memory that follows its edges" {
+  set_time_limit(120s)
+  r = each(30, 300, 3000)
+  origin = each(0, grid.max_coordinate)
+  var traced = Outline()
+  traced.add_ring(ring_of([(-r, 0), (1, -r), (r, 3), (-2, r)]), :roof)
+  traced.add_ring(ring_of([(-r / 2, 1), (r / 2, -1), (0, r / 2)]), :courtyard)
+
+  // The largest has 33,000 cells along its edges, and 15 million inside.
+  cells_along = 11 * r
+  with_memory(400 * cells_along, () => {
+    var rasterizer = Rasterizer(Grid { cell_size: 1, origin_x: origin, origin_y: -origin })
+    rasterizer.rasterize(traced)
+    expect rasterizer.runs.sum(run => run.length) > 3 * r * r / 2
+    expect shares.share_out(1_000_000_007, rasterizer.runs).sum() == 1_000_000_007
+  })
+}
+
+test "the sweep's memory follows the corners, however far apart they are" {
+  set_time_limit(120s)
+  teeth = each(20, 400)
+  length = each(9, grid.max_coordinate)
+
+  // Every tooth stands beside every other, and each starts and ends at its own level.
+  var comb = ring_of([(3 * teeth, -teeth - 1), (-1, -teeth - 1)])
+  for i in 0..teeth {
+    comb.append(ring_of([(3 * i, -i), (3 * i + 1, length - i % 7), (3 * i + 2, -i)]))
+  }
+
+  var traced = Outline()
+  traced.add_ring(comb, :roof)
+  with_memory(300 * comb.size, () => {
+    var sweep = Sweep()
+    expect sweep.find_fault(traced) is none
+  })
+}
+
+test "a long file takes no more memory than a short one on the same cells" {
+  set_time_limit(120s)
+  var rng = random.new(1)
+  lines = List.filled_by(20, i => "{i},7,\"{drawing.as_wkt(drawing.sound_building(edit rng))}\"")
+  buildings = each(20, 5000)
+  with_memory(40_000, () => {
+    var survey = Survey(Grid { cell_size: 25 }), reader = BuildingReader()
+    for i in -1..buildings {
+      line = if i < 0 { "id,residents,wkt" } else { lines[i % lines.size] }
+      reader.add_line(line, (building, traced) => survey.add(building, traced))
+    }
+
+    expect survey.counted.residents == 7 * buildings
+  })
+}
