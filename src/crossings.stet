@@ -41,8 +41,6 @@ fn straddles(edge: Edge, line: Edge) -> Bool {
     orientation(line.start, line.end, edge.end),
   )
 
-  prove cross(line.start, line.end, edge.start) == orientation(line.start, line.end, edge.start)
-  prove cross(line.start, line.end, edge.end) == orientation(line.start, line.end, edge.end)
   cross(line.start, line.end, edge.start).sign() * cross(line.start, line.end, edge.end).sign() < 0
 }
 

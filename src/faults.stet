@@ -41,11 +41,7 @@ pub fn Sweep.find_fault(edit self, outline: Outline) -> Fault? {
   claim if result is none { outline.twice_area > 0 }
   claim if is_tangled(outline) { result == :crosses_itself }
 
-  for at, ring in outline.rings {
-    invariant every each in outline.rings[..at] {
-      not has_crossing(outline.edges[each.first..each.end])
-    }
-
+  for ring in outline.rings {
     if not @is_one_layer(outline, ring) { return :crosses_itself }
   }
 
@@ -77,14 +73,7 @@ fn Sweep.is_one_layer(edit self, outline: Outline, section: Section) -> Bool {
   }
 
   @walls.clear()
-  for i, edge in edges {
-    invariant @walls.size == i
-    invariant every j, wall in @walls {
-      wall.edge == section.first + j and wall.is_in(outline.edges)
-    }
-
-    @walls.push(wall_of(section.first + i, edge))
-  }
+  for i, edge in edges { @walls.push(wall_of(section.first + i, edge)) }
 
   spec made = @walls
   @walls.sort_by(wall => sweep_order(wall.south))
@@ -99,16 +88,12 @@ fn Sweep.any_cross(edit self, outline: Outline) -> Bool {
 
   @active.clear()
   for at, wall in @walls {
-    invariant no_walls_cross(@walls[..at])
     invariant every other in @active { other.is_in(outline.edges) }
     invariant every i in 0..at {
       @active.has(@walls[i]) or comes_before(@walls[i].north, @walls[at - 1].south)
     }
 
     @active.retain(other => sweep_order(other.north) >= sweep_order(wall.south))
-    prove every i in 0..at {
-      @active.has(@walls[i]) or comes_before(@walls[i].north, wall.south)
-    }
 
     if crosses_any(outline, wall, @active) { return true }
     prove every i in 0..at { not walls_cross(wall, @walls[i]) } by {
@@ -125,9 +110,7 @@ fn crosses_any(outline: Outline, wall: Wall, others: [Wall]) -> Bool {
   proved require wall.is_in(outline.edges), every other in others { other.is_in(outline.edges) }
   claim result or every other in others { not walls_cross(wall, other) }
 
-  for at, other in others {
-    invariant every each in others[..at] { not walls_cross(wall, each) }
-
+  for other in others {
     proof walls_cross_as_edges(outline.edges, wall, other)
     if wall.is_west_of(other) or other.is_west_of(wall) {
       prove not walls_cross(wall, other) by {

@@ -44,8 +44,6 @@ pub proof fn equal_fractions_round_alike(a: Int, b: Int, c: Int, d: Int) {
 
   order_is_kept(rounded_up(a, b), a * 500_000, b, c * 500_000, d)
   order_is_kept(rounded_up(c, d), c * 500_000, d, a * 500_000, b)
-  prove (rounded_up(c, d) - 1) * d < rounded_up(a, b) * d
-  prove (rounded_up(a, b) - 1) * b < rounded_up(c, d) * b
 }
 
 proof fn order_is_kept(whole: Int, a: Int, b: Int, c: Int, d: Int) {
@@ -104,7 +102,6 @@ fn exact_total(fractions: [Fraction]) -> i128 {
 
   var wholes: i128 = 0, top = Integer.from_int(0), bottom = Integer.from_int(1)
   for at, fraction in fractions {
-    invariant bottom.value() > 0
     invariant (wholes * bottom.value() + top.value()) * bottom_of(fractions[..at])
       == top_of(fractions[..at]) * bottom.value()
 

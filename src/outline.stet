@@ -87,9 +87,6 @@ pub fn Outline.add_ring(edit self, corners: [Point], kind: RingKind) {
   }
 
   prove @edges == old @edges + @edges[first_edge..]
-  prove every ring in @rings {
-    @edges[ring.first..ring.end] == (old @edges)[ring.first..ring.end]
-  }
 
   proof rings_join(old @edges, @edges[first_edge..])
   @twice_area += twice_area
@@ -166,16 +163,10 @@ pub proof fn closed_rings_balance(edges: [Edge], level: fn(Point) -> Int) {
     starts.count_of(point) == edges.count(edge => edge.start == point)
   }
 
-  prove every point: Point {
-    ends.count_of(point) == edges.count(edge => edge.end == point)
-  }
-
   prove is_permutation(starts, ends)
   permutation_sum(starts, ends, level)
   prove starts.sum(level) == edges.sum(edge => level(edge.start))
   prove ends.sum(level) == edges.sum(edge => level(edge.end))
-  prove edges.sum(edge => level(edge.start) - level(edge.end))
-    == edges.sum(edge => level(edge.start)) - edges.sum(edge => level(edge.end))
 }
 
 proof fn rings_join(a: [Edge], b: [Edge]) {

@@ -115,7 +115,6 @@ pub proof fn none_is_outside(edges: [Edge], plan: Grid, block: Block, cell: Cell
   claim roof_in(edges, plan, cell) == 0
 
   spec parts = common_parts(edges)
-  ends_are_inside(edges, plan, block)
   parts_are_common(edges)
   prove every edge in edges {
     east_of(edge, plan, cell.block()) * (parts / own_parts(edge))
@@ -125,7 +124,6 @@ pub proof fn none_is_outside(edges: [Edge], plan: Grid, block: Block, cell: Cell
   }
 
   outline.closed_rings_balance(edges, point => band(plan, block, cell, parts, point))
-  prove exact_roof(edges, plan, cell.block(), parts) == 0
 }
 
 // However small a roof is, if it has any area then some cell has some of it.
@@ -136,13 +134,8 @@ pub proof fn some_cell_has_roof(edges: [Edge], plan: Grid) {
   spec far = 2 * grid.max_coordinate
   spec world = Block { west: -far, south: -far, east: far, north: far }
   spec parts = common_parts(edges)
-  prove world.surrounds(plan, edges)
   cells_add_up(edges, plan, world)
   if every cell: Cell { roof_in(edges, plan, cell) <= 0 } {
-    prove every cell: Cell { exact_roof(edges, plan, cell.block(), parts) <= 0 } by {
-      prove roof_in(edges, plan, cell) <= 0
-    }
-
     nothing_adds_up(world, cell => exact_roof(edges, plan, cell.block(), parts))
   }
 }

@@ -74,6 +74,7 @@ pub fn Rasterizer.rasterize(edit self, outline: Outline) {
   spec parts = overlap.common_parts(outline.edges)
   proof overlap.parts_are_common(outline.edges)
   for at, edge in outline.edges {
+    // Each cell has been given what lies east of the edges so far.
     invariant are_from(@fragments, outline.edges[..at], @grid, parts)
 
     @walk(edge, proof_only(Parts { count: parts }))
@@ -121,10 +122,7 @@ fn Rasterizer.walk(edit self, edge: Edge, parts: ProofOnly<Parts>) {
   claim trip.is_done(@fragments)
 
   sign = (edge.start.y - edge.end.y).sign()
-  if sign == 0 {
-    proof level_edge_owes_nothing(trip)
-    return
-  }
+  if sign == 0 { return }
 
   (west, east) = if edge.start.x <= edge.end.x {
     (edge.start, edge.end)
@@ -202,7 +200,6 @@ fn Rasterizer.add_up_rows(edit self, parts: ProofOnly<Parts>) {
   claim @runs.size <= 2 * @fragments.size and @terms.size <= @fragments.size + 1
 
   proof adding_starts(sheet)
-  prove sheet.parts > 0 and are_whole(@fragments, sheet.parts)
   size = @grid.cell_size
   var next = 0, cover = 0
   while next < @fragments.size {
@@ -222,14 +219,12 @@ fn Rasterizer.add_up_rows(edit self, parts: ProofOnly<Parts>) {
         and fragment.column == column {
       invariant sheet.has_terms(first, next, @terms) and @terms.size == next - first + 1
       invariant cover == cover_of(@fragments[..next])
-      invariant every i in first..next { @fragments[i].cell() == Cell { column, row } }
 
       @terms.push(fragment.area)
       cover += fragment.cover
       next += 1
     }
 
-    prove sheet.is_one_cell(first, next)
     proof terms_make_roof(sheet, first, next, @terms)
     @add_run(Run { row, column, length: 1, area: fractions.total_area(@terms) })
 

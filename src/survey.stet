@@ -112,10 +112,8 @@ fn add_roof(edit cells: Tally, runs: [Run], residents: Residents) {
     is_placed((old cells).at(cell), cells.at(cell), runs, cell, residents, area_of(runs))
   }
 
-  prove runs.any(run => run.length > 0 and run.area > 0)
   people = shares.share_out(residents, runs)
   for i, run in runs {
-    invariant cells.residents() == (old cells).residents() + people[..i].sum()
     invariant every cell: Cell {
       is_placed((old cells).at(cell), cells.at(cell), runs[..i], cell, residents, area_of(runs))
     }

@@ -31,17 +31,6 @@ proof fn walls_cross_as_edges(edges: [Edge], a: Wall, b: Wall) {
   require a.is_in(edges), b.is_in(edges)
   claim walls_cross(a, b) == crosses(edges[a.edge], edges[b.edge])
   claim walls_cross(a, b) == walls_cross(b, a) and not walls_cross(a, a)
-
-  orientation_flips(a.south, a.north, b.south)
-  orientation_flips(a.south, a.north, b.north)
-  orientation_flips(b.south, b.north, a.south)
-  orientation_flips(b.south, b.north, a.north)
-}
-
-proof fn orientation_flips(a: Point, b: Point, c: Point) {
-  claim orientation(b, a, c) == -orientation(a, b, c)
-    and orientation(a, c, b) == -orientation(a, b, c)
-    and orientation(a, b, a) == 0
 }
 
 // Walls that cross have a point in common, so neither is wholly west of the other, or before it.
@@ -51,13 +40,11 @@ proof fn crossing_walls_meet(a: Wall, b: Wall) {
 
   spec (p, q) = (orientation(b.south, b.north, a.north), -orientation(b.south, b.north, a.south))
   spec (r, s) = (-orientation(a.south, a.north, b.north), orientation(a.south, a.north, b.south))
-  prove p + q == r + s
-  prove p * a.south.x + q * a.north.x == r * b.south.x + s * b.north.x
-  prove p * a.south.y + q * a.north.y == r * b.south.y + s * b.north.y
+
+  // That point is a weighted mean of either wall's ends.
+  prove p + q == r + s and p * a.south.x + q * a.north.x == r * b.south.x + s * b.north.x
   means_meet(p, q, r, s, a.south.x, a.north.x, b.south.x, b.north.x)
   means_meet(r, s, p, q, b.south.x, b.north.x, a.south.x, a.north.x)
-  means_meet(r, s, p, q, b.south.y, b.north.y, a.south.y, a.north.y)
-  if a.south.y == a.north.y and b.south.y == b.north.y and a.south.y == b.south.y { prove p == 0 }
 }
 
 // If two weighted means are equal, then their ranges overlap, or are the same single number.
@@ -65,9 +52,6 @@ proof fn means_meet(p: Int, q: Int, r: Int, s: Int, a: Int, b: Int, c: Int, d: I
   require (p > 0 and q > 0 and r > 0 and s > 0) or (p < 0 and q < 0 and r < 0 and s < 0)
   require p + q == r + s, p * a + q * b == r * c + s * d
   claim max(a, b) > min(c, d) or (a == b and b == c and c == d)
-
-  spec m = max(a, b)
-  prove p * (m - a) + q * (m - b) + r * (c - m) + s * (d - m) == 0
 }
 
 proof fn convex_sides_are_apart(ring: [Edge]) {
@@ -80,18 +64,6 @@ proof fn convex_sides_are_apart(ring: [Edge]) {
 
   spec (a, b, c, d) = (ring[0].start, ring[1].start, ring[2].start, ring[3].start)
   prove ring[0].end == b and ring[1].end == c and ring[2].end == d and ring[3].end == a
-  all_turn_one_way(a, b, c, d)
-  all_turn_one_way(b, c, d, a)
-  all_turn_one_way(c, d, a, b)
-  all_turn_one_way(d, a, b, c)
-}
-
-proof fn all_turn_one_way(a: Point, b: Point, c: Point, d: Point) {
-  claim orientation(a, b, c) + orientation(c, d, a) == orientation(b, c, d) + orientation(d, a, b)
-  claim orientation(a, b, d) == orientation(d, a, b)
-    and orientation(a, c, b) == -orientation(a, b, c)
-    and orientation(a, c, d) == orientation(c, d, a)
-  claim orientation(a, b, a) == 0 and orientation(a, b, b) == 0
 }
 
 proof fn edges_are_apart(edges: [Edge], section: Section, made: [Wall], walls: [Wall]) {
@@ -105,6 +77,5 @@ proof fn edges_are_apart(edges: [Edge], section: Section, made: [Wall], walls: [
     every j in 0..ring.size { not crosses(ring[i], ring[j]) }
   } by {
     walls_cross_as_edges(edges, made[i], made[j])
-    prove walls.has(made[i]) and walls.has(made[j])
   }
 }

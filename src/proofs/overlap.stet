@@ -7,28 +7,6 @@ pub proof fn parts_are_common(edges: [Edge]) {
   if edges.last() is some(last) {
     spec others = edges[..edges.size - 1]
     parts_are_common(others)
-    prove every edge in others { common_parts(edges) % own_parts(edge) == 0 } by {
-      multiple_divides(own_parts(edge), common_parts(others), own_parts(last))
-    }
-
-    multiple_divides(own_parts(last), own_parts(last), common_parts(others))
-  }
-}
-
-pub proof fn multiple_divides(divisor: Int, number: Int, factor: Int) {
-  require divisor > 0, number > 0, factor > 0, number % divisor == 0
-  claim number * factor % divisor == 0 and number * factor / divisor == number / divisor * factor
-
-  prove number * factor == number / divisor * factor * divisor
-}
-
-proof fn ends_are_inside(edges: [Edge], plan: Grid, block: Block) {
-  require is_closed(edges), block.surrounds(plan, edges)
-  claim every edge in edges { block.holds(plan, edge.end) }
-
-  prove every edge in edges { block.holds(plan, edge.end) } by {
-    prove edges.count(other => other.end == edge.end) > 0
-    prove edges.count(other => other.start == edge.end) > 0
   }
 }
 
@@ -39,7 +17,6 @@ pub proof fn all_is_inside(edges: [Edge], plan: Grid, block: Block) {
 
   spec parts = common_parts(edges)
   spec east = x_of(plan, block.east)
-  ends_are_inside(edges, plan, block)
   parts_are_common(edges)
   prove every edge in edges {
     east_of(edge, plan, block) * (parts / own_parts(edge))
@@ -50,12 +27,6 @@ pub proof fn all_is_inside(edges: [Edge], plan: Grid, block: Block) {
   }
 
   outline.closed_rings_balance(edges, point => strip(east, parts, point))
-  sum_scaled(
-    edges,
-    parts,
-    edge => outline.trapezoid(edge.start, edge.end),
-    edge => parts * outline.trapezoid(edge.start, edge.end),
-  )
   prove exact_roof(edges, plan, block, parts)
     == edges.sum(edge => parts * outline.trapezoid(edge.start, edge.end))
       + edges.sum(edge => strip(east, parts, edge.start) - strip(east, parts, edge.end))
@@ -75,22 +46,16 @@ proof fn edge_inside(edge: Edge, plan: Grid, block: Block, parts: Int) {
       + (strip(east, parts, edge.start) - strip(east, parts, edge.end))
 
   spec height = height_of(edge)
-  prove climb(edge, y_of(plan, block.south)) == if is_rising(edge) { 0 } else { height }
-  prove climb(edge, y_of(plan, block.north)) == if is_rising(edge) { height } else { 0 }
   as_shadows(edge, plan, block, 0, height)
-  reach_is_full(edge, east, 0, height)
   full_shadow(reach_to(edge, east, 0), height, width_of(edge))
   prove reach_to(edge, x_of(plan, block.west), 0) <= 0
   spec across = 2 * east - edge.start.x - edge.end.x
   spec area = (edge.start.y - edge.end.y) * across
-  prove 2 * reach_to(edge, east, 0) - height * width_of(edge) == height * across
   prove shadow(reach_to(edge, east, 0), height, width_of(edge))
       == own_parts(edge) * (height * across) by {
     if height > 0 { prove own_parts(edge) == max(width_of(edge), 1) * height }
   }
 
-  prove area == signed(edge, height * across)
-  prove east_of(edge, plan, block) == own_parts(edge) * area
   in_common_parts(east_of(edge, plan, block), area, own_parts(edge), parts)
 }
 
@@ -134,18 +99,11 @@ pub proof fn as_shadows(edge: Edge, plan: Grid, block: Block, climbed: Int, rise
 
   wedges_differ(edge, x_of(plan, block.west), climbed, rise)
   wedges_differ(edge, x_of(plan, block.east), climbed, rise)
-  prove if is_rising(edge) { south <= north } else { north <= south }
 }
 
 proof fn wedges_differ(edge: Edge, x: Int, climbed: Int, rise: Int) {
   claim wedge(edge, x, climbed) - wedge(edge, x, climbed + rise)
     == shadow(reach_to(edge, x, climbed), rise, width_of(edge))
-
-  prove reach_to(edge, x, climbed + rise) == reach_to(edge, x, climbed) - rise * width_of(edge)
-
-  if width_of(edge) == 0 {
-    prove reach_to(edge, x, climbed + rise) == reach_to(edge, x, climbed)
-  }
 }
 
 pub proof fn full_shadow(reach: Int, rise: Int, width: Int) {
@@ -161,18 +119,11 @@ pub proof fn shadow_grows(edge: Edge, reach: Int, rise: Int, size: Int) {
     == own_parts(edge) * (2 * size * rise)
 
   full_shadow(reach, rise, width_of(edge))
-  full_shadow(reach + size * height_of(edge), rise, width_of(edge))
-  if rise > 0 {
-    prove own_parts(edge) == max(width_of(edge), 1) * height_of(edge)
-  }
 }
 
 proof fn reach_is_full(edge: Edge, x: Int, climbed: Int, rise: Int) {
   require x >= max(edge.start.x, edge.end.x), climbed + rise <= height_of(edge)
   claim reach_to(edge, x, climbed) >= rise * width_of(edge)
-
-  prove (x - west_end(edge).x) * height_of(edge) >= width_of(edge) * height_of(edge)
-  prove width_of(edge) * height_of(edge) >= (climbed + rise) * width_of(edge)
 }
 
 // East of the whole roof, an edge counts a rectangle that's as high as its part of the row.
@@ -198,7 +149,6 @@ proof fn edge_beside(edge: Edge, plan: Grid, block: Block, cell: Cell, parts: In
   spec rise = max(climb(edge, south), climb(edge, north)) - climbed
   as_shadows(edge, plan, cell.block(), climbed, rise)
   if cell.column >= block.east {
-    prove west >= x_of(plan, block.east)
     reach_is_full(edge, west, climbed, rise)
     shadow_grows(edge, reach_to(edge, west, climbed), rise, plan.cell_size)
     prove reach_to(edge, east, climbed)
@@ -206,20 +156,11 @@ proof fn edge_beside(edge: Edge, plan: Grid, block: Block, cell: Cell, parts: In
     spec fall = min(max(edge.start.y, south), north) - min(max(edge.end.y, south), north)
     prove fall == signed(edge, rise)
     prove east_of(edge, plan, cell.block()) == own_parts(edge) * (2 * plan.cell_size * fall)
-    in_common_parts(
-      east_of(edge, plan, cell.block()),
-      2 * plan.cell_size * fall,
-      own_parts(edge),
-      parts,
-    )
   } else if cell.column < block.west {
     prove east <= x_of(plan, block.west)
     prove reach_to(edge, west, climbed) <= 0 and reach_to(edge, east, climbed) <= 0
-    prove east_of(edge, plan, cell.block()) == 0
   } else {
     prove north <= y_of(plan, block.south) or south >= y_of(plan, block.north)
-    prove rise == 0
-    prove east_of(edge, plan, cell.block()) == 0
   }
 }
 
@@ -230,14 +171,6 @@ proof fn blocks_join(edges: [Edge], plan: Grid, a: Block, b: Block, parts: Int) 
   spec both = Block { west: a.west, south: a.south, east: b.east, north: b.north }
   claim exact_roof(edges, plan, both, parts)
     == exact_roof(edges, plan, a, parts) + exact_roof(edges, plan, b, parts)
-
-  prove every edge in edges {
-    east_of(edge, plan, both) * (parts / own_parts(edge))
-      == east_of(edge, plan, a) * (parts / own_parts(edge))
-        + east_of(edge, plan, b) * (parts / own_parts(edge))
-  } by {
-    prove east_of(edge, plan, both) == east_of(edge, plan, a) + east_of(edge, plan, b)
-  }
 }
 
 proof fn row_adds_up(edges: [Edge], plan: Grid, row: Int, west: Int, east: Int, parts: Int) {
@@ -248,9 +181,7 @@ proof fn row_adds_up(edges: [Edge], plan: Grid, row: Int, west: Int, east: Int, 
     == exact_roof(edges, plan, Block { west, south: row, east, north: row + 1 }, parts)
 
   spec block = Block { west, south: row, east, north: row + 1 }
-  if west == east {
-    blocks_join(edges, plan, block, block, parts)
-  } else {
+  if west < east {
     row_adds_up(edges, plan, row, west, east - 1, parts)
     blocks_join(
       edges,
@@ -268,9 +199,7 @@ proof fn rows_add_up(edges: [Edge], plan: Grid, block: Block, parts: Int) {
   claim block.sum(cell => exact_roof(edges, plan, cell.block(), parts))
     == exact_roof(edges, plan, block, parts)
 
-  if block.south == block.north {
-    blocks_join(edges, plan, block, block, parts)
-  } else {
+  if block.south < block.north {
     spec row = block.north - 1
     rows_add_up(edges, plan, Block { ..block, north: row }, parts)
     row_adds_up(edges, plan, row, block.west, block.east, parts)

@@ -101,26 +101,13 @@ proof fn no_cover_between_rows(sheet: Sheet, next: Int, cell: Cell) {
 
   claim cover_of(all[..next]) == 0
 
-  prove are_in_order(all) and cover_south_of(all, cell) == 0
-  prove every fragment in all[..next] { fragment.row < cell.row }
-  prove every fragment in all[next..] { fragment.row >= cell.row }
   prove cover_south_of(all[next..], cell) == 0
-  prove cover_south_of(all[..next], cell) == cover_of(all[..next])
-  prove all == all[..next] + all[next..]
-}
-
-proof fn whole_area(cover: Int, size: Int, parts: Int) {
-  require parts > 0
-  claim fractions.rounded_up(cover * (2 * size * parts), parts) == cover * size * area_per_square_mm
-
-  fractions.equal_fractions_round_alike(cover * (2 * size * parts), parts, 2 * cover * size, 1)
 }
 
 proof fn adding_starts(sheet: Sheet) {
   require sheet.is_ready()
   claim sheet.is_added_up_to(0, [])
 
-  whole_area(0, sheet.size, sheet.parts)
   prove every cell: Cell {
     if sheet.is_behind(0, cell) { sheet.roof_in(cell) == 0 }
   } by {
@@ -136,9 +123,6 @@ proof fn sum_in_parts(terms: [Fraction], parts: Int) {
   if terms.last() is some(last) {
     spec others = terms[..terms.size - 1]
     sum_in_parts(others, parts)
-    prove in_parts(last, parts) * last.denominator == last.numerator * parts
-    prove terms.sum(term => in_parts(term, parts))
-      == others.sum(term => in_parts(term, parts)) + in_parts(last, parts)
   }
 }
 
@@ -195,8 +179,6 @@ proof fn adding_goes_on(sheet: Sheet, first: Int, next: Int, before: [Run], afte
   prove every cell: Cell {
     lists(after, cell, if sheet.is_behind(next, cell) { sheet.roof_in(cell) } else { 0 })
   } by {
-    prove lists(before, cell, if sheet.is_behind(first, cell) { sheet.roof_in(cell) } else { 0 })
-    prove grows_by(before, after, cell, sheet.step_gives(next, cell))
     step_is_right(sheet, first, next, cell)
   }
 }
@@ -208,17 +190,11 @@ proof fn step_is_right(sheet: Sheet, first: Int, next: Int, cell: Cell) {
   claim sheet.step_gives(next, cell) == if is_new { sheet.roof_in(cell) } else { 0 }
 
   spec last = sheet.fragments[next - 1]
-  spec cover = cover_of(sheet.fragments[..next])
-  prove last.cell() == sheet.fragments[first].cell()
   if next == sheet.fragments.size or sheet.fragments[next].row > last.row {
     no_cover_between_rows(sheet, next, Cell { column: 0, row: last.row + 1 })
   }
 
-  if is_new and cell != last.cell() {
-    given_at(sheet, next, next, cell)
-    whole_area(cover, sheet.size, sheet.parts)
-    prove sheet.roof_in(cell) == cover * sheet.size * area_per_square_mm
-  }
+  if is_new and cell != last.cell() { given_at(sheet, next, next, cell) }
 }
 
 // The fragments of these edges, in any order.
@@ -260,15 +236,7 @@ proof fn one_cell_has_all(edges: [Edge], plan: Grid, home: Cell) {
       == if cell == home { outline.enclosed(edges) * 500_000 } else { 0 }
   }
 
-  spec parts = overlap.common_parts(edges)
   overlap.all_is_inside(edges, plan, home.block())
-  fractions.equal_fractions_round_alike(
-    outline.enclosed(edges) * parts,
-    parts,
-    outline.enclosed(edges),
-    1,
-  )
-  prove overlap.roof_in(edges, plan, home) == outline.enclosed(edges) * 500_000
   prove every cell: Cell {
     if cell != home { overlap.roof_in(edges, plan, cell) == 0 }
   } by {

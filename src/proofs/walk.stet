@@ -114,15 +114,6 @@ proof fn lines_are_in_order(plan: Grid, a: Int, b: Int) {
   claim x_of(plan, a + 1) == x_of(plan, a) + plan.cell_size
 }
 
-// An edge owes nothing to a row that it doesn't climb in.
-proof fn nothing_in_row(edge: Edge, plan: Grid, cell: Cell, parts: Int) {
-  require climb(edge, y_of(plan, cell.row)) == climb(edge, y_of(plan, cell.row) + plan.cell_size)
-  claim portion(edge, plan, cell, parts) == 0
-
-  lines_are_in_order(plan, cell.row, cell.row)
-  overlap.as_shadows(edge, plan, cell.block(), climb(edge, y_of(plan, cell.row)), 0)
-}
-
 // What a cell in the walk's row is owed, if its east side is `reach` away.
 proof fn owed_in_row(walk: Walk, cell: Cell, reach: Int) {
   spec edge = walk.trip.edge
@@ -137,11 +128,7 @@ proof fn owed_in_row(walk: Walk, cell: Cell, reach: Int) {
       - shadow(reach - plan.cell_size * height_of(edge), walk.rise, width_of(edge)),
   )
 
-  lines_are_in_order(plan, cell.row, cell.row)
   overlap.as_shadows(edge, plan, cell.block(), walk.climbed(), walk.rise)
-  prove reach_to(edge, x_of(plan, cell.column + 1), walk.climbed()) == reach
-  prove reach_to(edge, x_of(plan, cell.column), walk.climbed())
-    == reach - plan.cell_size * height_of(edge)
 }
 
 proof fn nothing_to_the_west(walk: Walk, cell: Cell) {
@@ -149,10 +136,7 @@ proof fn nothing_to_the_west(walk: Walk, cell: Cell) {
   claim portion(walk.trip.edge, walk.trip.plan, cell, walk.trip.parts) == 0
 
   spec stride = walk.trip.plan.cell_size * height_of(walk.trip.edge)
-  prove stride > 0
-  prove (cell.column - walk.column) * stride <= -stride
   owed_in_row(walk, cell, walk.reach + (cell.column - walk.column) * stride)
-  prove overlap.east_of(walk.trip.edge, walk.trip.plan, cell.block()) == 0
 }
 
 proof fn rectangle_to_the_east(walk: Walk, cell: Cell) {
@@ -169,18 +153,8 @@ proof fn rectangle_to_the_east(walk: Walk, cell: Cell) {
 
   spec stride = size * height_of(edge)
   spec reach = walk.reach + (cell.column - walk.column) * stride
-  prove stride > 0
-  prove (cell.column - walk.column) * stride >= stride
   owed_in_row(walk, cell, reach)
   overlap.shadow_grows(edge, reach - stride, walk.rise, size)
-  spec area = overlap.east_of(edge, walk.trip.plan, cell.block())
-  prove area == signed(edge, own_parts(edge) * (2 * size * walk.rise))
-  overlap.in_common_parts(
-    area,
-    2 * size * signed(edge, walk.rise),
-    own_parts(edge),
-    walk.trip.parts,
-  )
 }
 
 // The fraction is what the edge owes the walk's cell.
@@ -203,9 +177,7 @@ proof fn fraction_is_owed(walk: Walk, area: Fraction, factor: Int) {
 
   owed_in_row(walk, walk.cell(), walk.reach)
   spec times = walk.trip.parts / own_parts(edge)
-  prove walk.trip.parts == area.denominator * (factor * times)
   divides_exactly(walk.trip.parts, area.denominator, factor * times)
-  prove overlap.east_of(edge, walk.trip.plan, walk.cell().block()) == area.numerator * factor
 }
 
 proof fn divides_exactly(number: Int, divisor: Int, quotient: Int) {
@@ -215,11 +187,6 @@ proof fn divides_exactly(number: Int, divisor: Int, quotient: Int) {
 
 spec fn triangle_of(reach: Int) -> Int {
   if reach > 0 { reach * reach } else { 0 }
-}
-
-proof fn partial_shadow(reach: Int, rise: Int, width: Int) {
-  require rise >= 0, width >= 0, reach <= rise * width
-  claim shadow(reach, rise, width) == triangle_of(reach)
 }
 
 proof fn walk_starts(walk: Walk) {
@@ -234,15 +201,10 @@ proof fn walk_starts(walk: Walk) {
 
   prove walk.west_reach()
     == (x_of(trip.plan, walk.column) - west_end(trip.edge).x) * height_of(trip.edge)
-  prove walk.west_reach() <= 0
   prove every cell: Cell { walk.has_paid(trip.before, cell) } by {
     lines_are_in_order(trip.plan, cell.row, walk.row)
     if walk.has_passed(cell) {
-      if cell.row == walk.row {
-        nothing_to_the_west(walk, cell)
-      } else {
-        nothing_in_row(trip.edge, trip.plan, cell, trip.parts)
-      }
+      if cell.row == walk.row { nothing_to_the_west(walk, cell) }
     }
   }
 }
@@ -266,13 +228,9 @@ proof fn walk_goes_east(walk: Walk, fragments: [Fragment], added: Fragment) {
 
   prove walk.is_on_edge()
   prove next.is_on_edge()
-  prove width_of(edge) > 0
-  partial_shadow(walk.reach, walk.rise, width_of(edge))
-  partial_shadow(walk.west_reach(), walk.rise, width_of(edge))
   fraction_is_owed(walk, added.area, 1)
   prove every cell: Cell { next.has_paid(fragments + [added], cell) } by {
     prove walk.has_paid(fragments, cell)
-    one_more(fragments, added, cell, walk.trip.plan.cell_size, walk.trip.parts)
   }
 }
 
@@ -305,14 +263,10 @@ proof fn last_cell_is_owed(
 
   claim walk.is_owed(area)
 
-  prove walk.is_on_edge()
   overlap.full_shadow(walk.reach, walk.rise, width)
-  partial_shadow(walk.west_reach(), walk.rise, width)
-  prove own_parts(edge) == max(width, 1) * height_of(edge)
   if triangle == 0 {
     fraction_is_owed(walk, area, max(width, 1))
   } else {
-    prove width > 0
     fraction_is_owed(walk, area, 1)
   }
 }
@@ -339,7 +293,6 @@ proof fn walk_leaves_row(walk: Walk, fragments: [Fragment], added: Fragment) {
   prove walk.trip.entry(next.row) == walk.trip.entry(walk.row) + walk.trip.plan.cell_size
   prove next.is_on_edge()
   prove every cell: Cell { next.has_paid(fragments + [added], cell) } by {
-    prove walk.has_paid(fragments, cell)
     one_more(fragments, added, cell, walk.trip.plan.cell_size, walk.trip.parts)
     lines_are_in_order(walk.trip.plan, cell.row, walk.row)
     prove next.fall_south_of(cell)
@@ -370,24 +323,12 @@ proof fn walk_ends(walk: Walk, fragments: [Fragment]) {
   prove walk.is_on_edge()
   prove walk.west_reach()
     == (x_of(plan, walk.column) - west_end(edge).x - width_of(edge)) * height_of(edge)
-  prove x_of(plan, walk.column) - west_end(edge).x <= width_of(edge)
-  prove (fragments.size - before.size - 3) * plan.cell_size <= width_of(edge) + height_of(edge)
   prove fragments.size <= before.size + cells_along(edge, plan)
   prove every cell: Cell {
     walk.has_passed(cell) or portion(edge, plan, cell, parts) == 0
   } by {
     lines_are_in_order(plan, cell.row, walk.row)
-    if not walk.has_passed(cell) { nothing_in_row(edge, plan, cell, parts) }
   }
 
   prove every cell: Cell { walk.has_paid(fragments, cell) }
-}
-
-proof fn level_edge_owes_nothing(trip: Trip) {
-  require height_of(trip.edge) == 0, are_whole(trip.before, trip.parts)
-  claim trip.is_done(trip.before)
-
-  prove every cell: Cell { portion(trip.edge, trip.plan, cell, trip.parts) == 0 } by {
-    nothing_in_row(trip.edge, trip.plan, cell, trip.parts)
-  }
 }
