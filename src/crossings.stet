@@ -20,13 +20,19 @@ pub spec fn orientation(a: Point, b: Point, c: Point) -> Int {
   a.x * (b.y - c.y) + b.x * (c.y - a.y) + c.x * (a.y - b.y)
 }
 
-// Takes the edges' positions in the outline. A corner belongs to the edge that starts there.
-pub fn edges_cross(outline: Outline, a: Size, b: Size) -> Bool {
-  claim result or not crosses(outline.edges[a], outline.edges[b])
+// From farthest to closest. An edge that only leads into the next one is apart from it.
+pub type Contact = apart | touching | crossing
 
-  cross_between_corners(outline.edges[a], outline.edges[b])
-    or cross_from_corner(outline, a, b)
-    or cross_from_corner(outline, b, a)
+pub fn Contact.closest(self, other: Contact) -> Contact {
+  if Int(self) < Int(other) { other } else { self }
+}
+
+// Takes the edges' positions in the outline. A corner belongs to the edge that starts there.
+pub fn contact(outline: Outline, a: Size, b: Size) -> Contact {
+  claim if crosses(outline.edges[a], outline.edges[b]) { result is :crossing }
+
+  if cross_between_corners(outline.edges[a], outline.edges[b]) { return :crossing }
+  contact_at_corner(outline, a, b).closest(contact_at_corner(outline, b, a))
 }
 
 pub fn cross_between_corners(a: Edge, b: Edge) -> Bool {
@@ -44,12 +50,12 @@ fn straddles(edge: Edge, line: Edge) -> Bool {
   cross(line.start, line.end, edge.start).sign() * cross(line.start, line.end, edge.end).sign() < 0
 }
 
-fn cross_from_corner(outline: Outline, edge: Size, other: Size) -> Bool {
+inline fn contact_at_corner(outline: Outline, edge: Size, other: Size) -> Contact {
   corner = outline.edges[edge].start
   Edge { start, end } = outline.edges[other]
-  (corner == start or is_between(corner, start, end))
-    and (passes_through(outline, corner, edge, other)
-      or passes_through(outline, corner, other, edge))
+  if corner != start and not is_between(corner, start, end) { return :apart }
+  if passes_through(outline, corner, edge, other) { return :crossing }
+  if passes_through(outline, corner, other, edge) { :crossing } else { :touching }
 }
 
 // Whether the trace arrives at the wall from one side, and next leaves it by the other. Both of

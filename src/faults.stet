@@ -1,9 +1,9 @@
 // Finds the outlines that have no meaningful area, such as those that cross themselves.
 //
-// A line is swept northward twice. The first sweep looks for edges that cross. That isn't enough,
-// since a ring may be traced twice or lie in the wrong place, so the second counts the layers of
-// roof along the line.
-import ./crossings { crosses, orientation }
+// A line is swept northward up to twice. The first sweep looks for edges that cross. That isn't
+// enough, since a ring may be traced twice or lie in the wrong place, so the second counts the
+// layers of roof along the line.
+import ./crossings { Contact, crosses, orientation }
 import ./outline { Edge, Outline, Point, Section, cross }
 
 part proofs/faults
@@ -46,11 +46,11 @@ pub fn Sweep.find_fault(edit self, outline: Outline) -> Fault? {
   }
 
   // Each part is checked alone, or another part's roof could make up for a stray courtyard.
-  if outline.rings.size > outline.parts.size {
-    for part in outline.parts {
-      // One layer that's all negative is a courtyard with no roof around it.
-      if part.twice_area < 0 or not @is_one_layer(outline, part) { return :rings_clash }
-    }
+  for part in outline.parts {
+    if part.ring_count == 1 { continue }
+
+    // One layer that's all negative is a courtyard with no roof around it.
+    if part.twice_area < 0 or not @is_one_layer(outline, part) { return :rings_clash }
   }
 
   if outline.parts.size > 1 and not @is_one_layer(outline, outline.whole()) { return :rings_clash }
@@ -77,15 +77,19 @@ fn Sweep.is_one_layer(edit self, outline: Outline, section: Section) -> Bool {
 
   spec made = @walls
   @walls.sort_by(wall => sweep_order(wall.south))
-  if @any_cross(outline) { return false }
+  contact = @closest_contact(outline)
+  if contact is :crossing { return false }
   proof edges_are_apart(outline.edges, section, made, @walls)
-  @layers_agree()
+
+  // A single ring that never meets itself goes around its inside once.
+  (contact is :apart and section.ring_count == 1) or @layers_agree()
 }
 
-fn Sweep.any_cross(edit self, outline: Outline) -> Bool {
+fn Sweep.closest_contact(edit self, outline: Outline) -> Contact {
   proved require walls_are_sorted(@walls), every wall in @walls { wall.is_in(outline.edges) }
-  claim result or no_walls_cross(@walls)
+  claim result is :crossing or no_walls_cross(@walls)
 
+  var closest = Contact.apart
   @active.clear()
   for at, wall in @walls {
     invariant every other in @active { other.is_in(outline.edges) }
@@ -94,8 +98,8 @@ fn Sweep.any_cross(edit self, outline: Outline) -> Bool {
     }
 
     @active.retain(other => sweep_order(other.north) >= sweep_order(wall.south))
-
-    if crosses_any(outline, wall, @active) { return true }
+    closest = closest.closest(contact_with(outline, wall, @active))
+    if closest is :crossing { return closest }
     prove every i in 0..at { not walls_cross(wall, @walls[i]) } by {
       if walls_cross(wall, @walls[i]) { crossing_walls_meet(wall, @walls[i]) }
     }
@@ -103,13 +107,14 @@ fn Sweep.any_cross(edit self, outline: Outline) -> Bool {
     @active.push(wall)
   }
 
-  false
+  closest
 }
 
-fn crosses_any(outline: Outline, wall: Wall, others: [Wall]) -> Bool {
+fn contact_with(outline: Outline, wall: Wall, others: [Wall]) -> Contact {
   proved require wall.is_in(outline.edges), every other in others { other.is_in(outline.edges) }
-  claim result or every other in others { not walls_cross(wall, other) }
+  claim result is :crossing or every other in others { not walls_cross(wall, other) }
 
+  var closest = Contact.apart
   for other in others {
     proof walls_cross_as_edges(outline.edges, wall, other)
     if wall.is_west_of(other) or other.is_west_of(wall) {
@@ -120,10 +125,11 @@ fn crosses_any(outline: Outline, wall: Wall, others: [Wall]) -> Bool {
       continue
     }
 
-    if crossings.edges_cross(outline, wall.edge, other.edge) { return true }
+    closest = closest.closest(crossings.contact(outline, wall.edge, other.edge))
+    if closest is :crossing { return closest }
   }
 
-  false
+  closest
 }
 
 // No walls may cross, so that the active ones stay in order from west to east.

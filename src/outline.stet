@@ -10,7 +10,7 @@ pub data Edge { start: Point, end: Point }
 pub type RingKind = roof | courtyard
 
 // The edges from `first` up to `end`, which are one or more whole rings.
-pub data Section { first: Size, end: Size, twice_area: i128 }
+pub data Section { first: Size, end: Size, ring_count: Size, twice_area: i128 }
 
 pub type Outline {
   pub readonly edges: List<Edge> = [],
@@ -90,13 +90,15 @@ pub fn Outline.add_ring(edit self, corners: [Point], kind: RingKind) {
 
   proof rings_join(old @edges, @edges[first_edge..])
   @twice_area += twice_area
-  ring = Section { first: first_edge, end: @edges.size, twice_area }
+  ring = Section { first: first_edge, end: @edges.size, ring_count: 1, twice_area }
   @rings.push(ring)
   match kind {
     :roof => @parts.push(ring)
     :courtyard => {
       edit roof = @parts[@parts.size - 1]
-      roof = Section { ..roof, end: ring.end, twice_area: roof.twice_area + twice_area }
+      roof.end = ring.end
+      roof.ring_count += 1
+      roof.twice_area += twice_area
     }
   }
 }
@@ -175,7 +177,7 @@ proof fn rings_join(a: [Edge], b: [Edge]) {
 }
 
 pub fn Outline.whole(self) -> Section {
-  Section { first: 0, end: @edges.size, twice_area: @twice_area }
+  Section { first: 0, end: @edges.size, ring_count: @rings.size, twice_area: @twice_area }
 }
 
 // The edge that starts where this one ends.
