@@ -1,4 +1,3 @@
-import arrays
 import random
 import ./wkt
 
@@ -125,7 +124,7 @@ fn corner(ring: [Point], i: Int) -> Point { ring[i.floor_mod(ring.size)] }
 // Whether the point is left of the ring's corner, going by angles.
 fn is_left(ring: [Point], i: Int, point: Point) -> Bool {
   at = corner(ring, i)
-  angles = arrays.map([corner(ring, i + 1), point, corner(ring, i - 1)], to => {
+  angles = [corner(ring, i + 1), point, corner(ring, i - 1)].map(to => {
     F64(to.y - at.y).atan2(F64(to.x - at.x))
   })
 
