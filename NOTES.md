@@ -16,7 +16,7 @@
 
 ## Other rules that a user would notice
 - An outline is also left out if a courtyard strays outside the roof of its own part, if its courtyards or its parts overlap, or if it has no area. Rings may touch, share a wall, and go either way around, but not cross.
-- A corner that changes no shape never changes whether an outline is counted.
+- A corner that changes no shape, once it's rounded to the millimetre, never changes whether an outline is counted.
 - Two buildings that overlap, or that have the same id, are both counted. So `roof_fraction` can be above 1.
 - `roof_fraction` is rounded up to nine places. The total roof area is exact, and the cells' areas can add up to more by under a square micrometre for each building in each cell.
 - People who are left over among cells that tie are spaced evenly through them, row by row from the south-west. Of two cells that tie for one person, the southern or western one wins.
