@@ -22,6 +22,14 @@ code=0
 test "$code" = 3
 test ! -e maps/second/totals.txt
 
+# The results don't replace a file that's redirected to standard input.
+mkdir traced
+cp homes.csv traced/left-out.csv
+code=0
+"$PROGRAM" - --cell 10 --out traced < traced/left-out.csv > printed 2> errors || code=$?
+cmp homes.csv traced/left-out.csv
+test "$code" = 2
+
 # The input is handled as it arrives, and isn't kept until it ends. This one never does.
 code=0
 { printf 'id,residents,wkt\nhome,5,nonsense\n'; while echo; do sleep 0.1; done; } 2> /dev/null |
