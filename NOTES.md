@@ -25,4 +25,5 @@
 - If the roofs span more than a billion cells, the run writes nothing and asks for `--window`, since that usually means a stray outline. A window is limited only by the PNG format.
 - A small map is drawn with up to 32 pixels to a cell's side. With no roofs, the images show one transparent cell.
 - In left-out.csv, an id that a spreadsheet would run as a formula gets a `'` in front.
-- The results never replace the input file, and two runs into one folder take turns.
+- The results never replace the input file, whether it's named or redirected with `<`. What feeds a pipe can't be known.
+- Two runs into one folder take turns.

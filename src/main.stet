@@ -18,25 +18,34 @@ table Cause    | exit_code: u8 {
 
 data Failure { cause: Cause, message: Text }
 
-fn read_survey(options: Options) -> Survey {
+// Also returns which file the input is, if it's one. Standard input is after `< file`.
+fn open_input(path: Path?) -> (io.Reader, io.Stat?) {
+  if path is some(named) { return (io.reader(named), io.stat(named)) }
+  file = io.open_stdin() else return (io.stdin(), none)
+  source = file.stat()
+  (file.into_reader(), source)
+}
+
+fn read_survey(options: Options) -> (Survey, io.Stat?) {
+  (lines, source) = open_input(options.file.path())
   var survey = Survey(options.grid()), reader = BuildingReader()
-  io.reader_or_stdin(options.file.path()).each_line(line => {
+  lines.each_line(line => {
     reader.add_line(line, (building, outline) => survey.add(building, outline))
   })
 
   reader.finish()
-  survey
+  (survey, source)
 }
 
 fn run(options: Options) {
-  survey = read_survey(options) catch e {
+  (survey, source) = read_survey(options) catch e {
     match e {
       BadInput(bad) => fail Failure { cause: :bad_input, message: "line {bad.line}: {bad.message}" }
       io.Error(error) => fail Failure { cause: :bad_request, message: "{error}" }
     }
   }
 
-  write_results(options, survey) catch io.Error(error) {
+  write_results(options, survey, source) catch io.Error(error) {
     fail Failure { cause: :write_failed, message: "{error}" }
   }
 }
@@ -66,9 +75,9 @@ fn choose_frame(survey: Survey, window: Window?) -> Frame {
   frame
 }
 
-fn write_results(options: Options, survey: Survey) {
+fn write_results(options: Options, survey: Survey, source: io.Stat?) {
   folder = options.out.path()
-  if options.file.path() is some(file) and output.would_replace(folder, file) {
+  if source is some(file) and output.would_replace(folder, file) {
     fail Failure { cause: :bad_request, message: "the results would replace the input" }
   }
 

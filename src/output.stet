@@ -18,8 +18,10 @@ table Product     | file_name: Str {
 
 fn Product.path(self, folder: Path) -> Path { "{folder}/{@file_name}" }
 
-pub fn would_replace(folder: Path, file: Path) -> Bool {
-  Product.all.any(product => io.is_same_file(product.path(folder), file))
+pub fn would_replace(folder: Path, file: io.Stat) -> Bool {
+  Product.all.any(
+    product => io.stat(product.path(folder)) is some(found) and found.is_same_file(file)
+  )
 }
 
 // The totals are removed first and saved last. So if they're there, every file is from the same
