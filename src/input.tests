@@ -20,6 +20,12 @@ test "columns are found by name, in any order and case" {
   expect buildings_in(header).is_empty()
 }
 
+test "only the columns that are read need names of their own" {
+  expect buildings_in("note,id,note,residents,note,wkt\n7,a,8,4,9,{roof}") == [("a", 2, 4, 6)]
+  name = each("id", "residents", "wkt")
+  expect mistake_in("{name},{header}") == "1: two columns are named {name}"
+}
+
 test "an outline may take several lines, or a very long one" {
   expect buildings_in("{header}a,1,\"POLYGON ((0 0,4\n0,4 3,\n0 0))\"") == [("a", 2, 1, 6)]
   expect buildings_in("{header}a,1,\"POLYGON ((0 0,{"4 0,".repeat(300_000)}4 3,0 0))\"")
