@@ -19,7 +19,9 @@ pub type BuildingReader {
 }
 
 pub fn BuildingReader.new() -> BuildingReader {
-  rows = csv.named_line_reader_with(csv.Options { max_row_bytes: system.no_limit })
+  // Other columns may share a name. `column` refuses that for the ones that are read.
+  header_rules = csv.HeaderRules { duplicate_names: :first }
+  rows = csv.named_line_reader_with(csv.Options { header_rules, max_row_bytes: system.no_limit })
   BuildingReader { rows, outline: Outline() }
 }
 
