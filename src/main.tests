@@ -2,6 +2,7 @@
 import server/scenarios {
   CommandResult, check_concurrent, read_file, read_file_bytes, run_command, write_file,
 }
+import tasks
 import ./png_reader
 
 const homes = `
@@ -137,5 +138,20 @@ test "a stray roof needs a window, and is still counted" with scenarios {
       == refusal(2, "the images would be 25001 by 985001 cells. Choose less to show with --window")
     expect run_command("in --cell 10 --out map --window 0,0,20,20").stdout
       .contains("residents counted: 27")
+  })
+}
+
+// Runs the tool with a megabyte of memory.
+fn with_small_tool(scene: fn()) { scenarios.run(main_in_a_megabyte, autostart: false, scene) }
+
+fn main_in_a_megabyte() -> u8 {
+  tasks.isolated(limits: tasks.Limits { memory: 1 << 20 }, () => main()) catch _ { 102 }
+}
+
+test "a roof with stray corners asks for a window before it fills the memory" with scenarios {
+  stray = `typo,4,"POLYGON ((0 0,253005 0,253005 9854005,0 0))"`
+  with_small_tool(() => {
+    outcome = run_command("- --cell 10 --out map", input: "{homes}{stray}")
+    expect outcome.exit_code == 2 and outcome.stderr.contains("--window")
   })
 }
