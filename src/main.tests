@@ -1,4 +1,5 @@
 // These tests run the real main on a simulated machine.
+import random
 import server/scenarios {
   CommandResult, check_concurrent, read_file, read_file_bytes, run_command, write_file,
 }
@@ -153,5 +154,33 @@ test "a roof with stray corners asks for a window before it fills the memory" wi
   with_small_tool(() => {
     outcome = run_command("- --cell 10 --out map", input: "{homes}{stray}")
     expect outcome.exit_code == 2 and outcome.stderr.contains("--window")
+  })
+}
+
+fn far_away(edit rng: random.Rng) -> Int {
+  [-1, 1][rng.below(2)] * (1_000_000 + rng.below(9_000_000))
+}
+
+test "whatever makes a map too wide is refused cheaply, unless it's left out" (seed: u64)
+    with scenarios {
+  set_time_limit(120s)
+  var rng = random.new(seed)
+  cell = ["0.5", "1", "10", "30"][rng.below(4)]
+  (x, y) = (far_away(edit rng), far_away(edit rng))
+  (ring, is_counted) = [
+    ("0 0,4 0,{x} {y},0 0", true),                            // One stray corner.
+    ("0 0,{x} 0,{x} {y},0 0", true),                          // Two.
+    ("{x} {y},{x + 9000} {y},{x} {y + 9000},{x} {y}", true),  // A large roof, far from the rest.
+    ("0 0,{x} {y},{x} 0,0 {y},0 0", false),                   // A bow tie.
+  ][rng.below(4)]
+
+  with_small_tool(() => {
+    outcome = run_command("- --cell {cell} --out map", input: "{homes}a,4,\"POLYGON (({ring}))\"")
+    if is_counted {
+      expect outcome.exit_code == 2 and outcome.stderr.contains("--window")
+      expect read_file("map/cells.csv") is none
+    } else {
+      expect outcome.exit_code == 0 and outcome.stdout.contains("residents left out: 7")
+    }
   })
 }
