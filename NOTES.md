@@ -22,7 +22,7 @@
 - People who are left over among cells that tie are spaced evenly through them, row by row from the south-west. Of two cells that tie for one person, the southern or western one wins.
 - A row that can't be read stops the run before anything is written. That includes a ring that isn't closed, a number with an exponent, and residents that are blank or fractional. `4.0` is 4, and the heights in a `POLYGON Z` are ignored.
 - Coordinates are within 100,000 km of zero, and a building has at most a trillion residents, so that the arithmetic fits in 128 bits.
-- If the roofs span more than a billion cells, the run writes nothing and asks for `--window`, since that usually means a stray outline. A window is limited only by the PNG format.
+- Once the counted outlines span more than a billion cells, the run names the line, writes nothing and asks for `--window`, since that usually means a stray corner. A spike with no width is part of that span. A window is limited only by the PNG format.
 - A small map is drawn with up to 32 pixels to a cell's side. With no roofs, the images show one transparent cell.
 - In left-out.csv, an id that a spreadsheet would run as a formula gets a `'` in front.
 - The results never replace the input file, whether it's named or redirected with `<`. What feeds a pipe can't be known.

@@ -22,6 +22,37 @@ pub fn Grid.west_of(self, column: Int) -> Int { @origin_x + column * @cell_size 
 pub fn Grid.south_of(self, row: Int) -> Int { @origin_y + row * @cell_size }
 pub fn Grid.cell_area(self) -> CellArea { i128(@cell_size) * @cell_size * area_per_square_mm }
 
+// A rectangle of cells, by its first and last columns and rows.
+pub data Frame { west: Int, south: Int, east: Int, north: Int } where west <= east, south <= north
+
+// The cells that a rectangle overlaps. It must have some area.
+pub fn Grid.frame_of(self, west: Int, south: Int, east: Int, north: Int) -> Frame {
+  Frame {
+    west: @column_of(west),
+    south: @row_of(south),
+    east: @column_of(east - 1),
+    north: @row_of(north - 1),
+  }
+}
+
+pub fn Frame.columns(self) -> Int { @east - @west + 1 }
+pub fn Frame.rows(self) -> Int { @north - @south + 1 }
+
+pub fn Frame.has(self, column: Int, row: Int) -> Bool {
+  @west <= column <= @east and @south <= row <= @north
+}
+
+// The smallest frame around this one and the other, if there's one.
+pub fn Frame.join(self, other: Frame?) -> Frame {
+  Frame { west, south, east, north } = other else return self
+  Frame {
+    west: min(@west, west),
+    south: min(@south, south),
+    east: max(@east, east),
+    north: max(@north, north),
+  }
+}
+
 // A roof covers `area` in each of `length` cells of a row, from `column` eastward. The inside of a
 // large roof takes one run for each row, however wide it is.
 pub data Run { row: Int, column: Int, length: Size, area: CellArea }

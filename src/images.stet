@@ -1,38 +1,22 @@
 // Draws the density images, with north at the top.
-import ./grid { Grid }
+import ./grid { Frame, Grid }
 import ./png { Span }
 import ./survey { Survey }
 import ./tables { add_decimal }
 import ./tally { Tally, Totals }
 
-// The first and last columns and rows that an image shows.
-pub data Frame { west: Int, south: Int, east: Int, north: Int } where west <= east, south <= north
-
 // The smallest frame that shows every roof. If there's none, it's the cell at the origin.
-pub fn Frame.around(cells: Tally) -> Frame {
+pub fn frame_around(cells: Tally) -> Frame {
   var frame: Frame? = none
   cells.each_cell((column, row, _) => {
-    so_far = frame else Frame { west: column, south: row, east: column, north: row }
-    frame = Frame {
-      west: min(so_far.west, column),
-      south: min(so_far.south, row),
-      east: max(so_far.east, column),
-      north: max(so_far.north, row),
-    }
+    frame = Frame { west: column, south: row, east: column, north: row }.join(frame)
   })
 
   frame else Frame { west: 0, south: 0, east: 0, north: 0 }
 }
 
-pub fn Frame.columns(self) -> Int { @east - @west + 1 }
-pub fn Frame.rows(self) -> Int { @north - @south + 1 }
-
-fn Frame.shows(self, column: Int, row: Int) -> Bool {
-  @west <= column <= @east and @south <= row <= @north
-}
-
 // The pixels along a cell's side. A small map is enlarged, so that it can be seen without a GIS.
-fn Frame.zoom(self) -> Int { (1024 / max(@columns(), @rows())).clamp(1, 32) }
+fn Picture.zoom(self) -> Int { (1024 / max(@frame.columns(), @frame.rows())).clamp(1, 32) }
 
 const darkest = 255
 
@@ -49,18 +33,18 @@ pub type Picture { frame: Frame, most_residents: Int }
 pub fn Picture.new(frame: Frame, cells: Tally) -> Picture {
   var most_residents = 1
   cells.each_cell((column, row, totals) => {
-    if frame.shows(column, row) { most_residents = max(most_residents, totals.residents) }
+    if frame.has(column, row) { most_residents = max(most_residents, totals.residents) }
   })
 
   Picture { frame, most_residents }
 }
 
 pub fn Picture.write_png<E>(self, layer: Layer, survey: Survey, write: fn([u8]) fails E) {
-  zoom = @frame.zoom()
+  zoom = @zoom()
   var encoder = png.start(@frame.columns() * zoom, @frame.rows() * zoom, palette(layer), write)
   var spans = List<Span>(), current_row = @frame.north
   survey.cells.each_cell((column, row, totals) => {
-    if not @frame.shows(column, row) { return }
+    if not @frame.has(column, row) { return }
     while current_row > row {
       for _ in 0..zoom { encoder.add_row(spans, write) }
       spans.clear()
@@ -103,7 +87,7 @@ fn palette(layer: Layer) -> List<u8> {
 // A world file tells a GIS the size of a pixel, and where the centre of the first one is.
 pub fn Picture.world_file(self, grid: Grid) -> Text {
   picometres_per_mm: i128 = 1_000_000_000
-  pixel = grid.cell_size * picometres_per_mm / @frame.zoom()
+  pixel = grid.cell_size * picometres_per_mm / @zoom()
   x = grid.west_of(@frame.west) * picometres_per_mm + pixel / 2
   y = grid.south_of(@frame.north + 1) * picometres_per_mm - pixel / 2
   var text = ""
@@ -121,7 +105,7 @@ pub fn Picture.legend(self) -> Text {
     roof.png: how much of a cell is roof, from a sliver (pale green) to all of it (dark blue)
     A cell with no roof is transparent. North is at the top.
     The images show columns {@frame.west} to {@frame.east}, and rows {@frame.south} to {@frame.north}.
-    A cell is {@frame.zoom().with_noun("pixel", "pixels")} across.
+    A cell is {@zoom().with_noun("pixel", "pixels")} across.
 
     """
 }

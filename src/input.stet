@@ -26,7 +26,7 @@ pub fn BuildingReader.new() -> BuildingReader {
 }
 
 // Takes the next line, and calls `visit` if it completes a building.
-pub fn BuildingReader.add_line(edit self, text: [u8], visit: fn(Building, Outline)) {
+pub fn BuildingReader.add_line<E>(edit self, text: [u8], visit: fn(Building, Outline) fails E) {
   outcome = @rows.add_line(text)
   if outcome is :invalid(kind) { fail @error("{kind.message()}") }
   if @columns is none and not @rows.names.is_empty() {

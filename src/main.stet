@@ -2,12 +2,13 @@
 import cli
 import io
 import system
-import ./images { Frame, Picture }
+import ./grid { Frame }
+import ./images { Picture }
 import ./input { BadInput, BuildingReader }
 import ./options { Options, Window }
 import ./output
 import ./png
-import ./survey { Survey }
+import ./survey { Survey, TooWide }
 import ./tables
 
 table Cause    | exit_code: u8 {
@@ -26,9 +27,13 @@ fn open_input(path: Path?) -> (io.Reader, io.Stat?) {
   (file.into_reader(), source)
 }
 
+// One stray outline, far from the rest, would otherwise make images that no viewer can open.
+const max_cells_without_window: png.Side = 1_000_000_000
+
 fn read_survey(options: Options) -> (Survey, io.Stat?) {
   (lines, source) = open_input(options.file.path())
-  var survey = Survey(options.grid()), reader = BuildingReader()
+  max_span: Int? = if options.window is none { max_cells_without_window } else { none }
+  var survey = Survey(options.grid(), max_span), reader = BuildingReader()
   lines.each_line(line => {
     reader.add_line(line, (building, outline) => survey.add(building, outline))
   })
@@ -41,6 +46,11 @@ fn run(options: Options) {
   (survey, source) = read_survey(options) catch e {
     match e {
       BadInput(bad) => fail Failure { cause: :bad_input, message: "line {bad.line}: {bad.message}" }
+      TooWide(wide) => {
+        message = "line {wide.line}: the outlines so far span {size_of(wide.span)}. "
+          + "Look for a stray corner, or choose less to show with --window"
+        fail Failure { cause: :bad_request, message }
+      }
       io.Error(error) => fail Failure { cause: :bad_request, message: "{error}" }
     }
   }
@@ -50,30 +60,18 @@ fn run(options: Options) {
   }
 }
 
-// One stray outline, far from the rest, would otherwise make images that no viewer can open.
-const max_cells_without_window = 1_000_000_000
-
 fn choose_frame(survey: Survey, window: Window?) -> Frame {
-  frame = if window is some(area) {
-    Frame {
-      west: survey.grid.column_of(area.west.units),
-      south: survey.grid.row_of(area.south.units),
-      east: survey.grid.column_of(area.east.units - 1),
-      north: survey.grid.row_of(area.north.units - 1),
-    }
-  } else {
-    Frame.around(survey.cells)
-  }
-
-  (columns, rows) = (frame.columns(), frame.rows())
-  needs_window = window is none and i128(columns) * rows > max_cells_without_window
-  if needs_window or max(columns, rows) > png.max_side {
-    message = "the images would be {columns} by {rows} cells. Choose less to show with --window"
+  Window { west, south, east, north } = window else return images.frame_around(survey.cells)
+  frame = survey.grid.frame_of(west.units, south.units, east.units, north.units)
+  if max(frame.columns(), frame.rows()) > png.max_side {
+    message = "the images would be {size_of(frame)}. Choose less to show with --window"
     fail Failure { cause: :bad_request, message }
   }
 
   frame
 }
+
+fn size_of(frame: Frame) -> Text { "{frame.columns()} by {frame.rows()} cells" }
 
 fn write_results(options: Options, survey: Survey, source: io.Stat?) {
   folder = options.out.path()

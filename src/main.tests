@@ -129,14 +129,28 @@ test "no buildings make a blank map" with scenarios {
   })
 }
 
+test "a window can't be wider than a PNG" with scenarios {
+  with_tool(() => {
+    expect run_command(
+      "- --cell 0.001 --out map --window 0,0,2147483.648,1",
+      input: "id,residents,wkt",
+    )
+      == refusal(
+        2,
+        "the images would be 2147483648 by 1000 cells. Choose less to show with --window",
+      )
+  })
+}
+
 test "a stray roof needs a window, and is still counted" with scenarios {
+  advice = "Look for a stray corner, or choose less to show with --window"
   with_tool(() => {
     write_file(
       "in",
       "{homes}far,1,\"POLYGON ((250000 9850000,250001 9850000,250000 9850001,250000 9850000))\"",
     )
     expect run_command("in --cell 10 --out map")
-      == refusal(2, "the images would be 25001 by 985001 cells. Choose less to show with --window")
+      == refusal(2, "line 6: the outlines so far span 25001 by 985001 cells. {advice}")
     expect run_command("in --cell 10 --out map --window 0,0,20,20").stdout
       .contains("residents counted: 27")
   })

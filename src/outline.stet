@@ -1,5 +1,5 @@
 // The traced outline of one building: the rings around its roofs and its courtyards.
-import ./grid { Coordinate }
+import ./grid { Coordinate, Frame, Grid }
 
 // x grows eastward, and y northward.
 pub data Point { x: Coordinate, y: Coordinate }
@@ -193,6 +193,17 @@ pub fn Outline.edge_before(self, edge: Size) -> Size {
 
 fn Outline.ring_with(self, edge: Size) -> Section {
   @rings[@rings.partition_point(ring => ring.end <= edge)]
+}
+
+// The cells that the box around its corners overlaps. It must have some area.
+pub fn Outline.frame(self, plan: Grid) -> Frame {
+  var low = @edges[0].start, high = low
+  for edge in @edges {
+    low = Point { x: min(low.x, edge.start.x), y: min(low.y, edge.start.y) }
+    high = Point { x: max(high.x, edge.start.x), y: max(high.y, edge.start.y) }
+  }
+
+  plan.frame_of(low.x, low.y, high.x, high.y)
 }
 
 // The exact area of the roof, in square micrometres.

@@ -1,6 +1,6 @@
 // Counts buildings one at a time. Each is either added to the cells, or listed as left out.
 import ./faults { Fault, Sweep }
-import ./grid { Grid, Run }
+import ./grid { Frame, Grid, Run }
 import ./outline { Outline }
 import ./overlap { Cell }
 import ./raster { Rasterizer, area_at, covers, runs_at }
@@ -19,11 +19,16 @@ spec fn LeftOut.describes(self, building: Building, fault: Fault) -> Bool {
     and @fault == fault
 }
 
+// With the building on this line, the counted outlines would span too many cells.
+pub data TooWide { line: Int, span: Frame }
+
 pub type Survey {
   pub readonly grid: Grid,
   pub readonly cells: Tally,
   pub readonly counted: Totals = Totals {},
   pub readonly left_out: List<LeftOut> = [],
+  span: Frame? = none,  // Around the outlines that were counted.
+  max_span: Int?,       // In cells.
   sweep: Sweep,
   rasterizer: Rasterizer,
 }
@@ -46,11 +51,11 @@ spec fn has_gained(before: Totals, after: Totals, area: Int, due: Int, roof: Int
 
 spec fn area_of(runs: [Run]) -> Int { runs.sum(run => run.length * run.area) }
 
-pub fn Survey.new(grid: Grid) -> Survey {
+pub fn Survey.new(grid: Grid, max_span: Int? = none) -> Survey {
   claim result.grid == grid and result.counted == Totals {} and result.left_out.is_empty()
   claim every cell: Cell { result.cells.at(cell) == Totals {} }
 
-  Survey { grid, cells: Tally(), sweep: Sweep(), rasterizer: Rasterizer(grid) }
+  Survey { grid, cells: Tally(), max_span, sweep: Sweep(), rasterizer: Rasterizer(grid) }
 }
 
 pub fn Survey.add(edit self, building: Building, outline: Outline) {
@@ -73,15 +78,23 @@ pub fn Survey.add(edit self, building: Building, outline: Outline) {
 
   claim if faults.is_tangled(outline) { @left_out.size > old @left_out.size }
 
+  // Only a building that would be counted is refused, and only for going over the limit.
+  claim if fails {
+    Sweep.find_fault returned none
+      and is_too_wide(outline.frame(@grid).join(old @span), old @max_span)
+      and identical(@cells, old @cells)
+      and @counted == old @counted
+  }
+
   // Any other is counted once, with all of its residents and all of its roof.
-  claim if @left_out == old @left_out {
+  claim if succeeds and @left_out == old @left_out {
     @counted.buildings == old @counted.buildings + 1
       and @counted.residents == old @counted.residents + building.residents
       and @counted.area == old @counted.area + outline.twice_area * 500_000
   }
 
   // Its shares reach their own cells once, and a cell that it doesn't overlap gets nothing.
-  claim if @left_out == old @left_out {
+  claim if succeeds and @left_out == old @left_out {
     every cell: Cell {
       has_its_share(
         (old @cells).at(cell),
@@ -99,10 +112,19 @@ pub fn Survey.add(edit self, building: Building, outline: Outline) {
     return
   }
 
+  // This comes before the walk, which a stray corner could make fill the memory.
+  span = outline.frame(@grid).join(@span)
+  if is_too_wide(span, @max_span) { fail TooWide { line, span } }
+  @span = span
+
   @rasterizer.rasterize(outline)
   proof overlap.some_cell_has_roof(outline.edges, @grid)
   add_roof(edit @cells, @rasterizer.runs, residents)
   @counted.add(Totals { buildings: 1, residents, area: outline.area() })
+}
+
+fn is_too_wide(span: Frame, max_span: Int?) -> Bool {
+  max_span is some(most) and i128(span.columns()) * span.rows() > most
 }
 
 fn add_roof(edit cells: Tally, runs: [Run], residents: Residents) {

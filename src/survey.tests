@@ -66,6 +66,16 @@ test "the smallest roof in the largest cell is counted, and a bow tie is listed"
   expect survey.left_out == [LeftOut { id: "home", line: 2, residents: 3, fault: :crosses_itself }]
 }
 
+test "outlines may span just as many cells as the limit" {
+  var survey = Survey(Grid { cell_size: 2 }, max_span: 6)
+  survey.add_ring(1, [(-2, -2), (0, -2), (-2, 0)], 1)
+  survey.add_ring(2, [(2, 0), (4, 0), (4, 2)], 1)
+  expect survey.add_ring(3, [(0, 0), (1, 0), (0, 3)], 1) fails TooWide {
+    line: 3,
+    span: Frame { west: -1, south: -1, east: 1, north: 1 },
+  }
+}
+
 // What each cell holds, by column and row.
 fn Survey.by_cell(self) -> Map<(Int, Int), Totals> {
   Map.of(@all_cells(), ((column, row, totals)) => ((column, row), totals))
