@@ -55,6 +55,19 @@ spec fn side_to(corners: [Point], i: Int) -> Int {
   }
 }
 
+// The walls that lead to the first `count` corners of a ring. A corner that's repeated adds none.
+spec fn walls_to(corners: [Point], count: Int) -> [Edge] {
+  if not (0 < count <= corners.size) { return [] }
+  start = corners[if count == 1 { corners.size - 1 } else { count - 2 }]
+  end = corners[count - 1]
+  earlier = walls_to(corners, count - 1)
+  if start == end { earlier } else { earlier + [Edge { start, end }] }
+}
+
+spec fn backward(ring: [Edge]) -> [Edge] {
+  ring.map(edge => Edge { start: edge.end, end: edge.start }).reversed()
+}
+
 // Twice the area of the triangle, which is positive if `c` is left of the line from `a` to `b`.
 pub fn cross(a: Point, b: Point, c: Point) -> i128 {
   i128(b.x - a.x) * (c.y - a.y) - i128(b.y - a.y) * (c.x - a.x)
@@ -78,6 +91,12 @@ pub fn Outline.add_ring(edit self, corners: [Point], kind: RingKind) {
   // A roof adds its area, and a courtyard takes its own away.
   spec area = enclosed_by(corners).abs()
   claim @twice_area == old @twice_area + if kind is :roof { area } else { -area }
+
+  // It gains one ring, which has just the walls that were traced.
+  spec walls = walls_to(corners, corners.size)
+  claim @edges == old @edges + walls or @edges == old @edges + backward(walls)
+  claim @rings.size == old @rings.size + 1 and (old @rings).is_prefix_of(@rings)
+  claim @rings.last() is some(added) and added.first == old @edges.size and added.end == @edges.size
 
   first_edge = @edges.size
   var twice_area = add_edges(edit @edges, corners)
@@ -106,7 +125,7 @@ pub fn Outline.add_ring(edit self, corners: [Point], kind: RingKind) {
 // Adds the ring through the corners, and returns twice the area on its left.
 fn add_edges(edit edges: List<Edge>, corners: [Point]) -> i128 {
   require corners.size > 0
-  claim (old edges).is_prefix_of(edges)
+  claim edges == old edges + walls_to(corners, corners.size)
   claim is_closed(edges[old edges.size..]) and is_chain(edges[old edges.size..])
   claim result == enclosed(edges[old edges.size..]) and result == enclosed_by(corners)
 
@@ -114,7 +133,7 @@ fn add_edges(edit edges: List<Edge>, corners: [Point]) -> i128 {
   var twice_area: i128 = 0, start = last
   spec var added: [Edge] = []
   for at, end in corners {
-    invariant edges == old edges + added
+    invariant edges == old edges + added and added == walls_to(corners, at)
     invariant every i in 1..added.size { added[i - 1].end == added[i].start }
     invariant if added.is_empty() {
       start == last
@@ -143,6 +162,7 @@ fn add_edges(edit edges: List<Edge>, corners: [Point]) -> i128 {
 }
 
 fn turn_around(edit ring: [Edge]) {
+  claim ring == backward(old ring)
   claim enclosed(ring) == -enclosed(old ring)
   claim if is_closed(old ring) { is_closed(ring) }
   claim if is_chain(old ring) { is_chain(ring) }
