@@ -98,6 +98,19 @@ pub spec fn Block.sum(self, amount: fn(Cell) -> Int) -> Int {
     .sum(row => range_list(@west, @east).sum(column => amount(Cell { column, row })))
 }
 
+// Any grid's cells in this block cover all the coordinates.
+pub spec fn world() -> Block {
+  far = 2 * grid.max_coordinate
+  Block { west: -far, south: -far, east: far, north: far }
+}
+
+// What a roof's cells add up to, once each has been rounded.
+pub spec fn whole_roof(edges: [Edge], plan: Grid) -> Int {
+  opaque
+
+  world().sum(cell => roof_in(edges, plan, cell))
+}
+
 // Before they're rounded, a roof's cells add up to exactly its area.
 pub proof fn cells_add_up(edges: [Edge], plan: Grid, block: Block) {
   require is_closed(edges), block.surrounds(plan, edges)
@@ -131,11 +144,9 @@ pub proof fn some_cell_has_roof(edges: [Edge], plan: Grid) {
   require is_closed(edges), enclosed(edges) > 0
   claim any cell: Cell { roof_in(edges, plan, cell) > 0 }
 
-  spec far = 2 * grid.max_coordinate
-  spec world = Block { west: -far, south: -far, east: far, north: far }
   spec parts = common_parts(edges)
-  cells_add_up(edges, plan, world)
+  cells_add_up(edges, plan, world())
   if every cell: Cell { roof_in(edges, plan, cell) <= 0 } {
-    nothing_adds_up(world, cell => exact_roof(edges, plan, cell.block(), parts))
+    nothing_adds_up(world(), cell => exact_roof(edges, plan, cell.block(), parts))
   }
 }

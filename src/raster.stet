@@ -8,11 +8,11 @@ import ./fractions { Fraction }
 import ./grid { Grid, Run, area_per_square_mm }
 import ./outline { Edge, Outline }
 import ./overlap {
-  Cell, climb, height_of, is_rising, own_parts, reach_to, shadow, signed, west_end, width_of, x_of,
-  y_of,
+  Block, Cell, climb, height_of, is_rising, own_parts, reach_to, shadow, signed, west_end, width_of,
+  x_of, y_of,
 }
 
-part proofs/walk, proofs/rows
+part proofs/walk, proofs/rows, proofs/runs
 
 // What one edge adds to one cell. `cover` is the height that it adds to every cell further east.
 data Fragment { row: Int, column: Int, cover: Int, area: Fraction }
@@ -40,6 +40,8 @@ pub spec fn runs_at(runs: [Run], cell: Cell) -> Int { runs.count(run => covers(r
 pub spec fn area_at(runs: [Run], cell: Cell) -> Int {
   runs.sum(run => if covers(run, cell) { run.area } else { 0 })
 }
+
+pub spec fn area_in(runs: [Run]) -> Int { runs.sum(run => run.length * run.area) }
 
 // The cell is in one run, which has this area. If the area is 0, it's in none.
 pub spec fn lists(runs: [Run], cell: Cell, area: Int) -> Bool {

@@ -3,7 +3,7 @@ import ./faults { Fault, Sweep }
 import ./grid { Frame, Grid, Run }
 import ./outline { Outline }
 import ./overlap { Cell }
-import ./raster { Rasterizer, area_at, covers, runs_at }
+import ./raster { Rasterizer, area_at, area_in, covers, runs_at }
 import ./shares { Residents }
 import ./tally { Tally, Totals }
 
@@ -48,8 +48,6 @@ spec fn has_gained(before: Totals, after: Totals, area: Int, due: Int, roof: Int
     and after.area == before.area + area
     and shares.is_fair(after.residents - before.residents, 1, due, roof)
 }
-
-spec fn area_of(runs: [Run]) -> Int { runs.sum(run => run.length * run.area) }
 
 pub fn Survey.new(grid: Grid, max_span: Int? = none) -> Survey {
   claim result.grid == grid and result.counted == Totals {} and result.left_out.is_empty()
@@ -101,7 +99,7 @@ pub fn Survey.add(edit self, building: Building, outline: Outline) {
         @cells.at(cell),
         overlap.roof_in(outline.edges, @grid, cell),
         building.residents,
-        area_of(@rasterizer.runs),
+        overlap.whole_roof(outline.edges, @grid),
       )
     }
   }
@@ -119,6 +117,7 @@ pub fn Survey.add(edit self, building: Building, outline: Outline) {
 
   @rasterizer.rasterize(outline)
   proof overlap.some_cell_has_roof(outline.edges, @grid)
+  proof raster.runs_make_roof(@rasterizer.runs, outline.edges, @grid)
   add_roof(edit @cells, @rasterizer.runs, residents)
   @counted.add(Totals { buildings: 1, residents, area: outline.area() })
 }
@@ -131,20 +130,20 @@ fn add_roof(edit cells: Tally, runs: [Run], residents: Residents) {
   proved require any cell: Cell { area_at(runs, cell) > 0 }
   claim cells.residents() == (old cells).residents() + residents
   claim every cell: Cell {
-    is_placed((old cells).at(cell), cells.at(cell), runs, cell, residents, area_of(runs))
+    is_placed((old cells).at(cell), cells.at(cell), runs, cell, residents, area_in(runs))
   }
 
   people = shares.share_out(residents, runs)
   for i, run in runs {
     invariant every cell: Cell {
-      is_placed((old cells).at(cell), cells.at(cell), runs[..i], cell, residents, area_of(runs))
+      is_placed((old cells).at(cell), cells.at(cell), runs[..i], cell, residents, area_in(runs))
     }
 
     add_run(
       edit cells,
       run,
       people[i],
-      proof_only(Due { due: residents * run.area, roof: area_of(runs) }),
+      proof_only(Due { due: residents * run.area, roof: area_in(runs) }),
     )
   }
 }
