@@ -12,7 +12,7 @@ import ./input { BuildingReader }
 import ./outline { Outline, Point }
 import ./raster { Rasterizer }
 import ./shares
-import ./survey { Survey }
+import ./survey { Building, Survey }
 
 fn with_memory(bytes: Int, work: fn()) {
   tasks.isolated(limits: tasks.Limits { memory: bytes }, work)
@@ -80,3 +80,19 @@ test "a long file takes no more memory than a short one on the same cells" {
     expect survey.counted.residents == 7 * buildings
   })
 }
+
+test "a large roof's scratch space isn't kept for the small ones after it" {
+  var large = Outline(), small = Outline()
+  large.add_ring(ring_of([(0, 0), (2, 0), (2, 2), (2, 5000), (2, 2), (0, 2)]), :roof)
+  small.add_ring(ring_of([(0, 0), (2, 0), (2, 2)]), :roof)
+  with_memory(4_000_000, () => {
+    var survey = Survey(Grid { cell_size: 1 })
+    survey.add(Building { id: "large", line: 2, residents: 7 }, large)
+    survey.add(Building { id: "small", line: 3, residents: 7 }, small)
+    expect_room_for(3_900_000)
+    survey.add(Building { id: "small", line: 4, residents: 7 }, small)
+    expect survey.counted.residents == 21
+  })
+}
+
+fn expect_room_for(bytes: Size) { expect "x".repeat(bytes).count("x") == bytes }
