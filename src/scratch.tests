@@ -96,3 +96,30 @@ test "a large roof's scratch space isn't kept for the small ones after it" {
 }
 
 fn expect_room_for(bytes: Size) { expect "x".repeat(bytes).count("x") == bytes }
+
+test "no kind of large outline leaves more behind than the buffers for its line" {
+  set_time_limit(120s)
+  levels = List.filled_by(4000, i => 2 * i + 1)
+  huts = levels.map(y => "(1 {y},2 {y},1 {y + 1},1 {y})")
+  saw = levels.map(y => "2 {y},3 {y + 1}").join(",")
+  large = each(
+    "POLYGON ((0 0,{saw},0 9000,0 0))",                        // Many corners.
+    "POLYGON ((0 0,{saw},0 9000,1 9001,1 9000,0 9001,0 0))",   // It's left out.
+    "POLYGON ((0 0,3 0,3 9000,0 9000,0 0),{huts.join(",")})",  // Many courtyards.
+    "MULTIPOLYGON (({huts.join("),(")}))",                     // Many parts.
+    "POLYGON ((0 0,2 0,2 2,9000000 40000000,2 2,0 2,0 0))",    // A long walk.
+  )
+  small = "POLYGON ((0 0,2 0,2 2,0 0))"
+  lines = [large, small].map(text => "home,7,\"{text}\"")
+  with_memory(8_000_000, () => {
+    var survey = Survey(Grid { cell_size: 5_000_000 }), reader = BuildingReader()
+    reader.add_line("id,residents,wkt", (_, _) => {})
+    for line in lines {
+      reader.add_line(line, (building, traced) => survey.add(building, traced))
+    }
+
+    expect_room_for(8_000_000 - 20_000 - 3 * large.size)
+    reader.add_line(lines[1], (building, traced) => survey.add(building, traced))
+    expect survey.counted.buildings + survey.left_out.size == 3
+  })
+}
