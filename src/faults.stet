@@ -18,7 +18,7 @@ pub table Fault  | reason: Str {
 // level, `south` is its west end.
 data Wall { edge: Size, south: Point, north: Point, layers: Int }
 
-// Scratch space, which is reused from one outline to the next.
+// Scratch space, which is reused from one ring to the next.
 pub type Sweep {
   walls: List<Wall> = [],
   active: List<Wall> = [],  // The walls that the line has reached, and hasn't left behind.

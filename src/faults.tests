@@ -2,9 +2,8 @@ import random
 import ./wkt
 
 fn fault_in(text: Str) -> Fault? {
-  var outline = Outline(), corners = List<Point>(), sweep = Sweep()
-  wkt.parse(text, edit outline, edit corners)
-  sweep.find_fault(outline)
+  var sweep = Sweep()
+  sweep.find_fault(wkt.parse(text))
 }
 
 const square = "(0 0,6 0,6 6,0 6,0 0)"

@@ -1,7 +1,7 @@
 // Reads buildings from CSV, a line at a time, so that only one outline is ever in memory.
 import csv
 import system
-import ./outline { Outline, Point }
+import ./outline { Outline }
 import ./shares { Residents }
 import ./survey { Building }
 import ./wkt
@@ -14,15 +14,13 @@ pub type BuildingReader {
   rows: csv.LineReader,
   columns: Columns? = none,
   all_residents: Int = 0,  // If this fits, then so does every total that's made from it.
-  outline: Outline,
-  corners: List<Point> = [],
 }
 
 pub fn BuildingReader.new() -> BuildingReader {
   // Other columns may share a name. `column` refuses that for the ones that are read.
   header_rules = csv.HeaderRules { duplicate_names: :first }
   rows = csv.named_line_reader_with(csv.Options { header_rules, max_row_bytes: system.no_limit })
-  BuildingReader { rows, outline: Outline() }
+  BuildingReader { rows }
 }
 
 // Takes the next line, and calls `visit` if it completes a building.
@@ -41,11 +39,11 @@ pub fn BuildingReader.add_line<E>(edit self, text: [u8], visit: fn(Building, Out
   @all_residents =
     @all_residents.checked_add(residents) else fail @error("there are too many residents to add up")
 
-  wkt.parse(@rows.row[columns.wkt], edit @outline, edit @corners) catch e {
+  traced = wkt.parse(@rows.row[columns.wkt]) catch e {
     fail @error("{e.mistake.message}, at character {e.offset + 1} of the outline")
   }
 
-  visit(Building { id: @rows.row[columns.id], line: @rows.line, residents }, @outline)
+  visit(Building { id: @rows.row[columns.id], line: @rows.line, residents }, traced)
 }
 
 // Call this after the last line.

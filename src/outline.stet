@@ -75,14 +75,6 @@ pub fn cross(a: Point, b: Point, c: Point) -> i128 {
 
 pub fn Outline.new() -> Outline { Outline {} }
 
-// Empties the outline, and keeps its memory for the next building.
-pub fn Outline.clear(edit self) {
-  @edges.clear()
-  @rings.clear()
-  @parts.clear()
-  @twice_area = 0
-}
-
 // The corners may go either way around, since mappers trace in both directions. A courtyard
 // belongs to the last roof that was added.
 pub fn Outline.add_ring(edit self, corners: [Point], kind: RingKind) {

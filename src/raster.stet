@@ -17,8 +17,8 @@ part proofs/walk, proofs/rows, proofs/runs
 // What one edge adds to one cell. `cover` is the height that it adds to every cell further east.
 data Fragment { row: Int, column: Int, cover: Int, area: Fraction }
 
-// Scratch space, which is reused from one outline to the next. Each list grows with the number of
-// cells along the outline, and not with the number inside it.
+// Scratch space for one outline. Each list grows with the number of cells along the outline, and
+// not with the number inside it.
 pub type Rasterizer {
   pub readonly grid: Grid,
   pub readonly runs: List<Run> = [],

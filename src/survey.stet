@@ -1,4 +1,5 @@
 // Counts buildings one at a time. Each is either added to the cells, or listed as left out.
+// Each gets its own scratch space, so that a large one's isn't kept.
 import ./faults { Fault, Sweep }
 import ./grid { Frame, Grid, Run }
 import ./outline { Outline }
@@ -29,12 +30,9 @@ pub type Survey {
   pub readonly left_out: List<LeftOut> = [],
   span: Frame? = none,  // Around the outlines that were counted.
   max_span: Int?,       // In cells.
-  sweep: Sweep,
-  rasterizer: Rasterizer,
 }
   // The residents of all the cells are those of the buildings that were counted.
   claim @cells.residents() == @counted.residents
-  claim @rasterizer.grid == @grid
 
 // Whether a cell that has `area` of a roof has gained just that, one building, and its share of the
 // residents, rounded down or up. If it has none of the roof, it gains nothing.
@@ -53,7 +51,7 @@ pub fn Survey.new(grid: Grid, max_span: Int? = none) -> Survey {
   claim result.grid == grid and result.counted == Totals {} and result.left_out.is_empty()
   claim every cell: Cell { result.cells.at(cell) == Totals {} }
 
-  Survey { grid, cells: Tally(), max_span, sweep: Sweep(), rasterizer: Rasterizer(grid) }
+  Survey { grid, cells: Tally(), max_span }
 }
 
 pub fn Survey.add(edit self, building: Building, outline: Outline) {
@@ -105,7 +103,8 @@ pub fn Survey.add(edit self, building: Building, outline: Outline) {
   }
 
   Building { id, line, residents } = building
-  if @sweep.find_fault(outline) is some(fault) {
+  var sweep = Sweep()
+  if sweep.find_fault(outline) is some(fault) {
     @left_out.push(LeftOut { id, line, residents, fault })
     return
   }
@@ -115,10 +114,11 @@ pub fn Survey.add(edit self, building: Building, outline: Outline) {
   if is_too_wide(span, @max_span) { fail TooWide { line, span } }
   @span = span
 
-  @rasterizer.rasterize(outline)
+  var rasterizer = Rasterizer(@grid)
+  rasterizer.rasterize(outline)
   proof overlap.some_cell_has_roof(outline.edges, @grid)
-  proof raster.runs_make_roof(@rasterizer.runs, outline.edges, @grid)
-  add_roof(edit @cells, @rasterizer.runs, residents)
+  proof raster.runs_make_roof(rasterizer.runs, outline.edges, @grid)
+  add_roof(edit @cells, rasterizer.runs, residents)
   @counted.add(Totals { buildings: 1, residents, area: outline.area() })
 }
 

@@ -97,7 +97,7 @@ fn clipped_areas(parts: [drawing.Part], plan: Grid) -> Map<(Int, Int), i128> {
 
 test "buildings with parts and courtyards reach just the cells under their roofs" (seed: u64) {
   set_time_limit(120s)
-  var rng = random.new(seed), traced = Outline(), corners = List<Point>()
+  var rng = random.new(seed)
   size = [4, 7, 10, 25, 100][rng.below(5)]
   var survey =
     Survey(Grid { cell_size: size, origin_x: rng.below(size), origin_y: rng.below(size) })
@@ -108,7 +108,7 @@ test "buildings with parts and courtyards reach just the cells under their roofs
     residents = rng.below([3, 500, shares.max_residents][rng.below(3)] + 1)
 
     before = copy survey
-    wkt.parse(drawing.as_wkt(parts), edit traced, edit corners)
+    traced = wkt.parse(drawing.as_wkt(parts))
     survey.add(Building { id: "home", line, residents }, traced)
     if is_tangled {
       listed = LeftOut { id: "home", line, residents, fault: :crosses_itself }

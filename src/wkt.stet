@@ -16,10 +16,8 @@ pub data ParseError { mistake: Mistake, offset: Size }
 
 type Parser { text: [u8], at: Size = 0 }
 
-// Replaces `outline` with the one in `text`. `corners` is scratch space.
-pub fn parse(text: [u8], edit outline: Outline, edit corners: List<Point>) {
-  outline.clear()
-  var parser = Parser { text }
+pub fn parse(text: [u8]) -> Outline {
+  var parser = Parser { text }, outline = Outline()
   is_multiple = parser.eat_word("MULTIPOLYGON")
   if not is_multiple and not parser.eat_word("POLYGON") { fail parser.error(:not_a_polygon) }
 
@@ -27,28 +25,28 @@ pub fn parse(text: [u8], edit outline: Outline, edit corners: List<Point>) {
   if not parser.eat_word("EMPTY") {
     if is_multiple { parser.open_list() }
     loop {
-      parser.polygon(has_heights, edit outline, edit corners)
+      parser.polygon(has_heights, edit outline)
       if not is_multiple or parser.ends_list() { break }
     }
   }
 
   parser.skip_spaces()
   if parser.at < text.size { fail parser.error(:trailing_text) }
+  outline
 }
 
-fn Parser.polygon(edit self, has_heights: Bool, edit outline: Outline, edit corners: List<Point>) {
+fn Parser.polygon(edit self, has_heights: Bool, edit outline: Outline) {
   @open_list()
   var kind = RingKind.roof
   loop {
-    @ring(has_heights, edit corners)
-    outline.add_ring(corners, kind)
+    outline.add_ring(@ring(has_heights), kind)
     if @ends_list() { break }
     kind = :courtyard
   }
 }
 
-fn Parser.ring(edit self, has_heights: Bool, edit corners: List<Point>) {
-  corners.clear()
+fn Parser.ring(edit self, has_heights: Bool) -> List<Point> {
+  var corners = List<Point>()
   @open_list()
   loop {
     x = @coordinate()
@@ -59,6 +57,7 @@ fn Parser.ring(edit self, has_heights: Bool, edit corners: List<Point>) {
   }
 
   if corners[0] != corners[corners.size - 1] { fail @error(:open_ring) }
+  corners
 }
 
 // Reads metres as the nearest number of millimetres. Halves round away from zero.

@@ -1,8 +1,4 @@
-fn twice_area(text: [u8]) -> i128 {
-  var outline = Outline(), corners = List<Point>()
-  parse(text, edit outline, edit corners)
-  outline.twice_area
-}
+fn twice_area(text: [u8]) -> i128 { parse(text).twice_area }
 
 fn millimetres(text: Str) -> Int {
   var parser = Parser { text: text.bytes }
