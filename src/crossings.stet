@@ -11,6 +11,20 @@ pub spec fn crosses(a: Edge, b: Edge) -> Bool {
     and are_opposite(orientation(b.start, b.end, a.start), orientation(b.start, b.end, a.end))
 }
 
+// They have a point in common, other than where one of them ends.
+pub spec fn meets(a: Edge, b: Edge) -> Bool {
+  opaque
+
+  crosses(a, b) or is_on(a.start, b) or is_on(b.start, a)
+}
+
+spec fn is_on(point: Point, edge: Edge) -> Bool {
+  Edge { start, end } = edge
+  is_in_box = min(start.x, end.x) <= point.x <= max(start.x, end.x)
+    and min(start.y, end.y) <= point.y <= max(start.y, end.y)
+  point == start or (point != end and is_in_box and orientation(point, start, end) == 0)
+}
+
 spec fn are_opposite(a: Int, b: Int) -> Bool { a < 0 < b or b < 0 < a }
 
 // Twice the triangle's area, which is positive if its corners go anticlockwise.
@@ -30,6 +44,7 @@ pub fn Contact.closest(self, other: Contact) -> Contact {
 // Takes the edges' positions in the outline. A corner belongs to the edge that starts there.
 pub fn contact(outline: Outline, a: Size, b: Size) -> Contact {
   claim if crosses(outline.edges[a], outline.edges[b]) { result is :crossing }
+  claim result is :apart or meets(outline.edges[a], outline.edges[b])
 
   if cross_between_corners(outline.edges[a], outline.edges[b]) { return :crossing }
   contact_at_corner(outline, a, b).closest(contact_at_corner(outline, b, a))
@@ -109,6 +124,8 @@ fn corner_behind(outline: Outline, edge: Size, at: Point) -> Point {
 }
 
 fn is_between(point: Point, a: Point, b: Point) -> Bool {
+  claim if result { is_on(point, Edge { start: a, end: b }) }
+
   cross(point, a, b) == 0 and dot(point, a, b) < 0
 }
 

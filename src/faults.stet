@@ -3,7 +3,7 @@
 // A line is swept northward up to twice. The first sweep looks for edges that cross. That isn't
 // enough, since a ring may be traced twice or lie in the wrong place, so the second counts the
 // layers of roof along the line.
-import ./crossings { Contact, crosses, orientation }
+import ./crossings { Contact, crosses, meets, orientation }
 import ./outline { Edge, Outline, Point, Section, cross }
 
 part proofs/faults
@@ -37,9 +37,25 @@ pub spec fn is_tangled(outline: Outline) -> Bool {
   any ring in outline.rings { has_crossing(outline.edges[ring.first..ring.end]) }
 }
 
+// Its edges have nothing in common, except where one leads into the next.
+pub spec fn is_simple(edges: [Edge], ring: Section) -> Bool {
+  every i in ring.first..ring.end {
+    every j in ring.first..ring.end { i == j or not meets(edges[i], edges[j]) }
+  }
+}
+
+// It's a single ring that has some area, and never meets itself.
+pub spec fn is_ordinary(outline: Outline) -> Bool {
+  outline.rings.size == 1 and is_simple(outline.edges, outline.rings[0]) and outline.twice_area > 0
+}
+
 pub fn Sweep.find_fault(edit self, outline: Outline) -> Fault? {
   claim if result is none { outline.twice_area > 0 }
   claim if is_tangled(outline) { result == :crosses_itself }
+  claim if is_ordinary(outline) { result is none }
+  claim if result == :crosses_itself {
+    any ring in outline.rings { not is_simple(outline.edges, ring) }
+  }
 
   for ring in outline.rings {
     if not @is_one_layer(outline, ring) { return :crosses_itself }
@@ -63,6 +79,8 @@ fn Sweep.is_one_layer(edit self, outline: Outline, section: Section) -> Bool {
     not has_crossing(outline.edges[section.first..section.end])
   }
 
+  claim if section.ring_count == 1 and is_simple(outline.edges, section) { result }
+
   edges = outline.edges[section.first..section.end]
   if is_convex_quadrilateral(edges) {
     prove if outline.rings.has(section) { not has_crossing(edges) } by {
@@ -77,6 +95,7 @@ fn Sweep.is_one_layer(edit self, outline: Outline, section: Section) -> Bool {
 
   spec made = @walls
   @walls.sort_by(wall => sweep_order(wall.south))
+  proof walls_are_apart(outline.edges, section, made, @walls)
   contact = @closest_contact(outline)
   if contact is :crossing { return false }
   proof edges_are_apart(outline.edges, section, made, @walls)
@@ -88,11 +107,14 @@ fn Sweep.is_one_layer(edit self, outline: Outline, section: Section) -> Bool {
 fn Sweep.closest_contact(edit self, outline: Outline) -> Contact {
   proved require walls_are_sorted(@walls), every wall in @walls { wall.is_in(outline.edges) }
   claim result is :crossing or no_walls_cross(@walls)
+  claim if no_walls_meet(outline.edges, @walls) { result is :apart }
 
   var closest = Contact.apart
   @active.clear()
   for at, wall in @walls {
     invariant every other in @active { other.is_in(outline.edges) }
+    invariant every other in @active { @walls[..at].has(other) }
+    invariant if no_walls_meet(outline.edges, @walls) { closest is :apart }
     invariant every i in 0..at {
       @active.has(@walls[i]) or comes_before(@walls[i].north, @walls[at - 1].south)
     }
@@ -113,6 +135,7 @@ fn Sweep.closest_contact(edit self, outline: Outline) -> Contact {
 fn contact_with(outline: Outline, wall: Wall, others: [Wall]) -> Contact {
   proved require wall.is_in(outline.edges), every other in others { other.is_in(outline.edges) }
   claim result is :crossing or every other in others { not walls_cross(wall, other) }
+  claim result is :apart or any other in others { walls_meet(outline.edges, wall, other) }
 
   var closest = Contact.apart
   for other in others {

@@ -23,6 +23,8 @@ pub type Outline {
   claim every ring in @rings {
     ring.first <= ring.end <= @edges.size and is_chain(@edges[ring.first..ring.end])
   }
+  claim every ring in @rings { ring.ring_count == 1 }
+  claim @parts.size <= @rings.size and every each in @parts { 1 <= each.ring_count <= @rings.size }
 
 // Each edge ends where the next one starts, and the last where the first does.
 pub spec fn is_chain(ring: [Edge]) -> Bool {

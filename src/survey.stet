@@ -73,6 +73,7 @@ pub fn Survey.add(edit self, building: Building, outline: Outline) {
   }
 
   claim if faults.is_tangled(outline) { @left_out.size > old @left_out.size }
+  claim if faults.is_ordinary(outline) { @left_out == old @left_out }
 
   // Only a building that would be counted is refused, and only for going over the limit.
   claim if fails {

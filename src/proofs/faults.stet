@@ -1,4 +1,5 @@
-// Why the sweep meets every pair of edges that cross between their corners.
+// Why the sweep meets every pair of edges that cross between their corners, and finds nothing wrong
+// with a ring that never meets itself.
 part of faults
 
 spec fn comes_before(a: Point, b: Point) -> Bool { a.y < b.y or (a.y == b.y and a.x < b.x) }
@@ -78,4 +79,21 @@ proof fn edges_are_apart(edges: [Edge], section: Section, made: [Wall], walls: [
   } by {
     walls_cross_as_edges(edges, made[i], made[j])
   }
+}
+
+spec fn walls_meet(edges: [Edge], a: Wall, b: Wall) -> Bool {
+  a.edge < edges.size and b.edge < edges.size and meets(edges[a.edge], edges[b.edge])
+}
+
+spec fn no_walls_meet(edges: [Edge], walls: [Wall]) -> Bool {
+  every j in 0..walls.size {
+    every i in 0..j { not walls_meet(edges, walls[j], walls[i]) }
+  }
+}
+
+proof fn walls_are_apart(edges: [Edge], section: Section, made: [Wall], walls: [Wall]) {
+  require section.first <= section.end <= edges.size, made.size == section.end - section.first
+  require every i, wall in made { wall.edge == section.first + i }
+  require is_permutation(walls, made)
+  claim if is_simple(edges, section) { no_walls_meet(edges, walls) }
 }
