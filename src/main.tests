@@ -95,6 +95,29 @@ test "two runs into one folder don't mix their files" with scenarios {
   with_tool(() => check_concurrent("in --cell 10 --out map", "in --cell 7 --out map"))
 }
 
+// The totals come first.
+fn results_in(folder: Str) -> List<List<u8>?> {
+  names =
+    "totals.txt cells.csv left-out.csv legend.txt residents.png residents.pgw roof.png roof.pgw"
+  names.words().map(name => read_file_bytes("{folder}/{name}"))
+}
+
+test "whatever fails, a folder that has totals has all the files of one run" with scenarios {
+  set_time_limit(120s)
+  with_tool(() => {
+    _ = run_command("in --cell 10 --out wanted")
+    _ = run_command("- --cell 7 --out map", input: "id,residents,wkt")
+    (earlier, wanted) = (results_in("map"), results_in("wanted"))
+
+    outcome = simulate(() => run_command("in --cell 10 --out map"))
+    found = results_in("map")
+    expect found == wanted or (outcome.exit_code != 0 and (found == earlier or found[0] is none))
+
+    expect run_command("in --cell 10 --out map") == CommandResult { stdout: totals }
+    expect results_in("map") == wanted
+  })
+}
+
 // Expects each of the cells to be a square of 32 pixels, in its shade.
 fn expect_image(name: Str, shades: [List<u8>]) {
   rows = shades.map(row => row.flat_map(shade => List.filled(32, shade)))
@@ -118,6 +141,18 @@ test "a window changes the images, and not the totals" with scenarios {
     expect run_command("in --cell 10 --out map --window 10,-0.001,30,20")
       == CommandResult { stdout: totals }
     expect_image("map/residents.png", [[0, 0], [255, 0], [0, 0]])
+  })
+}
+
+test "any window shows each cell in its own place" with scenarios {
+  (west, south, columns, rows) = (each(-1..=1), each(-1..=1), each(1, 3), each(1, 2))
+  shades = Map.of_pairs([((0, 1), u8(224)), ((0, 0), u8(26)), ((1, 0), u8(23))])
+  window = "{10 * west},{10 * south + 9},{10 * (west + columns) - 9},{10 * (south + rows)}"
+  with_tool(() => {
+    _ = run_command("in --cell 10 --out map --window {window}")
+    expect_image("map/roof.png", List.filled_by(rows, down => {
+      List.filled_by(columns, across => shades.get((west + across, south + rows - 1 - down)) else 0)
+    }))
   })
 }
 
