@@ -44,7 +44,8 @@ def check_image(name, cells):
 def check(buildings, cell):
     lines = (town.csv_line(i, people, rings) for i, (people, rings, _) in enumerate(buildings))
     command = [os.environ["PROGRAM"], "-", "--cell", str(cell), "--out", "map"]
-    printed = subprocess.check_output(command, input="id,residents,wkt\n" + "".join(lines), text=True)
+    table = "id,residents,wkt\n" + "".join(lines)
+    printed = subprocess.check_output(command, input=table, text=True, timeout=15)
     totals = dict(line.split(": ") for line in printed.splitlines())
     cells = read_table("cells.csv")
 
@@ -71,6 +72,10 @@ check(settlement, 5)
 # One roof with 200,000 corners, along a saw-toothed wall.
 saw = [(50_000 + 37 * (i % 2), 3 * i) for i in range(200_000)]
 check([(1234, [saw + [(0, 600_000), (0, 0), saw[0]]], False)], 7)
+
+# The same roof, with that wall on its north side.
+north_saw = [(y, x) for x, y in saw]
+check([(1234, [north_saw + [(600_000, 0), (0, 0), north_saw[0]]], False)], 7)
 
 # Every limit at once: the most residents, under the longest roof, in the largest cells.
 far = 10**11
