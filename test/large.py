@@ -77,6 +77,22 @@ check([(1234, [saw + [(0, 600_000), (0, 0), saw[0]]], False)], 7)
 north_saw = [(y, x) for x, y in saw]
 check([(1234, [north_saw + [(600_000, 0), (0, 0), north_saw[0]]], False)], 7)
 
+
+def jagged(sides, turn):
+    """A square roof and its courtyard, with 300,000 corners along so many sides. It's then turned."""
+    count = 300_000 // sides
+    half = 2 * count
+    wall = [complex(half - 4 * i, half + 37 * (i % 2)) for i in range(count)]
+    roof = [z * 1j**side for side in range(4) for z in (wall if side < sides else wall[:1])]
+    courtyard = [1000 * 1j**side for side in range(4)]
+    turned = ([z * turn for z in ring + ring[:1]] for ring in (roof, courtyard))
+    return [[(round(z.real), round(z.imag)) for z in ring] for ring in turned]
+
+
+# Jagged walls are quick however many there are, and whichever way they face.
+for sides, turn in [(1, 1 + 1e-5j), (1, 1 - 1e-5j), (1, 1j), (1, 1 + 1j), (2, -1), (3, 1), (4, 1)]:
+    check([(1234, jagged(sides, turn), False)], 70)
+
 # Every limit at once: the most residents, under the longest roof, in the largest cells.
 far = 10**11
 sliver = [(-far, 1), (far, 12_345_678), (far - 1, 30_000_001), (-far, 1)]
