@@ -96,7 +96,7 @@ fn Sweep.is_one_layer(edit self, outline: Outline, section: Section) -> Bool {
   spec made = @walls
   @walls.sort_by(wall => sweep_order(wall.south))
   proof walls_are_apart(outline.edges, section, made, @walls)
-  contact = @closest_contact(outline)
+  contact = closest_contact(outline, @walls)
   if contact is :crossing { return false }
   proof edges_are_apart(outline.edges, section, made, @walls)
 
@@ -104,29 +104,79 @@ fn Sweep.is_one_layer(edit self, outline: Outline, section: Section) -> Bool {
   (contact is :apart and section.ring_count == 1) or @layers_agree()
 }
 
-fn Sweep.closest_contact(edit self, outline: Outline) -> Contact {
-  proved require walls_are_sorted(@walls), every wall in @walls { wall.is_in(outline.edges) }
-  claim result is :crossing or no_walls_cross(@walls)
-  claim if no_walls_meet(outline.edges, @walls) { result is :apart }
+// The sweep compares all walls that stand side by side, so a long list is cut into groups first.
+fn closest_contact(outline: Outline, walls: [Wall]) -> Contact {
+  proved require walls_are_sorted(walls), every wall in walls { wall.is_in(outline.edges) }
+  claim result is :crossing or no_walls_cross(walls)
+  claim if no_walls_meet(outline.edges, walls) { result is :apart }
+
+  cut = find_cut(walls) else return sweep_for_contact(outline, walls)
+  proof cut_loses_nothing(outline.edges, walls, cut)
+  first = closest_contact(outline, walls.filter(wall => wall.starts_by(cut)))
+  if first is :crossing { return first }
+  first.closest(closest_contact(outline, walls.filter(wall => wall.goes_beyond(cut))))
+}
+
+type Axis = x | y
+
+// The line where that coordinate is `at`. A wall that passes over it is in both groups.
+data Cut { axis: Axis, at: Int }
+
+fn Axis.of(self, point: Point) -> Int {
+  if self is :x { point.x } else { point.y }
+}
+
+fn Wall.starts_by(self, cut: Cut) -> Bool {
+  min(cut.axis.of(@south), cut.axis.of(@north)) <= cut.at
+}
+
+fn Wall.goes_beyond(self, cut: Cut) -> Bool {
+  max(cut.axis.of(@south), cut.axis.of(@north)) > cut.at
+}
+
+const few_walls = 128
+
+// Returns none if the walls are few, or if no cut comes near to halving them.
+fn find_cut(walls: [Wall]) -> Cut? {
+  if walls.size <= few_walls { return none }
+  for axis in Axis.all {
+    levels = walls.map(wall => axis.of(wall.south)).sorted()
+
+    // These are on either side of the middle, which may be the edge of a jagged wall on both axes.
+    for ninths in [4, 5] {
+      cut = Cut { axis, at: levels[walls.size * ninths / 9] }
+      near = walls.count(wall => wall.starts_by(cut))
+      far = walls.count(wall => wall.goes_beyond(cut))
+      if 5 * max(near, far) <= 3 * walls.size { return cut }
+    }
+  }
+
+  none
+}
+
+fn sweep_for_contact(outline: Outline, walls: [Wall]) -> Contact {
+  proved require walls_are_sorted(walls), every wall in walls { wall.is_in(outline.edges) }
+  claim result is :crossing or no_walls_cross(walls)
+  claim if no_walls_meet(outline.edges, walls) { result is :apart }
 
   var closest = Contact.apart
-  @active.clear()
-  for at, wall in @walls {
-    invariant every other in @active { other.is_in(outline.edges) }
-    invariant every other in @active { @walls[..at].has(other) }
-    invariant if no_walls_meet(outline.edges, @walls) { closest is :apart }
+  var active = List<Wall>()
+  for at, wall in walls {
+    invariant every other in active { other.is_in(outline.edges) }
+    invariant every other in active { walls[..at].has(other) }
+    invariant if no_walls_meet(outline.edges, walls) { closest is :apart }
     invariant every i in 0..at {
-      @active.has(@walls[i]) or comes_before(@walls[i].north, @walls[at - 1].south)
+      active.has(walls[i]) or comes_before(walls[i].north, walls[at - 1].south)
     }
 
-    @active.retain(other => sweep_order(other.north) >= sweep_order(wall.south))
-    closest = closest.closest(contact_with(outline, wall, @active))
+    active.retain(other => sweep_order(other.north) >= sweep_order(wall.south))
+    closest = closest.closest(contact_with(outline, wall, active))
     if closest is :crossing { return closest }
-    prove every i in 0..at { not walls_cross(wall, @walls[i]) } by {
-      if walls_cross(wall, @walls[i]) { crossing_walls_meet(wall, @walls[i]) }
+    prove every i in 0..at { not walls_cross(wall, walls[i]) } by {
+      if walls_cross(wall, walls[i]) { crossing_walls_meet(wall, walls[i]) }
     }
 
-    @active.push(wall)
+    active.push(wall)
   }
 
   closest
@@ -161,12 +211,10 @@ fn Sweep.layers_agree(edit self) -> Bool {
   var next = 0, fewest_layers = 0, most_layers = 0
   while @next_stop(next) is some(y) {
     @active.retain(wall => wall.north.y > y)
-    while next < @walls.size and @walls[next].south.y == y {
-      wall = @walls[next]
-      next += 1
-      if wall.north.y > y {
-        @active.insert(@active.partition_point(other => starts_east_of(wall, other)), wall)
-      }
+    first = next
+    while next < @walls.size and @walls[next].south.y == y { next += 1 }
+    if next > first {
+      @active = merged(@active, @walls[first..next].filter(wall => wall.north.y > y))
     }
 
     var layers = 0
@@ -183,6 +231,22 @@ fn Sweep.layers_agree(edit self) -> Bool {
   }
 
   true
+}
+
+// Puts the walls that have just been reached among the active ones, from west to east.
+fn merged(active: [Wall], take reached: List<Wall>) -> List<Wall> {
+  reached.sort_with((west, east) => starts_east_of(east, west))
+  var walls = List<Wall>(), copied = 0
+  walls.reserve(active.size + reached.size)
+  for wall in reached {
+    place = active.partition_point(other => starts_east_of(wall, other))
+    walls.extend(active[copied..place])
+    walls.push(wall)
+    copied = place
+  }
+
+  walls.extend(active[copied..])
+  walls
 }
 
 // Most homes are, and need no sweep. A quadrilateral is convex if its diagonals cross.

@@ -258,6 +258,26 @@ test "a fault belongs to the shape, and not to how it was traced or which way it
   }
 }
 
+test "a fault is the same with so many corners that the walls are cut into groups" (seed: u64) {
+  set_time_limit(120s)
+  var rng = random.new(seed)
+  var rings: List<(List<Point>, outline.RingKind)> = [(spiky_ring(edit rng), :roof)]
+  if rng.below(3) == 0 { rings.push((spiky_ring(edit rng), :courtyard)) }
+  detailed = rings.map(((ring, kind)) => {
+    corners = sides(ring).flat_map(((a, b)) => {
+      steps = [1, 60, 125][rng.below(3)]
+      List.filled_by(steps, i => Point {
+        x: a.x + (b.x - a.x) * i / steps,
+        y: a.y + (b.y - a.y) * i / steps,
+      })
+    })
+
+    (corners, kind)
+  })
+
+  expect fault_of(detailed) == plain_fault(rings)
+}
+
 test "walking around the outside of some fences touches them often, and crosses nothing" (
   fences: Set<(Small, Small, Bool)>,
 ) {

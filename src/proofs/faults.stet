@@ -97,3 +97,27 @@ proof fn walls_are_apart(edges: [Edge], section: Section, made: [Wall], walls: [
   require is_permutation(walls, made)
   claim if is_simple(edges, section) { no_walls_meet(edges, walls) }
 }
+
+// Each group can be swept as the whole can, and two walls that cross are together in one of them.
+proof fn cut_loses_nothing(edges: [Edge], walls: [Wall], cut: Cut) {
+  require walls_are_sorted(walls), every wall in walls { wall.is_in(edges) }
+
+  spec near = walls.filter(wall => wall.starts_by(cut))
+  spec far = walls.filter(wall => wall.goes_beyond(cut))
+  claim walls_are_sorted(near) and walls_are_sorted(far)
+  claim if no_walls_meet(edges, walls) { no_walls_meet(edges, near) and no_walls_meet(edges, far) }
+  claim if no_walls_cross(near) and no_walls_cross(far) { no_walls_cross(walls) }
+
+  if no_walls_cross(near) and no_walls_cross(far) {
+    prove every a in walls {
+      every b in walls { not walls_cross(a, b) }
+    } by {
+      walls_cross_as_edges(edges, a, b)
+      if walls_cross(a, b) {
+        crossing_walls_meet(a, b)
+        crossing_walls_meet(b, a)
+        prove (near.has(a) and near.has(b)) or (far.has(a) and far.has(b))
+      }
+    }
+  }
+}
