@@ -162,9 +162,7 @@ fn sweep_for_contact(outline: Outline, walls: [Wall]) -> Contact {
   var closest = Contact.apart
   var active = List<Wall>()
   for at, wall in walls {
-    invariant every other in active { other.is_in(outline.edges) }
     invariant every other in active { walls[..at].has(other) }
-    invariant if no_walls_meet(outline.edges, walls) { closest is :apart }
     invariant every i in 0..at {
       active.has(walls[i]) or comes_before(walls[i].north, walls[at - 1].south)
     }

@@ -153,6 +153,7 @@ fn Rasterizer.walk(edit self, edge: Edge, parts: ProofOnly<Parts>) {
     // that triangle, less the one that the cells before it have had.
     var triangle: i128 = 0
     while reach < rise * width {
+      // The walk stays on track within a row, as it does between rows.
       invariant trip.at(row, column, rise, remaining, reach).is_on_track(@fragments)
       invariant reach - size * height <= rise * width
         and triangle == triangle_of(reach - size * height)

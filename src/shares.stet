@@ -62,7 +62,10 @@ pub fn share_out(residents: Residents, runs: [Run]) -> List<Int> {
         and quota.remainder == residents * runs[i].area % total
     }
 
+    // A remainder is less than a person.
     invariant every quota in quotas { 0 <= quota.remainder < total }
+
+    // Everyone is in a cell's whole share, or is still spare.
     invariant spare + quotas.sum(quota => quota.cells * quota.whole) == residents
     invariant (residents - spare) * total + parts
       == residents * runs[..at].sum(each => each.length * each.area)
@@ -75,7 +78,7 @@ pub fn share_out(residents: Residents, runs: [Run]) -> List<Int> {
     spec parts += run.length * (due - whole * total)
   }
 
-  prove parts == spare * total
+  prove parts == spare * total  // The remainders make up just the spare people.
   round_quotas(quotas, spare, find_cutoff(quotas, spare, total))
 }
 

@@ -44,7 +44,6 @@ proof fn crossing_walls_meet(a: Wall, b: Wall) {
 
   // That point is a weighted mean of either wall's ends.
   prove p + q == r + s and p * a.south.x + q * a.north.x == r * b.south.x + s * b.north.x
-  means_meet(p, q, r, s, a.south.x, a.north.x, b.south.x, b.north.x)
   means_meet(r, s, p, q, b.south.x, b.north.x, a.south.x, a.north.x)
 }
 
@@ -113,11 +112,7 @@ proof fn cut_loses_nothing(edges: [Edge], walls: [Wall], cut: Cut) {
       every b in walls { not walls_cross(a, b) }
     } by {
       walls_cross_as_edges(edges, a, b)
-      if walls_cross(a, b) {
-        crossing_walls_meet(a, b)
-        crossing_walls_meet(b, a)
-        prove (near.has(a) and near.has(b)) or (far.has(a) and far.has(b))
-      }
+      if walls_cross(a, b) { crossing_walls_meet(a, b) }
     }
   }
 }

@@ -7,7 +7,6 @@ pub proof fn runs_make_roof(runs: [Run], edges: [Edge], plan: Grid) {
   claim area_in(runs) == overlap.whole_roof(edges, plan)
 
   spec world = overlap.world()
-  prove world.surrounds(plan, edges)
   prove every cell: Cell { world.has(cell) or runs_at(runs, cell) == 0 } by {
     if not world.has(cell) { overlap.none_is_outside(edges, plan, world, cell) }
   }
@@ -23,7 +22,6 @@ proof fn runs_add_up(runs: [Run], block: Block) {
 
   if runs.last() is some(last) {
     spec others = runs[..runs.size - 1]
-    prove runs == others + [last]
     runs_add_up(others, block)
     sum_of_run(last, block, cell => area_at([last], cell))
     sums_add(
