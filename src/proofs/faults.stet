@@ -112,7 +112,12 @@ proof fn cut_loses_nothing(edges: [Edge], walls: [Wall], cut: Cut) {
       every b in walls { not walls_cross(a, b) }
     } by {
       walls_cross_as_edges(edges, a, b)
-      if walls_cross(a, b) { crossing_walls_meet(a, b) }
+      if walls_cross(a, b) {
+        crossing_walls_meet(a, b)
+
+        // The point that they share is on one side of the cut.
+        prove (near.has(a) and near.has(b)) or (far.has(a) and far.has(b))
+      }
     }
   }
 }
