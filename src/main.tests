@@ -233,3 +233,34 @@ test "whatever makes a map too wide is refused cheaply, unless it's left out" (s
     }
   })
 }
+
+// Each row is an id, its residents and its outline.
+fn run_rows(rows: [(Str, Int, Str)], options: Str = "") -> CommandResult {
+  lines = rows.map(((id, residents, wkt)) => "{id},{residents},\"{wkt}\"\n")
+  run_command("- --cell 10 --out map {options}", input: "id,residents,wkt\n{lines.join("")}")
+}
+
+// What's counted and what's left out are each so many buildings and so many residents.
+fn success(counted: (Int, Int), area: Str, left_out: (Int, Int)) -> CommandResult {
+  stdout = "buildings counted: {counted.0}\nresidents counted: {counted.1}\n"
+    + "roof area in m2: {area}\n"
+    + "buildings left out: {left_out.0}\nresidents left out: {left_out.1}\n"
+  CommandResult { stdout }
+}
+
+// Each row is a line, an id, its residents and the reason.
+fn expect_left_out(rows: [(Int, Str, Int, Str)]) {
+  lines =
+    rows.map(((line, id, people, reason)) => "\"{line}\",\"{id}\",\"{people}\",\"{reason}\"\n")
+  expect read_file("map/left-out.csv") == "line,id,residents,reason\n{lines.join("")}"
+}
+
+test "a home whose northing lost a digit is listed" with scenarios {
+  typo = "POLYGON ((253000 9854000,253004 985400,253004 9854004,253000 9854004,253000 9854000))"
+  home = "POLYGON ((253010 9854000,253014 9854000,253014 9854004,253010 9854004,253010 9854000))"
+  with_small_tool(() => {
+    expect run_rows([("typo", 4, typo), ("home", 5, home)]) == success((1, 5), "16", (1, 4))
+    expect_left_out([(2, "typo", 4, "too large")])
+    expect read_file("map/cells.csv") == "{cells_header}25301,985400,253010,9854000,1,5,16,0.16\n"
+  })
+}
