@@ -4,6 +4,8 @@ import server/scenarios {
   CommandResult, check_concurrent, read_file, read_file_bytes, run_command, write_file,
 }
 import tasks
+import ./drawing
+import ./outline { Point }
 import ./png_reader
 
 const homes = `
@@ -262,5 +264,46 @@ test "a home whose northing lost a digit is listed" with scenarios {
     expect run_rows([("typo", 4, typo), ("home", 5, home)]) == success((1, 5), "16", (1, 4))
     expect_left_out([(2, "typo", 4, "too large")])
     expect read_file("map/cells.csv") == "{cells_header}25301,985400,253010,9854000,1,5,16,0.16\n"
+  })
+}
+
+// Moves a corner or a whole part, or adds a ring that's only a point, about as far as is allowed or
+// very much farther.
+fn mistype(edit rng: random.Rng, edit parts: List<drawing.Part>) {
+  distance =
+    [-1, 1][rng.below(2)] * [499_900 + rng.below(140), 10.pow(6 + rng.below(5))][rng.below(2)]
+  (east, north) = if rng.below(2) == 0 { (distance, 0) } else { (0, distance) }
+  edit part = parts[rng.below(parts.size)]
+  match rng.below(3) {
+    0 => {
+      edit ring = part[rng.below(part.size)]
+      edit corner = ring[rng.below(ring.size)]
+      corner = Point { x: corner.x + east, y: corner.y + north }
+    }
+    1 => part = part.map(ring => ring.map(p => Point { x: p.x + east, y: p.y + north }))
+    else => part.push([Point { x: east, y: north }])
+  }
+}
+
+test "a building is too large just if two corners are over 500 m apart, and then costs nothing" (
+  seed: u64,
+) with scenarios {
+  set_time_limit(120s)
+  var rng = random.new(seed)
+  var parts = drawing.sound_building(edit rng)
+  if rng.below(3) == 0 { drawing.tangle(edit rng, edit parts) }
+  mistype(edit rng, edit parts)
+  corners = parts.flat_map(part => part.flat_map(ring => copy ring))
+  is_too_large = corners.any(a => corners.any(b => a.x - b.x > 500_000 or a.y - b.y > 500_000))
+
+  with_small_tool(() => {
+    outcome = run_rows([("a", 4, drawing.as_wkt(parts))], each("", "--window 0,0,10,10"))
+    if is_too_large {
+      expect outcome == success((0, 0), "0", (1, 4)) and read_file("map/cells.csv") == cells_header
+      expect_left_out([(2, "a", 4, "too large")])
+    } else {
+      expect outcome.exit_code == 0
+      expect read_file("map/left-out.csv") is some(listed) and not listed.contains("too large")
+    }
   })
 }
