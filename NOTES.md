@@ -5,7 +5,6 @@
 - **Is an outline that only touches itself "crossing"?** Taken as no, since its area is still clear, and leaving it out would lose its residents. But a spike with no width that goes in one side of a wall and out the other does cross it, so that outline is listed, though its area is clear too. Such a crossing can be missed if the wall and the spike both double back just where they meet, as in `0 0,4 0,4 2,0 2,-1 3,0 2,-3 2,0 2,-1 3,0 2,4 2,4 4,0 4,0 2,-1 3,0 2,0 0`. That's counted, with its true area. Listing every outline with a spike, or ignoring all spikes, would be a rule with no exception.
 - **How small is "however small"?** Corners are rounded to the millimetre as they're read. Any roof that has some area after that is counted. One that has none overlaps no cell, so it's listed and left out. The alternative is to give its residents to the cell that it stands in.
 - **Should rings be allowed to overlap by a hair?** A courtyard or a part that's snapped to the middle of a slanted wall can be rounded through it, and the building is then listed. A tolerance would count it, but would have to move its walls.
-- **Is there a largest roof, or a most detailed one?** Taken as no. So a mistyped corner is counted if the map stays within a billion cells or has a `--window`, and its cells can fill the memory. The alternative is to list a roof that's over some length.
 - **Should a row that can't be read be listed, and not stop the run?** It stops the run, even for an empty `wkt` or a height of `nan`.
 
 ## Rules that must always hold
@@ -13,11 +12,12 @@
 2. A cell that the roof doesn't overlap gets none of its residents.
 3. A cell's share is less than one person away from its proportion of the roof, going by the cells' areas as they're rounded up to a square micrometre.
 4. A cell is credited with the roof that really lies in it, less any courtyard, and no sliver is missed.
-5. An outline that crosses itself is listed, and adds nothing to any cell or total. The open question about spikes has the one known exception.
+5. An outline that crosses itself or is too large is listed, and adds nothing to any cell or total. The open question about spikes has the one known exception.
 6. Every building is either counted or listed. Nobody silently disappears.
 7. The scratch space for a roof grows with its outline, and not with the grid or the other roofs. It isn't kept for the next roof.
 
 ## Other rules that a user would notice
+- `too large` comes before any other fault in an outline's shape. Every corner counts toward the span, even that of a ring that's only a point.
 - An outline is also left out if a courtyard strays outside the roof of its own part, if its courtyards or its parts overlap, or if it has no area. Rings may touch, share a wall, and go either way around, but not cross.
 - A corner that changes no shape, once it's rounded to the millimetre, never changes whether an outline is counted.
 - Two buildings that overlap, or that have the same id, are both counted. So `roof_fraction` can be above 1.
@@ -25,7 +25,7 @@
 - People who are left over among cells that tie are spaced evenly through them, row by row from the south-west. Of two cells that tie for one person, the southern or western one wins.
 - A row that can't be read stops the run before anything is written. That includes a ring that isn't closed, a number with an exponent, and residents that are blank or fractional. `4.0` is 4, and the heights in a `POLYGON Z` are read like coordinates, and then ignored.
 - Coordinates are within 100,000 km of zero, and a building has at most a trillion residents, so that the arithmetic fits in 128 bits.
-- Once the counted outlines span more than a billion cells, the run names the line, writes nothing and asks for `--window`, since that usually means a stray corner. A spike with no width is part of that span. A window is limited only by the PNG format.
+- Once the counted outlines span more than a billion cells, the run names the line, writes nothing and asks for `--window`, since that usually means a stray building. A spike with no width is part of that span. A window is limited only by the PNG format.
 - A small map is drawn with up to 32 pixels to a cell's side. With no roofs, the images show one transparent cell.
 - In left-out.csv, an id that a spreadsheet would run as a formula gets a `'` in front.
 - The results never replace the input file, whether it's named or redirected with `<`. What feeds a pipe can't be known.

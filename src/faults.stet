@@ -9,6 +9,7 @@ import ./outline { Edge, Outline, Point, Section, cross }
 part proofs/faults
 
 pub table Fault  | reason: Str {
+  too_large      | "too large"
   crosses_itself | "crosses itself"
   rings_clash    | "courtyard outside the roof or parts that overlap"
   no_area        | "no area"
@@ -50,6 +51,7 @@ pub spec fn is_ordinary(outline: Outline) -> Bool {
 }
 
 pub fn Sweep.find_fault(edit self, outline: Outline) -> Fault? {
+  claim result is none | some(:crosses_itself | :rings_clash | :no_area)
   claim if result is none { outline.twice_area > 0 }
   claim if is_tangled(outline) { result == :crosses_itself }
   claim if is_ordinary(outline) { result is none }

@@ -8,6 +8,9 @@ pub const max_cell_size = 10_000_000
 pub type Coordinate = Int where -max_coordinate <= it <= max_coordinate
 pub type CellSize = Int where 1 <= it <= max_cell_size
 
+// No outline can be wider than this.
+pub const max_width = 2 * max_coordinate
+
 // Areas are in square micrometres, so that even a cell of one millimetre has a million parts.
 pub const area_per_square_mm = 1_000_000
 pub type CellArea = i128 where 0 <= it <= 100_000_000_000_000_000_000

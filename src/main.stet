@@ -33,7 +33,7 @@ const max_cells_without_window: png.Side = 1_000_000_000
 fn read_survey(options: Options) -> (Survey, io.Stat?) {
   (lines, source) = open_input(options.file.path())
   max_span: Int? = if options.window is none { max_cells_without_window } else { none }
-  var survey = Survey(options.grid(), max_span), reader = BuildingReader()
+  var survey = Survey(options.grid(), max_span, options.max_width.units), reader = BuildingReader()
   lines.each_line(line => {
     reader.add_line(line, (building, outline) => survey.add(building, outline))
   })

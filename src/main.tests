@@ -193,6 +193,8 @@ test "a stray roof needs a window, and is still counted" with scenarios {
   })
 }
 
+const any_width = "--max-width 200000000"
+
 // Runs the tool with a megabyte of memory.
 fn with_small_tool(scene: fn()) { scenarios.run(main_in_a_megabyte, autostart: false, scene) }
 
@@ -200,10 +202,11 @@ fn main_in_a_megabyte() -> u8 {
   tasks.isolated(limits: tasks.Limits { memory: 1 << 20 }, () => main()) catch _ { 102 }
 }
 
-test "a roof with stray corners asks for a window before it fills the memory" with scenarios {
+test "a roof with stray corners, if it's allowed, asks for a window before it fills the memory"
+    with scenarios {
   stray = `typo,4,"POLYGON ((0 0,253005 0,253005 9854005,0 0))"`
   with_small_tool(() => {
-    outcome = run_command("- --cell 10 --out map", input: "{homes}{stray}")
+    outcome = run_command("- --cell 10 --out map {any_width}", input: "{homes}{stray}")
     expect outcome.exit_code == 2 and outcome.stderr.contains("--window")
   })
 }
@@ -226,7 +229,10 @@ test "whatever makes a map too wide is refused cheaply, unless it's left out" (s
   ][rng.below(4)]
 
   with_small_tool(() => {
-    outcome = run_command("- --cell {cell} --out map", input: "{homes}a,4,\"POLYGON (({ring}))\"")
+    outcome = run_command(
+      "- --cell {cell} --out map {any_width}",
+      input: "{homes}a,4,\"POLYGON (({ring}))\"",
+    )
     if is_counted {
       expect outcome.exit_code == 2 and outcome.stderr.contains("--window")
       expect read_file("map/cells.csv") is none
@@ -250,11 +256,8 @@ fn success(counted: (Int, Int), area: Str, left_out: (Int, Int)) -> CommandResul
   CommandResult { stdout }
 }
 
-// Each row is a line, an id, its residents and the reason.
-fn expect_left_out(rows: [(Int, Str, Int, Str)]) {
-  lines =
-    rows.map(((line, id, people, reason)) => "\"{line}\",\"{id}\",\"{people}\",\"{reason}\"\n")
-  expect read_file("map/left-out.csv") == "line,id,residents,reason\n{lines.join("")}"
+fn expect_left_out(lines: [Str]) {
+  expect read_file("map/left-out.csv") == "line,id,residents,reason\n{lines.join("\n")}\n"
 }
 
 test "a home whose northing lost a digit is listed" with scenarios {
@@ -262,7 +265,7 @@ test "a home whose northing lost a digit is listed" with scenarios {
   home = "POLYGON ((253010 9854000,253014 9854000,253014 9854004,253010 9854004,253010 9854000))"
   with_small_tool(() => {
     expect run_rows([("typo", 4, typo), ("home", 5, home)]) == success((1, 5), "16", (1, 4))
-    expect_left_out([(2, "typo", 4, "too large")])
+    expect_left_out(["2,typo,4,too large"])
     expect read_file("map/cells.csv") == "{cells_header}25301,985400,253010,9854000,1,5,16,0.16\n"
   })
 }
@@ -300,10 +303,42 @@ test "a building is too large just if two corners are over 500 m apart, and then
     outcome = run_rows([("a", 4, drawing.as_wkt(parts))], each("", "--window 0,0,10,10"))
     if is_too_large {
       expect outcome == success((0, 0), "0", (1, 4)) and read_file("map/cells.csv") == cells_header
-      expect_left_out([(2, "a", 4, "too large")])
+      expect_left_out(["2,a,4,too large"])
     } else {
       expect outcome.exit_code == 0
       expect read_file("map/left-out.csv") is some(listed) and not listed.contains("too large")
     }
+  })
+}
+
+const long_rows: List<(Str, Int, Str)> = [
+  ("exact", 7, "POLYGON ((0 0,500 0,500 2,0 2,0 0))"),
+  ("over", 11, "POLYGON ((0 10,2 10,2 510.001,0 510.001,0 10))"),
+  (
+    "apart",
+    2,
+    "MULTIPOLYGON (((0 -9,4 -9,4 -5,0 -5,0 -9)),((600 -9,604 -9,604 -5,600 -5,600 -9)))",
+  ),
+]
+
+test "an outline may be just as wide as the limit, which can be changed" with scenarios {
+  with_tool(() => {
+    expect run_rows(long_rows) == success((1, 7), "1000", (2, 13))
+    expect run_rows(long_rows, "--max-width 500.001") == success((2, 18), "2000.002", (1, 2))
+    expect_left_out(["4,apart,2,too large"])
+
+    speck = "POLYGON ((0 0,0.0014 0,-0.0004 0.001,0 0))"
+    expect run_rows([("speck", 1, speck)], "--max-width 0.001")
+      == success((1, 1), "0.0000005", (0, 0))
+  })
+}
+
+test "a width that's out of range is refused" with scenarios {
+  width = each("0", "-1", "0.0005", "500.0001", "200000000.001", "wide")
+  with_tool(() => {
+    outcome = run_rows(long_rows, "--max-width {width}")
+    expect outcome.exit_code == 2
+      and outcome.stdout == ""
+      and outcome.stderr.contains("--max-width")
   })
 }

@@ -6,10 +6,11 @@ import ./grid { Coordinate, Grid }
 // columns id, residents and wkt, and its coordinates are in metres.
 pub data Options {
   file: cli.FileOrDash,
-  out: cli.File,     // the folder to write to
-  cell: CellMetres,  // the length of a cell's side
-  origin: Origin?,   // a corner of the grid, if it isn't 0,0
-  window: Window?,   // what the images show, if it isn't every roof
+  out: cli.File,                 // the folder to write to
+  cell: CellMetres,              // the length of a cell's side
+  origin: Origin?,               // a corner of the grid, if it isn't 0,0
+  window: Window?,               // what the images show, if it isn't every roof
+  max_width: WidthMetres = 500,  // list an outline that spans more than this
 }
 
 pub Options is cli.Cli {
@@ -17,7 +18,8 @@ pub Options is cli.Cli {
   out as "--out FOLDER",
   cell as "--cell METRES",
   origin as "--origin X,Y",
-  window as "--window W,S,E,N"
+  window as "--window W,S,E,N",
+  max_width as "--max-width METRES"
 }
 
 pub fn Options.grid(self) -> Grid {
@@ -29,6 +31,9 @@ pub type Metres = Decimal(3)
 
 pub type CellMetres = Metres
   where 1 <= it.units <= grid.max_cell_size, "must be from 0.001 to 10000"
+
+pub type WidthMetres = Metres
+  where 1 <= it.units <= grid.max_width, "must be from 0.001 to 200000000"
 
 pub data Origin { x: Metres, y: Metres }
 

@@ -9,15 +9,20 @@ pub data Edge { start: Point, end: Point }
 
 pub type RingKind = roof | courtyard
 
+// A ring as it was traced. If its corners are all the same point, it has no edges.
+pub data TracedRing { corners: List<Point>, kind: RingKind }
+
 // The edges from `first` up to `end`, which are one or more whole rings.
 pub data Section { first: Size, end: Size, ring_count: Size, twice_area: i128 }
 
 pub type Outline {
+  pub readonly traced: List<TracedRing> = [],
   pub readonly edges: List<Edge> = [],
   pub readonly twice_area: i128 = 0,  // In square millimetres, less the courtyards.
   pub readonly rings: List<Section> = [],
   pub readonly parts: List<Section> = [],  // Each is a roof's ring and those of its courtyards.
 }
+  claim every ring in @traced { ring.corners.size > 0 }
   claim is_closed(@edges)
   claim @twice_area == enclosed(@edges)
   claim every ring in @rings {
@@ -79,15 +84,16 @@ pub fn Outline.new() -> Outline { Outline {} }
 
 // The corners may go either way around, since mappers trace in both directions. A courtyard
 // belongs to the last roof that was added.
-pub fn Outline.add_ring(edit self, corners: [Point], kind: RingKind) {
+pub fn Outline.add_ring(edit self, take corners: List<Point>, kind: RingKind) {
   require corners.size > 0, kind is :roof or @parts.size > 0
+  claim @traced == old @traced + [TracedRing { corners: old corners, kind }]
 
   // A roof adds its area, and a courtyard takes its own away.
-  spec area = enclosed_by(corners).abs()
+  spec area = enclosed_by(old corners).abs()
   claim @twice_area == old @twice_area + if kind is :roof { area } else { -area }
 
   // It gains one ring, which has just the walls that were traced.
-  spec walls = walls_to(corners, corners.size)
+  spec walls = walls_to(old corners, old corners.size)
   claim @edges == old @edges + walls or @edges == old @edges + backward(walls)
   claim @rings.size == old @rings.size + 1 and (old @rings).is_prefix_of(@rings)
   claim @rings.last() is some(added) and added.first == old @edges.size and added.end == @edges.size
@@ -114,6 +120,8 @@ pub fn Outline.add_ring(edit self, corners: [Point], kind: RingKind) {
       roof.twice_area += twice_area
     }
   }
+
+  @traced.push(TracedRing { corners, kind })
 }
 
 // Adds the ring through the corners, and returns twice the area on its left.
@@ -207,6 +215,59 @@ pub fn Outline.edge_before(self, edge: Size) -> Size {
 
 fn Outline.ring_with(self, edge: Size) -> Section {
   @rings[@rings.partition_point(ring => ring.end <= edge)]
+}
+
+pub spec fn Outline.has_corner(self, point: Point) -> Bool {
+  any ring in @traced { ring.corners.has(point) }
+}
+
+// One of its corners is more than `width` east or north of another.
+pub spec fn Outline.spans_over(self, width: Int) -> Bool {
+  any a: Point, b: Point {
+    @has_corner(a) and @has_corner(b) and (a.x - b.x > width or a.y - b.y > width)
+  }
+}
+
+pub fn Outline.is_wider_than(self, width: Size) -> Bool {
+  claim result == @spans_over(width)
+
+  first = @traced.first()?.corners.first() else return false
+  var box = Extremes { west: first, south: first, east: first, north: first }
+  for done, ring in @traced {
+    invariant box.are_corners_of(self) and box.holds_rings(@traced[..done])
+
+    for at, corner in ring.corners {
+      invariant box.are_corners_of(self) and box.holds_rings(@traced[..done])
+      invariant box.holds(ring.corners[..at])
+
+      if corner.x < box.west.x { box.west = corner }
+      if corner.y < box.south.y { box.south = corner }
+      if corner.x > box.east.x { box.east = corner }
+      if corner.y > box.north.y { box.north = corner }
+    }
+  }
+
+  box.east.x - box.west.x > width or box.north.y - box.south.y > width
+}
+
+// The corners that are farthest in each direction.
+data Extremes { west: Point, south: Point, east: Point, north: Point }
+
+spec fn Extremes.are_corners_of(self, outline: Outline) -> Bool {
+  outline.has_corner(@west)
+    and outline.has_corner(@south)
+    and outline.has_corner(@east)
+    and outline.has_corner(@north)
+}
+
+spec fn Extremes.holds(self, corners: [Point]) -> Bool {
+  every corner in corners {
+    @west.x <= corner.x <= @east.x and @south.y <= corner.y <= @north.y
+  }
+}
+
+spec fn Extremes.holds_rings(self, rings: [TracedRing]) -> Bool {
+  every ring in rings { @holds(ring.corners) }
 }
 
 // The cells that the box around its corners overlaps. It must have some area.

@@ -1,7 +1,8 @@
 // Counts buildings one at a time. Each is either added to the cells, or listed as left out.
 // Each gets its own scratch space, so that a large one's isn't kept.
-import ./faults { Fault, Sweep }
+import ./faults { Fault }
 import ./grid { Frame, Grid, Run }
+import ./inspection { inspect }
 import ./outline { Outline }
 import ./overlap { Cell }
 import ./raster { Rasterizer, area_at, area_in, covers, runs_at }
@@ -25,6 +26,7 @@ pub data TooWide { line: Int, span: Frame }
 
 pub type Survey {
   pub readonly grid: Grid,
+  pub readonly max_width: Size,  // Of one outline, in millimetres.
   pub readonly cells: Tally,
   pub readonly counted: Totals = Totals {},
   pub readonly left_out: List<LeftOut> = [],
@@ -47,20 +49,22 @@ spec fn has_gained(before: Totals, after: Totals, area: Int, due: Int, roof: Int
     and shares.is_fair(after.residents - before.residents, 1, due, roof)
 }
 
-pub fn Survey.new(grid: Grid, max_span: Int? = none) -> Survey {
+pub fn Survey.new(grid: Grid, max_span: Int? = none, max_width: Size = grid.max_width) -> Survey {
+  claim result.max_width == max_width
   claim result.grid == grid and result.counted == Totals {} and result.left_out.is_empty()
   claim every cell: Cell { result.cells.at(cell) == Totals {} }
 
-  Survey { grid, cells: Tally(), max_span }
+  Survey { grid, max_width, cells: Tally(), max_span }
 }
 
 pub fn Survey.add(edit self, building: Building, outline: Outline) {
-  claim @grid == old @grid
-  claim Sweep.find_fault.calls.size == 1
+  claim @grid == old @grid and @max_width == old @max_width
+  claim inspect.calls.size == 1
 
   // A building with a fault is listed, and adds nothing to any cell or total.
-  claim every Sweep.find_fault(_, traced) returned found {
+  claim every inspect(traced, width) returned found {
     traced == outline
+      and width == @max_width
       and if found is some(fault) {
         @left_out.size == old @left_out.size + 1
           and (old @left_out).is_prefix_of(@left_out)
@@ -72,12 +76,13 @@ pub fn Survey.add(edit self, building: Building, outline: Outline) {
       }
   }
 
-  claim if faults.is_tangled(outline) { @left_out.size > old @left_out.size }
-  claim if faults.is_ordinary(outline) { @left_out == old @left_out }
+  spec is_too_large = outline.spans_over(old @max_width)
+  claim if is_too_large or faults.is_tangled(outline) { @left_out.size > old @left_out.size }
+  claim if faults.is_ordinary(outline) and not is_too_large { @left_out == old @left_out }
 
   // Only a building that would be counted is refused, and only for going over the limit.
   claim if fails {
-    Sweep.find_fault returned none
+    inspect returned none
       and is_too_wide(outline.frame(@grid).join(old @span), old @max_span)
       and identical(@cells, old @cells)
       and @counted == old @counted
@@ -104,8 +109,7 @@ pub fn Survey.add(edit self, building: Building, outline: Outline) {
   }
 
   Building { id, line, residents } = building
-  var sweep = Sweep()
-  if sweep.find_fault(outline) is some(fault) {
+  if inspect(outline, @max_width) is some(fault) {
     @left_out.push(LeftOut { id, line, residents, fault })
     return
   }

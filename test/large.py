@@ -43,7 +43,7 @@ def check_image(name, cells):
 
 def check(buildings, cell):
     lines = (town.csv_line(i, people, rings) for i, (people, rings, _) in enumerate(buildings))
-    command = [os.environ["PROGRAM"], "-", "--cell", str(cell), "--out", "map"]
+    command = [os.environ["PROGRAM"], "-", "--cell", str(cell), "--out", "map", "--max-width", "200000000"]
     table = "id,residents,wkt\n" + "".join(lines)
     printed = subprocess.check_output(command, input=table, text=True, timeout=15)
     totals = dict(line.split(": ") for line in printed.splitlines())
