@@ -342,3 +342,27 @@ test "a width that's out of range is refused" with scenarios {
       and outcome.stderr.contains("--max-width")
   })
 }
+
+test "a courtyard and a lean-to that are snapped to a slanted wall are counted" with scenarios {
+  roof = "(0 0,10 1,10 10,0 10,0 0)"
+  yard = "POLYGON ({roof},(5.004 0.5004,7 4,3 4,5.004 0.5004))"
+  lean_to = "MULTIPOLYGON (({roof}),((2.006 0.2006,2 -2,6 -2,6.004 0.6004,2.006 0.2006)))"
+  with_tool(() => {
+    expect run_rows([("yard", 9, yard), ("lean-to", 6, lean_to)])
+      == success((2, 15), "192.601", (0, 0))
+  })
+}
+
+fn house_with_courtyard_from(y: Str) -> Text {
+  "POLYGON ((0 0,10 0,10 10,0 10,0 0),(5 {y},7 4,3 4,5 {y}))"
+}
+
+test "a wall bends by up to 2 mm, and only if it has to" with scenarios {
+  (two_out, three_out) = (house_with_courtyard_from("-0.002"), house_with_courtyard_from("-0.003"))
+  one_in = house_with_courtyard_from("0.001")
+  with_tool(() => {
+    expect run_rows([("two-out", 1, two_out), ("three-out", 2, three_out), ("one-in", 4, one_in)])
+      == success((2, 5), "184.008", (1, 2))
+    expect_left_out(["3,three-out,2,courtyard outside the roof or parts that overlap"])
+  })
+}
