@@ -140,3 +140,50 @@ test "buildings with parts and courtyards reach just the cells under their roofs
     expect now == expected and placed == residents
   }
 }
+
+// Takes metres along a house's front wall and in from it, and turns them to the house's bearing.
+fn ring_at(corners: [(F64, F64)], bearing: F64, east: F64) -> Text {
+  texts = (corners + [corners[0]]).map(((along, depth)) => {
+    x = east + along * bearing.cos() - depth * bearing.sin()
+    y = 9_854_000.0 + along * bearing.sin() + depth * bearing.cos()
+    "{x.to_fixed(7)} {y.to_fixed(7)}"
+  })
+
+  "({texts.join(",")})"
+}
+
+test "a house is counted at any bearing, whatever is snapped to its wall" (seed: u64) {
+  var rng = random.new(seed)
+  (bearing, east) = (7.0 * rng.float(), 253_000.0 + rng.float())
+  stops = List.filled_by(5, i => 2.0 * F64(i) + 0.5 + rng.float())
+  house = ring_at([(0.0, 0.0), (10.0, 0.0), (10.0, 8.0), (0.0, 8.0)], bearing, east)
+
+  // Each is 2 m deep. A courtyard may touch the wall at a point, or share a stretch of it.
+  var own: List<Text> = [house], lean_tos = "", area = 80.0
+  for i in 0..=rng.below(4) {
+    (from, to) = (stops[i], stops[i + 1] - 0.1)
+    match rng.below(3) {
+      0 => {
+        own.push(ring_at([(from, 0.0), (to, 2.0), (from, 2.0)], bearing, east))
+        area -= to - from
+      }
+      1 => {
+        own.push(ring_at([(from, 0.0), (to, 0.0), (to, 2.0), (from, 2.0)], bearing, east))
+        area -= 2.0 * (to - from)
+      }
+      else => {
+        lean_to = ring_at([(from, 0.0), (to, 0.0), (to, -2.0), (from, -2.0)], bearing, east)
+        lean_tos.add(",({lean_to})")
+        area += 2.0 * (to - from)
+      }
+    }
+  }
+
+  var survey = Survey(Grid { cell_size: 3000 })
+  traced = wkt.parse("MULTIPOLYGON (({own.join(",")}){lean_tos})")
+  survey.add(Building { id: "home", line: 2, residents: 9 }, traced)
+  expect survey.left_out.is_empty() and survey.counted.residents == 9
+
+  // Rounding moves under 72 m of walls by under 0.71 mm, and bending moves 10 m by up to 2 mm.
+  expect (F64(survey.counted.area) / 1e12 - area).abs() < 0.072
+}
