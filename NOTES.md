@@ -4,7 +4,6 @@
 - **What do the mappers' files look like?** SPEC.md names no format. The command reads CSV with WKT outlines in metres, as QGIS exports them. It doesn't project longitudes and latitudes.
 - **Is an outline that only touches itself "crossing"?** Taken as no, since its area is still clear, and leaving it out would lose its residents. But a spike with no width that goes in one side of a wall and out the other does cross it, so that outline is listed, though its area is clear too. Such a crossing can be missed if the wall and the spike both double back just where they meet, as in `0 0,4 0,4 2,0 2,-1 3,0 2,-3 2,0 2,-1 3,0 2,4 2,4 4,0 4,0 2,-1 3,0 2,0 0`. That's counted, with its true area. Listing every outline with a spike, or ignoring all spikes, would be a rule with no exception.
 - **How small is "however small"?** Corners are rounded to the millimetre as they're read. Any roof that has some area after that is counted. One that has none overlaps no cell, so it's listed and left out. The alternative is to give its residents to the cell that it stands in.
-- **Should rings be allowed to overlap by a hair?** A courtyard or a part that's snapped to the middle of a slanted wall can be rounded through it, and the building is then listed. A tolerance would count it, but would have to move its walls.
 - **Should a row that can't be read be listed, and not stop the run?** It stops the run, even for an empty `wkt` or a height of `nan`.
 
 ## Rules that must always hold
@@ -15,11 +14,13 @@
 5. An outline that crosses itself or is too large is listed, and adds nothing to any cell or total. The open question about spikes has the one known exception.
 6. Every building is either counted or listed. Nobody silently disappears.
 7. The scratch space for a roof grows with its outline, and not with the grid or the other roofs. It isn't kept for the next roof.
+8. An outline that's sound as it stands is never bent. If one is bent and counted, the bent outline is its roof in all of these rules.
 
 ## Other rules that a user would notice
 - `too large` comes before any other fault in an outline's shape. Every corner counts toward the span, even that of a ring that's only a point.
 - An outline is also left out if a courtyard strays outside the roof of its own part, if its courtyards or its parts overlap, or if it has no area. Rings may touch, share a wall, and go either way around, but not cross.
-- A corner that changes no shape, once it's rounded to the millimetre, never changes whether an outline is counted.
+- A corner that changes no shape, once it's rounded to the millimetre, never changes whether an outline is sound as it stands. It can change how walls bend.
+- A wall bends through a corner if the wall's nearest point to it isn't an end. Two corners that are equally far along are taken from right to left, which doesn't depend on the way that the wall was traced.
 - Two buildings that overlap, or that have the same id, are both counted. So `roof_fraction` can be above 1.
 - `roof_fraction` is rounded up to nine places. The total roof area is exact, and the cells' areas can add up to more by under a square micrometre for each building in each cell.
 - People who are left over among cells that tie are spaced evenly through them, row by row from the south-west. Of two cells that tie for one person, the southern or western one wins.

@@ -3,7 +3,7 @@
 // One stretch of an outline crosses another if it arrives from one side and leaves by the other. It
 // may do that between corners, at a corner, or after running along the other for a while. So a
 // corner that changes no shape makes no difference.
-import ./outline { Edge, Outline, Point, cross }
+import ./outline { Edge, Outline, Point, cross, dot }
 
 // Each edge has one end on either side of the other's line.
 pub spec fn crosses(a: Edge, b: Edge) -> Bool {
@@ -131,8 +131,4 @@ fn is_between(point: Point, a: Point, b: Point) -> Bool {
 
 fn is_same_way(from: Point, a: Point, b: Point) -> Bool {
   cross(from, a, b) == 0 and dot(from, a, b) > 0
-}
-
-fn dot(from: Point, a: Point, b: Point) -> i128 {
-  i128(a.x - from.x) * (b.x - from.x) + i128(a.y - from.y) * (b.y - from.y)
 }

@@ -80,6 +80,11 @@ pub fn cross(a: Point, b: Point, c: Point) -> i128 {
   i128(b.x - a.x) * (c.y - a.y) - i128(b.y - a.y) * (c.x - a.x)
 }
 
+// Positive if `a` and `b` are less than a right angle apart, as seen from `from`.
+pub fn dot(from: Point, a: Point, b: Point) -> i128 {
+  i128(a.x - from.x) * (b.x - from.x) + i128(a.y - from.y) * (b.y - from.y)
+}
+
 pub fn Outline.new() -> Outline { Outline {} }
 
 // The corners may go either way around, since mappers trace in both directions. A courtyard

@@ -103,11 +103,12 @@ test "no kind of large outline leaves more behind than the buffers for its line"
   huts = levels.map(y => "(1 {y},2 {y},1 {y + 1},1 {y})")
   saw = levels.map(y => "2 {y},3 {y + 1}").join(",")
   large = each(
-    "POLYGON ((0 0,{saw},0 9000,0 0))",                        // Many corners.
-    "POLYGON ((0 0,{saw},0 9000,1 9001,1 9000,0 9001,0 0))",   // It's left out.
-    "POLYGON ((0 0,3 0,3 9000,0 9000,0 0),{huts.join(",")})",  // Many courtyards.
-    "MULTIPOLYGON (({huts.join("),(")}))",                     // Many parts.
-    "POLYGON ((0 0,2 0,2 2,9000000 40000000,2 2,0 2,0 0))",    // A long walk.
+    "POLYGON ((0 0,{saw},0 9000,0 0))",                              // Many corners.
+    "POLYGON ((0 0,{saw},0 9000,1 9001,1 9000,0 9001,0 0))",         // It's left out.
+    "POLYGON ((0 0,3 0,3 9000,0 9000,0 0),{huts.join(",")})",        // Many courtyards.
+    "POLYGON ((0 0,{saw},0 9000,0 0),(-0.001 5,1 5,1 6,-0.001 5))",  // It's bent.
+    "MULTIPOLYGON (({huts.join("),(")}))",                           // Many parts.
+    "POLYGON ((0 0,2 0,2 2,9000000 40000000,2 2,0 2,0 0))",          // A long walk.
   )
   small = "POLYGON ((0 0,2 0,2 2,0 0))"
   lines = [large, small].map(text => "home,7,\"{text}\"")

@@ -59,21 +59,19 @@ pub fn Survey.new(grid: Grid, max_span: Int? = none, max_width: Size = grid.max_
 
 pub fn Survey.add(edit self, building: Building, outline: Outline) {
   claim @grid == old @grid and @max_width == old @max_width
-  claim inspect.calls.size == 1
+
+  spec verdict = inspect(outline, old @max_width)
+  spec roof = if verdict is :bent(bent) { bent } else { outline }
 
   // A building with a fault is listed, and adds nothing to any cell or total.
-  claim every inspect(traced, width) returned found {
-    traced == outline
-      and width == @max_width
-      and if found is some(fault) {
-        @left_out.size == old @left_out.size + 1
-          and (old @left_out).is_prefix_of(@left_out)
-          and @left_out[@left_out.size - 1].describes(building, fault)
-          and identical(@cells, old @cells)
-          and @counted == old @counted
-      } else {
-        @left_out == old @left_out
-      }
+  claim if verdict is :faulty(fault) {
+    @left_out.size == old @left_out.size + 1
+      and (old @left_out).is_prefix_of(@left_out)
+      and @left_out[@left_out.size - 1].describes(building, fault)
+      and identical(@cells, old @cells)
+      and @counted == old @counted
+  } else {
+    @left_out == old @left_out
   }
 
   spec is_too_large = outline.spans_over(old @max_width)
@@ -82,8 +80,8 @@ pub fn Survey.add(edit self, building: Building, outline: Outline) {
 
   // Only a building that would be counted is refused, and only for going over the limit.
   claim if fails {
-    inspect returned none
-      and is_too_wide(outline.frame(@grid).join(old @span), old @max_span)
+    verdict is not :faulty(_)
+      and is_too_wide(roof.frame(@grid).join(old @span), old @max_span)
       and identical(@cells, old @cells)
       and @counted == old @counted
   }
@@ -92,7 +90,7 @@ pub fn Survey.add(edit self, building: Building, outline: Outline) {
   claim if succeeds and @left_out == old @left_out {
     @counted.buildings == old @counted.buildings + 1
       and @counted.residents == old @counted.residents + building.residents
-      and @counted.area == old @counted.area + outline.twice_area * 500_000
+      and @counted.area == old @counted.area + roof.twice_area * 500_000
   }
 
   // Its shares reach their own cells once, and a cell that it doesn't overlap gets nothing.
@@ -101,30 +99,35 @@ pub fn Survey.add(edit self, building: Building, outline: Outline) {
       has_its_share(
         (old @cells).at(cell),
         @cells.at(cell),
-        overlap.roof_in(outline.edges, @grid, cell),
+        overlap.roof_in(roof.edges, @grid, cell),
         building.residents,
-        overlap.whole_roof(outline.edges, @grid),
+        overlap.whole_roof(roof.edges, @grid),
       )
     }
   }
 
   Building { id, line, residents } = building
-  if inspect(outline, @max_width) is some(fault) {
-    @left_out.push(LeftOut { id, line, residents, fault })
-    return
+  match inspect(outline, @max_width) {
+    :sound => @count(building, outline)
+    :bent(bent) => @count(building, bent)
+    :faulty(fault) => @left_out.push(LeftOut { id, line, residents, fault })
   }
+}
+
+fn Survey.count(edit self, building: Building, roof: Outline) {
+  proved require roof.twice_area > 0
 
   // This comes before the walk, which a stray corner could make fill the memory.
-  span = outline.frame(@grid).join(@span)
-  if is_too_wide(span, @max_span) { fail TooWide { line, span } }
+  span = roof.frame(@grid).join(@span)
+  if is_too_wide(span, @max_span) { fail TooWide { line: building.line, span } }
   @span = span
 
   var rasterizer = Rasterizer(@grid)
-  rasterizer.rasterize(outline)
-  proof overlap.some_cell_has_roof(outline.edges, @grid)
-  proof raster.runs_make_roof(rasterizer.runs, outline.edges, @grid)
-  add_roof(edit @cells, rasterizer.runs, residents)
-  @counted.add(Totals { buildings: 1, residents, area: outline.area() })
+  rasterizer.rasterize(roof)
+  proof overlap.some_cell_has_roof(roof.edges, @grid)
+  proof raster.runs_make_roof(rasterizer.runs, roof.edges, @grid)
+  add_roof(edit @cells, rasterizer.runs, building.residents)
+  @counted.add(Totals { buildings: 1, residents: building.residents, area: roof.area() })
 }
 
 fn is_too_wide(span: Frame, max_span: Int?) -> Bool {

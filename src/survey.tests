@@ -187,3 +187,16 @@ test "a house is counted at any bearing, whatever is snapped to its wall" (seed:
   // Rounding moves under 72 m of walls by under 0.71 mm, and bending moves 10 m by up to 2 mm.
   expect (F64(survey.counted.area) / 1e12 - area).abs() < 0.072
 }
+
+test "the bent outline is the roof for every area and share" {
+  courtyard = "(0.005 -0.002,0.007 0.004,0.003 0.004,0.005 -0.002)"
+  var snapped = Survey(Grid { cell_size: 3 }), by_hand = copy snapped
+  home = Building { id: "home", line: 2, residents: 1000 }
+  snapped.add(home, wkt.parse("POLYGON ((0 0,0.01 0,0.01 0.01,0 0.01,0 0),{courtyard})"))
+  by_hand.add(
+    home,
+    wkt.parse("POLYGON ((0 0,0.005 -0.002,0.01 0,0.01 0.01,0 0.01,0 0),{courtyard})"),
+  )
+  expect snapped.counted.area == 98_000_000 and snapped.counted == by_hand.counted
+  expect snapped.all_cells() == by_hand.all_cells()
+}

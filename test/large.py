@@ -41,8 +41,10 @@ def check_image(name, cells):
         assert pixels[(north - row) * zoom * (width + 1) + 1 + (column - west) * zoom]
 
 
-def check(buildings, cell):
-    lines = (town.csv_line(i, people, rings) for i, (people, rings, _) in enumerate(buildings))
+def check(buildings, cell, traced=None):
+    """`traced` is the input, if its walls have to be bent to give the buildings."""
+    rows = enumerate(traced or buildings)
+    lines = (town.csv_line(i, people, rings) for i, (people, rings, _) in rows)
     command = [os.environ["PROGRAM"], "-", "--cell", str(cell), "--out", "map", "--max-width", "200000000"]
     table = "id,residents,wkt\n" + "".join(lines)
     printed = subprocess.check_output(command, input=table, text=True, timeout=15)
@@ -92,6 +94,12 @@ def jagged(sides, turn):
 # Jagged walls are quick however many there are, and whichever way they face.
 for sides, turn in [(1, 1 + 1e-5j), (1, 1 - 1e-5j), (1, 1j), (1, 1 + 1j), (2, -1), (3, 1), (4, 1)]:
     check([(1234, jagged(sides, turn), False)], 70)
+
+# So is bending a wall, when the roof and its courtyard both have 200,000 corners.
+snapped = (-2, 300_000)
+yard = [snapped] + [(x - 1000, y // 2 + 1000) for x, y in saw] + [snapped]
+straight, bent = (saw + [(0, 600_000), *bend, (0, 0), saw[0]] for bend in ([], [snapped]))
+check([(1234, [bent, yard], False)], 7, traced=[(1234, [straight, yard], False)])
 
 # Every limit at once: the most residents, under the longest roof, in the largest cells.
 far = 10**11

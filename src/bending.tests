@@ -1,0 +1,77 @@
+import random
+import ./wkt
+import ./grid
+
+// The corners that the first ring has once it's bent, in millimetres.
+fn bent_roof(text: Str) -> List<(Int, Int)> {
+  var corners = bend(wkt.parse(text)).traced[0].corners.map(p => (Int(p.x), Int(p.y)))
+  corners.dedup()
+  corners
+}
+
+test "a wall bends through corners that are within 2 mm and between its ends, in order" {
+  others = "(0.7 0.002,0.5 0.003,0.3 -0.002,0 -0.001,1 -0.001,0.7 0.002),(0.6 0.001)"
+  expect bent_roof("POLYGON ((0 0,1 0,0.5 1,0 0),{others})")
+    == [(0, 0), (300, -2), (600, 1), (700, 2), (1000, 0), (500, 1000), (0, 0)]
+}
+
+test "a wall ignores its own ring, and a corner that's only near once it has bent" {
+  expect bent_roof("POLYGON ((0 0,1 0,1 1,0.2 0.001,0 1,0 0),(0.5 -0.002),(0.6 -0.003))")
+    == [(0, 0), (500, -2), (1000, 0), (1000, 1000), (200, 1), (0, 1000), (0, 0)]
+}
+
+test "the longest wall is measured exactly" {
+  far = grid.max_coordinate
+  (start, end) = (Point { x: -far, y: -far }, Point { x: far, y: far })
+  expect is_near(Point { x: 0, y: 2 }, start, end)
+  expect not is_near(Point { x: 0, y: each(3, far) }, start, end)
+}
+
+// The plain version tries every corner on every wall, and finds the wall's nearest point to it.
+fn plain_path(rings: [List<Point>], number: Size) -> List<Point> {
+  others = (rings[..number] + rings[number + 1..]).flat_map(ring => copy ring)
+  ring = rings[number]
+  var path = List<Point>()
+  for i, a in ring {
+    b = ring[(i + 1) % ring.size]
+    (east, north) = (b.x - a.x, b.y - a.y)
+    whole = east * east + north * north
+    var stops = List<(Int, Int, Point)>()
+    for p in others {
+      // The nearest point is `along / whole` of the way, and the gap is `whole` times too long.
+      along = (p.x - a.x) * east + (p.y - a.y) * north
+      (gap_x, gap_y) = ((p.x - a.x) * whole - along * east, (p.y - a.y) * whole - along * north)
+      if 0 < along < whole and gap_x * gap_x + gap_y * gap_y <= 4 * whole * whole {
+        stops.push((along, gap_y * east - gap_x * north, p))
+      }
+    }
+
+    path.push(a)
+    path.append(stops.sorted_by(stop => (stop.0, stop.1)).map(stop => stop.2))
+  }
+
+  path
+}
+
+fn outline_of(rings: [List<Point>]) -> Outline {
+  var traced = Outline()
+  for i, ring in rings {
+    traced.add_ring(ring, if i % 2 == 0 { :roof } else { :courtyard })
+  }
+
+  traced
+}
+
+test "bending agrees with the plain version, whichever way the rings were traced" (seed: u64) {
+  var rng = random.new(seed)
+  size = [4, 12, 40][rng.below(3)]
+  rings = List.filled_by(2 + rng.below(3), _ => {
+    List.filled_by(1 + rng.below(6), _ => Point { x: rng.below(size), y: rng.below(size) })
+  })
+
+  bent = bend(outline_of(rings))
+  expect bent == outline_of(List.filled_by(rings.size, number => plain_path(rings, number)))
+
+  backward = bend(outline_of(rings.map(ring => ring.reversed())))
+  expect backward.twice_area == bent.twice_area
+}

@@ -1,0 +1,18 @@
+import ./wkt
+
+fn verdict_on(text: Str) -> Verdict { inspect(wkt.parse(text), 500_000) }
+
+test "a ring that crosses itself by a hair gets no second look" {
+  // Bending the south wall through the courtyard's corner would take it clear of the notch.
+  roof = "(0 0,10 0,10 10,5 -0.001,0 10,0 0)"
+  expect verdict_on("POLYGON ({roof},(4 -0.002,2 2,1 2,4 -0.002))") is :faulty(:crosses_itself)
+}
+
+test "a building that's no better for bending keeps its first reason" {
+  // Bending takes the south wall across the notch, or leaves no area.
+  notched = "(0 0,10 0,10 10,5 0.001,0 10,0 0),(4 0.002,2 -1,3 -1,4 0.002)"
+  filled = "(0 0,10 0,10 10,0 0),(0 0,5 -0.001,10 0,10 10,0 0)"
+  (rings, second) = each((notched, Fault.crosses_itself), (filled, Fault.no_area))
+  expect fault_in(bend(wkt.parse("POLYGON ({rings})"))) == second
+  expect verdict_on("POLYGON ({rings})") is :faulty(:rings_clash)
+}
