@@ -366,3 +366,27 @@ test "a wall bends by up to 2 mm, and only if it has to" with scenarios {
     expect_left_out(["3,three-out,2,courtyard outside the roof or parts that overlap"])
   })
 }
+
+test "outlines that can't be read are listed, and a height may be nan" with scenarios {
+  rows = `
+    id,residents,wkt
+    blank,1,
+    point,2,"POINT (1 2)"
+    open,4,"POLYGON ((0 0,4 0,4 4,0 4))"
+    far,8,"POLYGON ((0 0,4 0,4 985400400,0 0))"
+    flat,16,"POLYGON Z ((0 0 nan,4 0 NaN,4 4 nan,0 0 nan))"
+    `
+  with_tool(() => {
+    expect run_command("- --cell 10 --out map", input: rows) == success((1, 16), "8", (4, 15))
+    expect_left_out([
+      "2,blank,1,\"{unreadable("expected POLYGON or MULTIPOLYGON", 1)}\"",
+      "3,point,2,\"{unreadable("expected POLYGON or MULTIPOLYGON", 1)}\"",
+      "4,open,4,\"{unreadable("a ring doesn't end where it starts", 27)}\"",
+      "5,far,8,\"{unreadable("a coordinate is beyond 100,000 km", 21)}\"",
+    ])
+  })
+}
+
+fn unreadable(message: Str, character: Int) -> Text {
+  "unreadable outline: {message}, at character {character} of the outline"
+}
