@@ -1,4 +1,5 @@
 // These tests run the real main on a simulated machine.
+import csv
 import random
 import server/scenarios {
   CommandResult, check_concurrent, read_file, read_file_bytes, run_command, write_file,
@@ -7,6 +8,7 @@ import tasks
 import ./drawing
 import ./outline { Point }
 import ./png_reader
+import ./wkt
 
 const homes = `
   id,residents,wkt
@@ -244,7 +246,7 @@ test "whatever makes a map too wide is refused cheaply, unless it's left out" (s
 
 // Each row is an id, its residents and its outline.
 fn run_rows(rows: [(Str, Int, Str)], options: Str = "") -> CommandResult {
-  lines = rows.map(((id, residents, wkt)) => "{id},{residents},\"{wkt}\"\n")
+  lines = rows.map(((id, residents, text)) => "{id},{residents},\"{text}\"\n")
   run_command("- --cell 10 --out map {options}", input: "id,residents,wkt\n{lines.join("")}")
 }
 
@@ -389,4 +391,51 @@ test "outlines that can't be read are listed, and a height may be nan" with scen
 
 fn unreadable(message: Str, character: Int) -> Text {
   "unreadable outline: {message}, at character {character} of the outline"
+}
+
+// An outline that may be tangled, and may have a piece replaced, cut out or cut off.
+fn damaged_outline(edit rng: random.Rng) -> Text {
+  var parts = drawing.sound_building(edit rng)
+  if rng.below(4) == 0 { drawing.tangle(edit rng, edit parts) }
+  text = drawing.as_wkt(parts)
+  if rng.below(3) == 0 { return text }
+
+  start = [0, rng.below(text.size)][rng.below(2)]
+  end = [start, start + 1, text.size][rng.below(3)]
+  pieces = ["", " ", ",", "(", ")", "\"", "é", "nan", "1e3", "7", "999999999", "POINT (1 2)"]
+  "{text[..start]}{pieces[rng.below(pieces.size)]}{text[end..]}"
+}
+
+test "whatever its outline is, each row is counted or listed, in order" (seed: u64) with scenarios {
+  set_time_limit(120s)
+  var rng = random.new(seed), writer = csv.Writer.for_programs(',')
+  outlines = List.filled_by(12, _ => damaged_outline(edit rng))
+
+  // Each row has its own bit of the residents, so a total shows just which rows are in it.
+  writer.write_row(["id", "residents", "wkt"])
+  for i, text in outlines { writer.write_row(["b{i}", "{1 << i}", text]) }
+  input = writer.take_text()
+
+  with_tool(() => {
+    outcome = run_command("- --cell 10 --out map", input: input)
+    expect outcome.exit_code == 0
+    listed = csv.rows(read_file("map/left-out.csv") else panic("it wasn't written"), ',')
+    cells = csv.rows(read_file("map/cells.csv") else panic("it wasn't written"), ',')
+    counted = cells[1..].sum(row => row[5].to_int() else panic("residents are whole"))
+    expect outcome.stdout.contains("residents counted: {counted}\n")
+    expect outcome.stdout.contains("residents left out: {(1 << outlines.size) - 1 - counted}\n")
+
+    var next = 1
+    for i, text in outlines {
+      is_listed = (counted & (1 << i)) == 0
+      if is_listed { expect listed[next][..3] == ["{i + 2}", "b{i}", "{1 << i}"] }
+      _ = wkt.parse(text) catch e {
+        expect is_listed and listed[next][3..] == [unreadable(e.mistake.message, e.offset + 1)]
+      }
+
+      if is_listed { next += 1 }
+    }
+
+    expect next == listed.size
+  })
 }
