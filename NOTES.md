@@ -4,7 +4,6 @@
 - **What do the mappers' files look like?** SPEC.md names no format. The command reads CSV with WKT outlines in metres, as QGIS exports them. It doesn't project longitudes and latitudes.
 - **Is an outline that only touches itself "crossing"?** Taken as no, since its area is still clear, and leaving it out would lose its residents. But a spike with no width that goes in one side of a wall and out the other does cross it, so that outline is listed, though its area is clear too. Such a crossing can be missed if the wall and the spike both double back just where they meet, as in `0 0,4 0,4 2,0 2,-1 3,0 2,-3 2,0 2,-1 3,0 2,4 2,4 4,0 4,0 2,-1 3,0 2,0 0`. That's counted, with its true area. Listing every outline with a spike, or ignoring all spikes, would be a rule with no exception.
 - **How small is "however small"?** Corners are rounded to the millimetre as they're read. Any roof that has some area after that is counted. One that has none overlaps no cell, so it's listed and left out. The alternative is to give its residents to the cell that it stands in.
-- **Should a row that can't be read be listed, and not stop the run?** It stops the run, even for an empty `wkt` or a height of `nan`.
 
 ## Rules that must always hold
 1. A building's residents are shared out in whole numbers that add up exactly, however small its roof.
@@ -12,7 +11,7 @@
 3. A cell's share is less than one person away from its proportion of the roof, going by the cells' areas as they're rounded up to a square micrometre.
 4. A cell is credited with the roof that really lies in it, less any courtyard, and no sliver is missed.
 5. An outline that crosses itself or is too large is listed, and adds nothing to any cell or total. The open question about spikes has the one known exception.
-6. Every building is either counted or listed. Nobody silently disappears.
+6. Every row is either counted or listed, so the residents counted and left out add up to the file's.
 7. The scratch space for a roof grows with its outline, and not with the grid or the other roofs. It isn't kept for the next roof.
 8. An outline that's sound as it stands is never bent. If one is bent and counted, the bent outline is its roof in all of these rules.
 
@@ -24,7 +23,8 @@
 - Two buildings that overlap, or that have the same id, are both counted. So `roof_fraction` can be above 1.
 - `roof_fraction` is rounded up to nine places. The total roof area is exact, and the cells' areas can add up to more by under a square micrometre for each building in each cell.
 - People who are left over among cells that tie are spaced evenly through them, row by row from the south-west. Of two cells that tie for one person, the southern or western one wins.
-- A row that can't be read stops the run before anything is written. That includes a ring that isn't closed, a number with an exponent, and residents that are blank or fractional. `4.0` is 4, and the heights in a `POLYGON Z` are read like coordinates, and then ignored.
+- Broken CSV, a missing column, and residents that are blank or fractional stop the run before anything is written. `4.0` residents are 4.
+- A number with an exponent makes an outline unreadable. The heights in a `POLYGON Z` are read like coordinates, or as `nan` with no sign, and then ignored.
 - Coordinates are within 100,000 km of zero, and a building has at most a trillion residents, so that the arithmetic fits in 128 bits.
 - Once the counted outlines span more than a billion cells, the run names the line, writes nothing and asks for `--window`, since that usually means a stray building. A spike with no width is part of that span. A window is limited only by the PNG format.
 - A small map is drawn with up to 32 pixels to a cell's side. With no roofs, the images show one transparent cell.

@@ -5,14 +5,20 @@
 // layers of roof along the line.
 import ./crossings { Contact, crosses, meets, orientation }
 import ./outline { Edge, Outline, Point, Section, cross }
+import ./wkt { ParseError }
 
 part proofs/faults
 
-pub table Fault  | reason: Str {
-  too_large      | "too large"
-  crosses_itself | "crosses itself"
-  rings_clash    | "courtyard outside the roof or parts that overlap"
-  no_area        | "no area"
+pub type Fault = unreadable(ParseError) | too_large | crosses_itself | rings_clash | no_area
+
+pub fn Fault.reason(self) -> Text {
+  match self {
+    :unreadable(error) => "unreadable outline: {error.message()}"
+    :too_large => "too large"
+    :crosses_itself => "crosses itself"
+    :rings_clash => "courtyard outside the roof or parts that overlap"
+    :no_area => "no area"
+  }
 }
 
 // An edge as the sweep meets it. Stepping eastward over it adds `layers` layers of roof. If it's

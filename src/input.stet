@@ -1,10 +1,8 @@
 // Reads buildings from CSV, a line at a time, so that only one outline is ever in memory.
 import csv
 import system
-import ./outline { Outline }
 import ./shares { Residents }
 import ./survey { Building }
-import ./wkt
 
 pub data BadInput { line: Int, message: Text }
 
@@ -23,8 +21,8 @@ pub fn BuildingReader.new() -> BuildingReader {
   BuildingReader { rows }
 }
 
-// Takes the next line, and calls `visit` if it completes a building.
-pub fn BuildingReader.add_line<E>(edit self, text: [u8], visit: fn(Building, Outline) fails E) {
+// Takes the next line, and calls `visit` with the building and its WKT if it completes one.
+pub fn BuildingReader.add_line<E>(edit self, text: [u8], visit: fn(Building, Str) fails E) {
   outcome = @rows.add_line(text)
   if outcome is :invalid(kind) { fail @error("{kind.message()}") }
   if @columns is none and not @rows.names.is_empty() {
@@ -39,11 +37,8 @@ pub fn BuildingReader.add_line<E>(edit self, text: [u8], visit: fn(Building, Out
   @all_residents =
     @all_residents.checked_add(residents) else fail @error("there are too many residents to add up")
 
-  traced = wkt.parse(@rows.row[columns.wkt]) catch e {
-    fail @error("{e.mistake.message}, at character {e.offset + 1} of the outline")
-  }
-
-  visit(Building { id: @rows.row[columns.id], line: @rows.line, residents }, traced)
+  building = Building { id: @rows.row[columns.id], line: @rows.line, residents }
+  visit(building, @rows.row[columns.wkt])
 }
 
 // Call this after the last line.

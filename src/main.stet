@@ -35,7 +35,7 @@ fn read_survey(options: Options) -> (Survey, io.Stat?) {
   max_span: Int? = if options.window is none { max_cells_without_window } else { none }
   var survey = Survey(options.grid(), max_span, options.max_width.units), reader = BuildingReader()
   lines.each_line(line => {
-    reader.add_line(line, (building, outline) => survey.add(building, outline))
+    reader.add_line(line, (building, text) => survey.add_row(building, text))
   })
 
   reader.finish()

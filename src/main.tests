@@ -60,8 +60,8 @@ test "another grid has the same totals" with scenarios {
 test "a mistake in the input leaves the last results alone" with scenarios {
   with_tool(() => {
     _ = run_command("in --cell 10 --out map")
-    expect run_command("- --cell 10 --out map", input: "{homes}shed,1,POLYGON")
-      == refusal(1, "line 6: expected an opening bracket, at character 8 of the outline")
+    expect run_command("- --cell 10 --out map", input: "{homes}shed,many,POLYGON")
+      == refusal(1, "line 6: residents must be a whole number from 0 to 1,000,000,000,000")
     expect read_file("map/totals.txt") == totals
   })
 }

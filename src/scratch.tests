@@ -74,7 +74,7 @@ test "a long file takes no more memory than a short one on the same cells" {
     var survey = Survey(Grid { cell_size: 25 }), reader = BuildingReader()
     for i in -1..buildings {
       line = if i < 0 { "id,residents,wkt" } else { lines[i % lines.size] }
-      reader.add_line(line, (building, traced) => survey.add(building, traced))
+      reader.add_line(line, (building, text) => survey.add_row(building, text))
     }
 
     expect survey.counted.residents == 7 * buildings
@@ -107,6 +107,7 @@ test "no kind of large outline leaves more behind than the buffers for its line"
     "POLYGON ((0 0,{saw},0 9000,1 9001,1 9000,0 9001,0 0))",         // It's left out.
     "POLYGON ((0 0,3 0,3 9000,0 9000,0 0),{huts.join(",")})",        // Many courtyards.
     "POLYGON ((0 0,{saw},0 9000,0 0),(-0.001 5,1 5,1 6,-0.001 5))",  // It's bent.
+    "POLYGON ((0 0,{saw},0 9000,0 0),(1 1,2 2))",                    // It can't be read.
     "MULTIPOLYGON (({huts.join("),(")}))",                           // Many parts.
     "POLYGON ((0 0,2 0,2 2,9000000 40000000,2 2,0 2,0 0))",          // A long walk.
   )
@@ -116,11 +117,11 @@ test "no kind of large outline leaves more behind than the buffers for its line"
     var survey = Survey(Grid { cell_size: 5_000_000 }), reader = BuildingReader()
     reader.add_line("id,residents,wkt", (_, _) => {})
     for line in lines {
-      reader.add_line(line, (building, traced) => survey.add(building, traced))
+      reader.add_line(line, (building, text) => survey.add_row(building, text))
     }
 
     expect_room_for(8_000_000 - 20_000 - 3 * large.size)
-    reader.add_line(lines[1], (building, traced) => survey.add(building, traced))
+    reader.add_line(lines[1], (building, text) => survey.add_row(building, text))
     expect survey.counted.buildings + survey.left_out.size == 3
   })
 }

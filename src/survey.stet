@@ -8,6 +8,7 @@ import ./overlap { Cell }
 import ./raster { Rasterizer, area_at, area_in, covers, runs_at }
 import ./shares { Residents }
 import ./tally { Tally, Totals }
+import ./wkt
 
 // `line` is where the building is in the input.
 pub data Building { id: Str, line: Int, residents: Residents }
@@ -55,6 +56,29 @@ pub fn Survey.new(grid: Grid, max_span: Int? = none, max_width: Size = grid.max_
   claim every cell: Cell { result.cells.at(cell) == Totals {} }
 
   Survey { grid, max_width, cells: Tally(), max_span }
+}
+
+// The residents of all the rows so far.
+spec fn Survey.everyone(self) -> Int { @counted.residents + @left_out.sum(row => row.residents) }
+
+// Takes a building whose outline is still WKT, and lists it if that can't be read.
+pub fn Survey.add_row(edit self, building: Building, text: Str) {
+  // Whatever the text is, the row is counted or listed once, unless the map gets too wide.
+  claim if succeeds {
+    @counted.buildings + @left_out.size == old @counted.buildings + old @left_out.size + 1
+      and @everyone() == (old self).everyone() + building.residents
+  } else {
+    fails TooWide
+  }
+
+  claim if @left_out != old @left_out { identical(@cells, old @cells) and @counted == old @counted }
+
+  outline = wkt.parse(text) catch e {
+    @leave_out(building, :unreadable(e))
+    return
+  }
+
+  @add(building, outline)
 }
 
 pub fn Survey.add(edit self, building: Building, outline: Outline) {
@@ -106,12 +130,16 @@ pub fn Survey.add(edit self, building: Building, outline: Outline) {
     }
   }
 
-  Building { id, line, residents } = building
   match inspect(outline, @max_width) {
     :sound => @count(building, outline)
     :bent(bent) => @count(building, bent)
-    :faulty(fault) => @left_out.push(LeftOut { id, line, residents, fault })
+    :faulty(fault) => @leave_out(building, fault)
   }
+}
+
+fn Survey.leave_out(edit self, building: Building, fault: Fault) {
+  Building { id, line, residents } = building
+  @left_out.push(LeftOut { id, line, residents, fault })
 }
 
 fn Survey.count(edit self, building: Building, roof: Outline) {

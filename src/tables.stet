@@ -32,7 +32,7 @@ pub fn left_out(survey: Survey) -> Text {
       "{building.line}",
       building.id,
       "{building.residents}",
-      building.fault.reason,
+      building.fault.reason(),
     ])
   }
 

@@ -14,6 +14,10 @@ pub table Mistake | message: Str {
 
 pub data ParseError { mistake: Mistake, offset: Size }
 
+pub fn ParseError.message(self) -> Text {
+  "{@mistake.message}, at character {@offset + 1} of the outline"
+}
+
 type Parser { text: [u8], at: Size = 0 }
 
 pub fn parse(text: [u8]) -> Outline {
@@ -51,13 +55,22 @@ fn Parser.ring(edit self, has_heights: Bool) -> List<Point> {
   loop {
     x = @coordinate()
     y = @coordinate()
-    if has_heights { _ = @coordinate() }
+    if has_heights { @skip_height() }
     corners.push(Point { x, y })
     if @ends_list() { break }
   }
 
   if corners[0] != corners[corners.size - 1] { fail @error(:open_ring) }
   corners
+}
+
+// A GIS writes a height that it doesn't know as nan.
+fn Parser.skip_height(edit self) {
+  @skip_spaces()
+  start = @at
+  if @eat_word("nan") and ends_number(@text, @at) { return }
+  @at = start
+  _ = @coordinate()
 }
 
 // Reads metres as the nearest number of millimetres. Halves round away from zero.
@@ -88,13 +101,16 @@ fn Parser.coordinate(edit self) -> Coordinate {
     }
   }
 
-  is_complete = at >= text.size or text[at].is_space() or text[at] is ',' | ')'
-  if digits == 0 or not is_complete { fail @error(:no_number) }
+  if digits == 0 or not ends_number(text, at) { fail @error(:no_number) }
 
   mm = (tenths_of_mm + 5) / 10
   coordinate = Coordinate.of(if is_negative { -mm } else { mm }) else fail @error(:too_far)
   @at = at
   coordinate
+}
+
+fn ends_number(text: [u8], at: Int) -> Bool {
+  at >= text.size or text[at].is_space() or text[at] is ',' | ')'
 }
 
 fn Parser.open_list(edit self) {

@@ -18,6 +18,13 @@ test "each way of writing a polygon" {
   expect twice_area(each("POLYGON EMPTY", "MultiPolygon EMPTY")) == 0
 }
 
+test "only a height may be nan, and only as a whole word" {
+  nan = each("nan", "NAN", "NaN")
+  expect twice_area("POLYGON Z ((0 0 {nan},1 0 {nan} ,1 1 5,0 0  {nan}))") == 1_000_000
+  expect twice_area("POLYGON Z ((0 0 {nan}1))") fails ParseError { mistake: :no_number, offset: 16 }
+  expect twice_area("POLYGON Z ((0 {nan} 1))") fails ParseError { mistake: :no_number, offset: 14 }
+}
+
 test "coordinates are rounded to the millimetre" {
   expect millimetres("9854321.123499999999999999999999") == 9_854_321_123
   expect millimetres("0.9995") == 1000

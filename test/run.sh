@@ -32,6 +32,6 @@ test "$code" = 2
 
 # The input is handled as it arrives, and isn't kept until it ends. This one never does.
 code=0
-{ printf 'id,residents,wkt\nhome,5,nonsense\n'; while echo; do sleep 0.1; done; } 2> /dev/null |
+{ printf 'id,residents,wkt\nhome,nonsense,\n'; while echo; do sleep 0.1; done; } 2> /dev/null |
   timeout 30 "$PROGRAM" - --cell 10 --out maps/third 2> errors || code=$?
 test "$code" = 1
