@@ -439,3 +439,16 @@ test "whatever its outline is, each row is counted or listed, in order" (seed: u
     expect next == listed.size
   })
 }
+
+test "a spike whose tip is on a wall is listed, and one that meets nothing is counted"
+    with scenarios {
+  through = "0 0,4 0,4 2,0 2,-1 3,0 2,-3 2,0 2,-1 3,0 2,4 2,4 4,0 4,0 2,-1 3,0 2,0 0"
+  with_tool(() => {
+    expect run_rows([
+      ("through", 1, "POLYGON (({through}))"),
+      ("to-the-wall", 2, "POLYGON ((0 0,4 0,4 2,0 2,4 2,4 4,0 4,0 0))"),
+      ("free", 4, "POLYGON ((0 0,4 0,4 2,7 2,7 2,4 2,4 4,0 4,0 0))"),
+    ]) == success((1, 4), "16", (2, 3))
+    expect_left_out(["2,through,1,crosses itself", "3,to-the-wall,2,crosses itself"])
+  })
+}
