@@ -1,4 +1,5 @@
 import random
+import ./thread
 import ./wkt
 
 fn fault_in(text: Str) -> Fault? {
@@ -304,3 +305,25 @@ test "walking around the outside of some fences touches them often, and crosses 
 }
 
 type Small = Int where 0 <= it <= 2
+
+// Tries every way to close the ring in so many more steps.
+fn expect_no_crossing_is_counted(edit ring: List<Point>, steps: Int) {
+  at = ring[ring.size - 1]
+  if at.x.abs() + at.y.abs() > steps { return }
+  if steps == 1 {
+    expect fault_of([(ring, :roof)]) is not none or thread.can_be_pulled_apart(ring)
+    return
+  }
+
+  for (east, north) in thread.ways {
+    ring.push(Point { x: at.x + east, y: at.y + north })
+    expect_no_crossing_is_counted(edit ring, steps - 1)
+    _ = ring.pop()
+  }
+}
+
+test "every ring of up to ten steps that's counted can be pulled apart, so it crosses nothing" {
+  set_time_limit(120s)
+  var ring: List<Point> = [Point { x: 0, y: 0 }, Point { x: 1, y: 0 }]
+  expect_no_crossing_is_counted(edit ring, each(4, 6, 8, 10) - 1)
+}
