@@ -2,7 +2,6 @@
 
 ## Open questions
 - **What do the mappers' files look like?** SPEC.md names no format. The command reads CSV with WKT outlines in metres, as QGIS exports them. It doesn't project longitudes and latitudes.
-- **Is an outline that only touches itself "crossing"?** Taken as no, since its area is still clear, and leaving it out would lose its residents. But a spike with no width that goes in one side of a wall and out the other does cross it, so that outline is listed, though its area is clear too. Such a crossing can be missed if the wall and the spike both double back just where they meet, as in `0 0,4 0,4 2,0 2,-1 3,0 2,-3 2,0 2,-1 3,0 2,4 2,4 4,0 4,0 2,-1 3,0 2,0 0`. That's counted, with its true area. Listing every outline with a spike, or ignoring all spikes, would be a rule with no exception.
 - **How small is "however small"?** Corners are rounded to the millimetre as they're read. Any roof that has some area after that is counted. One that has none overlaps no cell, so it's listed and left out. The alternative is to give its residents to the cell that it stands in.
 
 ## Rules that must always hold
@@ -10,7 +9,7 @@
 2. A cell that the roof doesn't overlap gets none of its residents.
 3. A cell's share is less than one person away from its proportion of the roof, going by the cells' areas as they're rounded up to a square micrometre.
 4. A cell is credited with the roof that really lies in it, less any courtyard, and no sliver is missed.
-5. An outline that crosses itself or is too large is listed, and adds nothing to any cell or total. The open question about spikes has the one known exception.
+5. An outline that crosses itself or is too large is listed, and adds nothing to any cell or total.
 6. Every row is either counted or listed, so the residents counted and left out add up to the file's.
 7. The scratch space for a roof grows with its outline, and not with the grid or the other roofs. It isn't kept for the next roof.
 8. An outline that's sound as it stands is never bent. If one is bent and counted, the bent outline is its roof in all of these rules.

@@ -3,6 +3,9 @@
 // One stretch of an outline crosses another if it arrives from one side and leaves by the other. It
 // may do that between corners, at a corner, or after running along the other for a while. So a
 // corner that changes no shape makes no difference.
+//
+// Where a ring doubles straight back, touching can't be told from crossing. So a tip that lies on
+// any edge but its own two is taken to cross it.
 import ./outline { Edge, Outline, Point, cross, dot }
 
 // Each edge has one end on either side of the other's line.
@@ -69,8 +72,14 @@ inline fn contact_at_corner(outline: Outline, edge: Size, other: Size) -> Contac
   corner = outline.edges[edge].start
   Edge { start, end } = outline.edges[other]
   if corner != start and not is_between(corner, start, end) { return :apart }
+  if starts_at_tip(outline, edge) { return :crossing }
   if passes_through(outline, corner, edge, other) { return :crossing }
   if passes_through(outline, corner, other, edge) { :crossing } else { :touching }
+}
+
+fn starts_at_tip(outline: Outline, edge: Size) -> Bool {
+  Edge { start, end } = outline.edges[edge]
+  is_same_way(start, corner_behind(outline, edge, start), end)
 }
 
 // Whether the trace arrives at the wall from one side, and next leaves it by the other. Both of
@@ -102,7 +111,8 @@ fn passes_through(outline: Outline, meeting: Point, trace_edge: Size, wall_edge:
   }
 }
 
-// The tip of a spike has no sides, so whatever meets it only touches it.
+// The tip of a spike has no sides. A trace that gets there is the spike's own way back, or else the
+// tip is found to cross it.
 type Bearing = left | right | ahead | behind | around_tip
 
 // Where `target` lies for someone who's walking along the wall, and has got to `at`.

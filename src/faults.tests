@@ -43,11 +43,30 @@ test "nor do corners decide whether one ring crosses another" {
     == :rings_clash
 }
 
+test "a tip on its own ring's wall crosses it" {
+  ring = each(
+    "0 0,4 0,4 2,0 2,4 2,4 4,0 4,0 0",      // A spike that stops at the far wall.
+    "0 2,4 2,4 4,0 4,0 0,4 0,4 2,0 2,0 2",  // The ring starts at its tip, which is repeated.
+    "0 0,4 0,4 2,0 0,4 2,4 4,0 4,0 0",      // One that stops at a corner.
+    "0 0,3 0,2 0,4 0,4 4,0 0",              // A wall that goes back over itself.
+  )
+  expect fault_in("POLYGON (({ring}))") == :crosses_itself
+}
+
+test "a tip on another ring's wall clashes with it" {
+  text = each(
+    "POLYGON ({square},(2 3,0 3,2 3,3 2,3 4,2 3))",
+    "POLYGON ((0 0,6 0,6 3,4 3,6 3,6 6,0 6,0 0),(2 2,4 2,4 4,2 2))",
+    "MULTIPOLYGON (({square}),((8 6,6 6,8 6,9 5,9 7,8 6)))",
+  )
+  expect fault_in(text) == :rings_clash
+}
+
 test "outlines that only touch themselves are counted" {
   text = each(
     "POLYGON ((0 0,1 1,2 0,2 2,1 1,0 2,0 0))",  // Two wings that meet at a point.
     "POLYGON ((0 0,4 0,4 4,9 7,4 4,0 4,0 0))",  // A spike with no width.
-    "POLYGON ((0 0,4 0,4 2,0 2,4 2,4 4,0 4,0 0))",  // One that stops at the far wall.
+    "POLYGON ((0 0,4 0,4 2,0.001 2,4 2,4 4,0 4,0 0))",  // One that stops short of the far wall.
     "POLYGON ((0 0,4 0,4 2,0 2,0 3,1 3,0 3,0 2,4 2,4 4,0 4,0 0))",  // Or turns back from it.
     "POLYGON ((0 0,6 0,6 6,0 6,0 0,2 2,2 4,4 2,2 2,0 0))",  // A courtyard that's reached by a slit.
     "POLYGON ({square},(0 3,2 2,2 4,0 3))",  // A courtyard that reaches the outer wall.
@@ -158,10 +177,20 @@ fn steps_through(trace: [Point], wall: [Point]) -> Bool {
   false
 }
 
+// Whether a ring doubles straight back at a point that's on more than two walls.
+fn has_tip_on_wall(rings: [List<Point>]) -> Bool {
+  walls = rings.flat_map(sides).filter(((a, b)) => a != b)
+  rings.map(in_steps).any(ring => {
+    tips = List.filled_by(ring.size, i => i).filter(i => corner(ring, i - 1) == corner(ring, i + 1))
+    tips.any(i => walls.count(((a, b)) => in_steps([a, b]).has(ring[i])) > 2)
+  })
+}
+
 fn any_cross(rings: [List<Point>]) -> Bool {
   all = rings.flat_map(sides)
   stepped = rings.map(in_steps)
-  stepped.any(trace => stepped.any(wall => steps_through(trace, wall)))
+  has_tip_on_wall(rings)
+    or stepped.any(trace => stepped.any(wall => steps_through(trace, wall)))
     or all.any(((a, b)) => all.any(((c, d)) => {
       turn(a, b, c) * turn(a, b, d) < 0 and turn(c, d, a) * turn(c, d, b) < 0
     }))

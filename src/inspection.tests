@@ -16,3 +16,9 @@ test "a building that's no better for bending keeps its first reason" {
   expect fault_in(bend(wkt.parse("POLYGON ({rings})"))) == second
   expect verdict_on("POLYGON ({rings})") is :faulty(:rings_clash)
 }
+
+test "a second look doesn't excuse a tip on a wall, or one that bending puts there" {
+  courtyards =
+    each("(2 3,0 3,2 3,3 2,3 4,2 3)", "(2 3,0.001 3,2 3,3 2,3 4,2 3),(4 -0.001,5 1,4 1,4 -0.001)")
+  expect verdict_on("POLYGON ((0 0,6 0,6 6,0 6,0 0),{courtyards})") is :faulty(:rings_clash)
+}
