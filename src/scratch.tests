@@ -125,3 +125,18 @@ test "no kind of large outline leaves more behind than the buffers for its line"
     expect survey.counted.buildings + survey.left_out.size == 3
   })
 }
+
+test "a second look takes memory that follows the outline, though every wall is near every corner" {
+  set_time_limit(120s)
+  parts = each(500, 2000)
+  var traced = Outline()
+  for i in 0..parts {
+    traced.add_ring(ring_of([(10 * i, 0), (200_000 + 10 * i, 0), (100_000, 9000)]), :roof)
+  }
+
+  with_memory(20_000_000, () => {
+    var survey = Survey(Grid { cell_size: 10_000 })
+    survey.add(Building { id: "stack", line: 2, residents: 7 }, traced)
+    expect survey.left_out.map(building => building.fault) == [:rings_clash]
+  })
+}
