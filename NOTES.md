@@ -1,6 +1,7 @@
 # Notes
 
 ## Open questions
+- **May a second look be given up, to keep rule 7?** If many walls are within 2 mm of many corners, the bent outline grows with the square of the traced one, and a row of a megabyte could fill the memory. So a building that needs more than 100,000 bends, plus ten for each corner, keeps its first reason, even if bending would have made it sound. No outline with up to 300 corners needs that many.
 - **What do the mappers' files look like?** SPEC.md names no format. The command reads CSV with WKT outlines in metres, as QGIS exports them. It doesn't project longitudes and latitudes.
 - **How small is "however small"?** Corners are rounded to the millimetre as they're read. Any roof that has some area after that is counted. One that has none overlaps no cell, so it's listed and left out. The alternative is to give its residents to the cell that it stands in.
 

@@ -4,12 +4,17 @@ import ./outline { Outline, Point, cross, dot }
 
 const reach = 2  // How far a corner may be from the wall, in millimetres.
 
+// If many walls are near many corners, the bends grow with the square of the outline, and scratch
+// space mustn't. A real building has only a few walls near each corner.
+fn max_bends(corners: Size) -> Int { 100_000 + 10 * corners }
+
 data Corner { point: Point, ring: Size }
 
-// Each wall goes through the corners of the other rings that are near it, in order.
-pub fn bend(outline: Outline) -> Outline {
+// Each wall goes through the corners of the other rings that are near it, in order. Returns none
+// if that takes too many bends.
+pub fn bend(outline: Outline) -> Outline? {
   corners = SortedCorners(outline)
-  var bent = Outline()
+  var bent = Outline(), bends = 0
   for number, ring in outline.traced {
     var path = List<Point>()
     for i, start in ring.corners {
@@ -23,6 +28,9 @@ pub fn bend(outline: Outline) -> Outline {
 
       // Ties go from right to left, which gives the same path whichever way the wall was traced.
       near.sort_by(point => (dot(start, end, point), cross(start, end, point)))
+      near.dedup()
+      bends += near.size
+      if bends > max_bends(corners.by_x.size) { return none }
       path.append(near)
     }
 

@@ -4,9 +4,8 @@ import ./grid
 
 // The corners that the first ring has once it's bent, in millimetres.
 fn bent_roof(text: Str) -> List<(Int, Int)> {
-  var corners = bend(wkt.parse(text)).traced[0].corners.map(p => (Int(p.x), Int(p.y)))
-  corners.dedup()
-  corners
+  bent = bend(wkt.parse(text)) else panic("it has few corners")
+  bent.traced[0].corners.map(p => (Int(p.x), Int(p.y)))
 }
 
 test "a wall bends through corners that are within 2 mm and between its ends, in order" {
@@ -42,7 +41,7 @@ fn plain_path(rings: [List<Point>], number: Size) -> List<Point> {
       along = (p.x - a.x) * east + (p.y - a.y) * north
       (gap_x, gap_y) = ((p.x - a.x) * whole - along * east, (p.y - a.y) * whole - along * north)
       if 0 < along < whole and gap_x * gap_x + gap_y * gap_y <= 4 * whole * whole {
-        stops.push((along, gap_y * east - gap_x * north, p))
+        _ = stops.push_unique((along, gap_y * east - gap_x * north, p))
       }
     }
 
@@ -73,5 +72,14 @@ test "bending agrees with the plain version, whichever way the rings were traced
   expect bent == outline_of(List.filled_by(rings.size, number => plain_path(rings, number)))
 
   backward = bend(outline_of(rings.map(ring => ring.reversed())))
-  expect backward.twice_area == bent.twice_area
+  expect backward?.twice_area == bent?.twice_area
+}
+
+test "an outline may have 100,000 bends, and ten more for each corner" {
+  // Each of 100 rings has two walls, which both bend through every ring that's a point.
+  line: List<Point> = [Point { x: 0, y: 0 }, Point { x: 1000, y: 0 }]
+  (points, is_allowed) = each((536, true), (537, false))
+  rings =
+    List.filled(100, line) + List.filled_by(points, i => List.filled(1, Point { x: i + 1, y: 1 }))
+  expect (bend(outline_of(rings)) is not none) == is_allowed
 }

@@ -24,9 +24,8 @@ pub fn inspect(outline: Outline, max_width: Size) -> Verdict {
 
   if outline.is_wider_than(max_width) { return :faulty(:too_large) }
   fault = fault_in(outline) else return :sound
-  if fault is :rings_clash {
-    roof = bend(outline)
-    if fault_in(roof) is none { return :bent(roof) }
+  if fault is :rings_clash and bend(outline) is some(roof) and fault_in(roof) is none {
+    return :bent(roof)
   }
 
   :faulty(fault)
