@@ -2,8 +2,6 @@
 
 ## Open questions
 - **May a second look be given up, to keep rule 7?** If many walls are within 2 mm of many corners, the bent outline grows with the square of the traced one, and a row of a megabyte could fill the memory. So a building that needs more than 100,000 bends, plus ten for each corner, keeps its first reason, even if bending would have made it sound. No outline with up to 300 corners needs that many.
-- **What do the mappers' files look like?** SPEC.md names no format. The command reads CSV with WKT outlines in metres, as QGIS exports them. It doesn't project longitudes and latitudes.
-- **How small is "however small"?** Corners are rounded to the millimetre as they're read. Any roof that has some area after that is counted. One that has none overlaps no cell, so it's listed and left out. The alternative is to give its residents to the cell that it stands in.
 
 ## Rules that must always hold
 1. A building's residents are shared out in whole numbers that add up exactly, however small its roof.
@@ -16,8 +14,9 @@
 8. An outline that's sound as it stands is never bent. If one is bent and counted, the bent outline is its roof in all of these rules.
 
 ## Other rules that a user would notice
-- `too large` comes before any other fault in an outline's shape. Every corner counts toward the span, even that of a ring that's only a point.
-- An outline is also left out if a courtyard strays outside the roof of its own part, if its courtyards or its parts overlap, or if it has no area. Rings may touch, share a wall, and go either way around, but not cross.
+- A ring that's only a point still has a corner, which counts toward the outline's width, and which walls bend through.
+- `--max-width` is judged by its value, as `--cell` is, so `500.0000` and `5e2` are both 500.
+- Rings don't fit together if a courtyard strays outside the roof of its own part, if courtyards or parts overlap, or if one ring crosses another. They may go either way around.
 - A corner that changes no shape, once it's rounded to the millimetre, never changes whether an outline is sound as it stands. It can change how walls bend.
 - A wall bends through a corner if the wall's nearest point to it isn't an end. Two corners that are equally far along are taken from right to left, which doesn't depend on the way that the wall was traced.
 - Two buildings that overlap, or that have the same id, are both counted. So `roof_fraction` can be above 1.
