@@ -18,7 +18,7 @@
 - `--max-width` is judged by its value, as `--cell` is, so `500.0000` and `5e2` are both 500.
 - Rings don't fit together if a courtyard strays outside the roof of its own part, if courtyards or parts overlap, or if one ring crosses another. They may go either way around.
 - A corner that changes no shape, once it's rounded to the millimetre, never changes whether an outline is sound as it stands. It can change how walls bend.
-- A wall bends through a corner if the wall's nearest point to it isn't an end. Two corners that are equally far along are taken from right to left, which doesn't depend on the way that the wall was traced.
+- A corner is between a wall's ends if the wall's nearest point to it isn't an end. Two corners that are equally far along are taken from right to left, which doesn't depend on the way that the wall was traced.
 - Two buildings that overlap, or that have the same id, are both counted. So `roof_fraction` can be above 1.
 - `roof_fraction` is rounded up to nine places. The total roof area is exact, and the cells' areas can add up to more by under a square micrometre for each building in each cell.
 - People who are left over among cells that tie are spaced evenly through them, row by row from the south-west. Of two cells that tie for one person, the southern or western one wins.

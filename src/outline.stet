@@ -239,8 +239,6 @@ pub fn Outline.is_wider_than(self, width: Size) -> Bool {
   first = @traced.first()?.corners.first() else return false
   var box = Extremes { west: first, south: first, east: first, north: first }
   for done, ring in @traced {
-    invariant box.are_corners_of(self) and box.holds_rings(@traced[..done])
-
     for at, corner in ring.corners {
       invariant box.are_corners_of(self) and box.holds_rings(@traced[..done])
       invariant box.holds(ring.corners[..at])
