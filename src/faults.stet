@@ -9,11 +9,18 @@ import ./wkt { ParseError }
 
 part proofs/faults
 
-pub type Fault = unreadable(ParseError) | too_large | crosses_itself | rings_clash | no_area
+pub type Fault =
+  | unreadable(ParseError)
+  | outside_zone
+  | too_large
+  | crosses_itself
+  | rings_clash
+  | no_area
 
 pub fn Fault.reason(self) -> Text {
   match self {
     :unreadable(error) => "unreadable outline: {error.message()}"
+    :outside_zone => "outside the zone"
     :too_large => "too large"
     :crosses_itself => "crosses itself"
     :rings_clash => "courtyard outside the roof or parts that overlap"

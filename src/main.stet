@@ -10,6 +10,7 @@ import ./output
 import ./png
 import ./survey { Survey, TooWide }
 import ./tables
+import ./tracing
 
 table Cause    | exit_code: u8 {
   bad_input    | 1
@@ -35,7 +36,9 @@ fn read_survey(options: Options) -> (Survey, io.Stat?) {
   max_span: Int? = if options.window is none { max_cells_without_window } else { none }
   var survey = Survey(options.grid(), max_span, options.max_width.units), reader = BuildingReader()
   lines.each_line(line => {
-    reader.add_line(line, (building, text) => survey.add_row(building, text))
+    reader.add_line(line, (building, text) => {
+      survey.add_row(building, tracing.from_wkt(text, options.utm))
+    })
   })
 
   reader.finish()
@@ -83,7 +86,8 @@ fn write_results(options: Options, survey: Survey, source: io.Stat?) {
   io.with_stdout(write => write(tables.totals(survey)))
 
   // Degrees that are read as metres shrink most roofs to nothing.
-  if survey.left_out.count(building => building.fault is :no_area) > survey.counted.buildings {
+  shrunk = survey.left_out.count(building => building.fault is :no_area)
+  if options.utm is none and shrunk > survey.counted.buildings {
     io.print_error("roof-area: most outlines have no area. Are they in degrees instead of metres?")
   }
 }

@@ -452,3 +452,55 @@ test "a spike whose tip is on a wall is listed, and one that meets nothing is co
     expect_left_out(["2,through,1,crosses itself", "3,to-the-wall,2,crosses itself"])
   })
 }
+
+test "corners in degrees are projected, unless they're outside the zone" with scenarios {
+  on_edge = "33 -0.00002,33.00004 -0.00002,33.00004 0.00002,33 0.00002,33 -0.00002"
+  over = "32.9999999 0.0001,33.0000399 0.0001,33.0000399 0.00014,32.9999999 0.00014"
+  swapped = "-1.313 36.789,-1.313 36.78904,-1.31296 36.78904,-1.31296 36.789,-1.313 36.789"
+  metres = "253000 9854000,253004 9854000,253004 9854004,253000 9854004,253000 9854000"
+  with_tool(() => {
+    expect run_rows(
+      [
+        ("on-the-edge-and-equator", 5, "POLYGON (({on_edge}))"),
+        ("over", 2, "POLYGON (({over},32.9999999 0.0001))"),
+        ("swapped", 4, "POLYGON (({swapped}))"),
+        ("metres", 8, "POLYGON (({metres}))"),
+      ],
+      "--utm 37s",
+    ) == success((1, 5), "19.900296", (3, 14))
+    expect_left_out([
+      "3,over,2,outside the zone",
+      "4,swapped,4,outside the zone",
+      "5,metres,8,outside the zone",
+    ])
+  })
+}
+
+test "outside the zone comes after unreadable, and before too large" with scenarios {
+  with_tool(() => {
+    expect run_rows(
+      [
+        ("both", 1, "POLYGON ((0 0,1 0,0 0),(1 1,2 2))"),
+        ("stray", 2, "POLYGON ((39 0,39 1,3 1,39 0))"),
+        ("huge", 4, "POLYGON ((39 0,39 1,39 -{"9".repeat(400)},39 0))"),
+        ("wide", 8, "POLYGON ((39 0,39 1,38 1,39 0))"),
+        ("speck", 16, "POLYGON ((39 0,39 0.000000001,39.000000001 0,39 0.000000002))"),
+      ],
+      "--utm 37S",
+    ) == success((0, 0), "0", (5, 31))
+    expect_left_out([
+      "2,both,1,\"{unreadable("a ring doesn't end where it starts", 33)}\"",
+      "3,stray,2,outside the zone",
+      "4,huge,4,outside the zone",
+      "5,wide,8,too large",
+      "6,speck,16,no area",
+    ])
+  })
+}
+
+test "a zone that doesn't exist is refused" with scenarios {
+  with_tool(() => {
+    outcome = run_rows(long_rows, "--utm {each("37", "0S", "61N", "37M")}")
+    expect outcome.exit_code == 2 and outcome.stderr.contains("--utm")
+  })
+}

@@ -1,9 +1,10 @@
 // The command line.
 import cli
 import ./grid { Coordinate, Grid }
+import ./utm { Zone }
 
 // Shares each building's residents among the grid cells that its roof covers. FILE is CSV with the
-// columns id, residents and wkt, and its coordinates are in metres.
+// columns id, residents and wkt, and its coordinates are in metres unless --utm is given.
 pub data Options {
   file: cli.FileOrDash,
   out: cli.File,                 // the folder to write to
@@ -11,6 +12,7 @@ pub data Options {
   origin: Origin?,               // a corner of the grid, if it isn't 0,0
   window: Window?,               // what the images show, if it isn't every roof
   max_width: WidthMetres = 500,  // list an outline that spans more than this
+  utm: Zone?,                    // read degrees, and project them to this zone, such as 37S
 }
 
 pub Options is cli.Cli {
@@ -19,7 +21,8 @@ pub Options is cli.Cli {
   cell as "--cell METRES",
   origin as "--origin X,Y",
   window as "--window W,S,E,N",
-  max_width as "--max-width METRES"
+  max_width as "--max-width METRES",
+  utm as "--utm ZONE"
 }
 
 pub fn Options.grid(self) -> Grid {

@@ -13,6 +13,7 @@ import ./outline { Outline, Point }
 import ./raster { Rasterizer }
 import ./shares
 import ./survey { Building, Survey }
+import ./tracing
 
 fn with_memory(bytes: Int, work: fn()) {
   tasks.isolated(limits: tasks.Limits { memory: bytes }, work)
@@ -74,7 +75,7 @@ test "a long file takes no more memory than a short one on the same cells" {
     var survey = Survey(Grid { cell_size: 25 }), reader = BuildingReader()
     for i in -1..buildings {
       line = if i < 0 { "id,residents,wkt" } else { lines[i % lines.size] }
-      reader.add_line(line, (building, text) => survey.add_row(building, text))
+      reader.add_line(line, (building, text) => survey.add_row(building, tracing.from_wkt(text)))
     }
 
     expect survey.counted.residents == 7 * buildings
@@ -117,11 +118,11 @@ test "no kind of large outline leaves more behind than the buffers for its line"
     var survey = Survey(Grid { cell_size: 5_000_000 }), reader = BuildingReader()
     reader.add_line("id,residents,wkt", (_, _) => {})
     for line in lines {
-      reader.add_line(line, (building, text) => survey.add_row(building, text))
+      reader.add_line(line, (building, text) => survey.add_row(building, tracing.from_wkt(text)))
     }
 
     expect_room_for(8_000_000 - 20_000 - 3 * large.size)
-    reader.add_line(lines[1], (building, text) => survey.add_row(building, text))
+    reader.add_line(lines[1], (building, text) => survey.add_row(building, tracing.from_wkt(text)))
     expect survey.counted.buildings + survey.left_out.size == 3
   })
 }

@@ -8,7 +8,7 @@ import ./overlap { Cell }
 import ./raster { Rasterizer, area_at, area_in, covers, runs_at }
 import ./shares { Residents }
 import ./tally { Tally, Totals }
-import ./wkt
+import ./tracing { Tracing }
 
 // `line` is where the building is in the input.
 pub data Building { id: Str, line: Int, residents: Residents }
@@ -61,9 +61,9 @@ pub fn Survey.new(grid: Grid, max_span: Int? = none, max_width: Size = grid.max_
 // The residents of all the rows so far.
 spec fn Survey.everyone(self) -> Int { @counted.residents + @left_out.sum(row => row.residents) }
 
-// Takes a building whose outline is still WKT, and lists it if that can't be read.
-pub fn Survey.add_row(edit self, building: Building, text: Str) {
-  // Whatever the text is, the row is counted or listed once, unless the map gets too wide.
+// Takes a building whose outline may be unreadable, or outside the zone.
+pub fn Survey.add_row(edit self, building: Building, traced: Tracing) {
+  // Whatever was traced, the row is counted or listed once, unless the map gets too wide.
   claim if succeeds {
     @counted.buildings + @left_out.size == old @counted.buildings + old @left_out.size + 1
       and @everyone() == (old self).everyone() + building.residents
@@ -73,12 +73,10 @@ pub fn Survey.add_row(edit self, building: Building, text: Str) {
 
   claim if @left_out != old @left_out { identical(@cells, old @cells) and @counted == old @counted }
 
-  outline = wkt.parse(text) catch e {
-    @leave_out(building, :unreadable(e))
-    return
+  match traced {
+    :in_metres(outline) => @add(building, outline)
+    :unusable(fault) => @leave_out(building, fault)
   }
-
-  @add(building, outline)
 }
 
 pub fn Survey.add(edit self, building: Building, outline: Outline) {

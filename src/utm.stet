@@ -5,6 +5,9 @@ import ./outline { Outline, Point, RingKind }
 
 pub data Degrees { longitude: F64, latitude: F64 }
 
+// Takes a well-formed number. One that's too large for a float is outside every zone.
+pub fn read_angle(number: [u8]) -> F64 { number.to_float() else F64.infinity() }
+
 pub data Ring { corners: List<Degrees>, kind: RingKind } where corners.size > 0
 
 pub table Hemisphere | letter: Str | epsg_base: Int | false_northing: F64 {

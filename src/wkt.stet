@@ -1,6 +1,7 @@
-// Reads a POLYGON or a MULTIPOLYGON in well-known text (WKT), with coordinates in metres.
+// Reads a POLYGON or a MULTIPOLYGON in well-known text (WKT), in metres or in degrees.
 import ./grid { Coordinate }
 import ./outline { Outline, Point, RingKind }
+import ./utm { Degrees, Zone }
 
 pub table Mistake | message: Str {
   not_a_polygon   | "expected POLYGON or MULTIPOLYGON"
@@ -18,50 +19,93 @@ pub fn ParseError.message(self) -> Text {
   "{@mistake.message}, at character {@offset + 1} of the outline"
 }
 
-type Parser { text: [u8], at: Size = 0 }
+type Parser { text: [u8], at: Size = 0, has_heights: Bool = false }
 
 pub fn parse(text: [u8]) -> Outline {
-  var parser = Parser { text }, outline = Outline()
+  var outline = Outline()
+  each_ring(text, (edit parser, kind) => outline.add_ring(parser.ring(), kind))
+  outline
+}
+
+pub fn parse_degrees(text: [u8], zone: Zone) -> List<utm.Ring> {
+  var rings = List<utm.Ring>()
+  each_ring(text, (edit parser, kind) => {
+    ring = utm.Ring { corners: parser.corners_in_degrees(), kind }
+    if not zone.closes(ring) { fail parser.error(:open_ring) }
+    rings.push(ring)
+  })
+
+  rings
+}
+
+fn each_ring(text: [u8], read_ring: fn(edit Parser, RingKind) fails ParseError) {
+  var parser = Parser { text }
   is_multiple = parser.eat_word("MULTIPOLYGON")
   if not is_multiple and not parser.eat_word("POLYGON") { fail parser.error(:not_a_polygon) }
 
-  has_heights = parser.eat_word("Z")
+  parser.has_heights = parser.eat_word("Z")
   if not parser.eat_word("EMPTY") {
     if is_multiple { parser.open_list() }
     loop {
-      parser.polygon(has_heights, edit outline)
+      parser.polygon(read_ring)
       if not is_multiple or parser.ends_list() { break }
     }
   }
 
   parser.skip_spaces()
   if parser.at < text.size { fail parser.error(:trailing_text) }
-  outline
 }
 
-fn Parser.polygon(edit self, has_heights: Bool, edit outline: Outline) {
+fn Parser.polygon(edit self, read_ring: fn(edit Parser, RingKind) fails ParseError) {
   @open_list()
   var kind = RingKind.roof
   loop {
-    outline.add_ring(@ring(has_heights), kind)
+    read_ring(edit self, kind)
     if @ends_list() { break }
     kind = :courtyard
   }
 }
 
-fn Parser.ring(edit self, has_heights: Bool) -> List<Point> {
+fn Parser.ring(edit self) -> List<Point> {
   var corners = List<Point>()
   @open_list()
   loop {
     x = @coordinate()
     y = @coordinate()
-    if has_heights { @skip_height() }
+    if @has_heights { @skip_height() }
     corners.push(Point { x, y })
     if @ends_list() { break }
   }
 
   if corners[0] != corners[corners.size - 1] { fail @error(:open_ring) }
   corners
+}
+
+fn Parser.corners_in_degrees(edit self) -> List<Degrees> {
+  var corners = List<Degrees>()
+  @open_list()
+  loop {
+    longitude = @degrees()
+    latitude = @degrees()
+    if @has_heights { @skip_height() }
+    corners.push(Degrees { longitude, latitude })
+    if @ends_list() { return corners }
+  }
+}
+
+const decimal_digits = ascii_set("0123456789")
+
+fn Parser.degrees(edit self) -> F64 {
+  @skip_spaces()
+  start = if @text.get(@at) is some('-' | '+') { @at + 1 } else { @at }
+  point = @text.skip(start, decimal_digits)
+  end = if @text.get(point) == '.' { @text.skip(point + 1, decimal_digits) } else { point }
+  has_digits = point > start or end > point + 1
+  if not has_digits or not ends_number(@text, end) { fail @error(:no_number) }
+
+  degrees = utm.read_angle(@text[@at..end])
+  @at = end
+  degrees
 }
 
 // A GIS writes a height that it doesn't know as nan.

@@ -68,3 +68,29 @@ test "a damaged outline doesn't cause a panic" (damage: List<(u8, u8)>) {
     _ = twice_area(text) catch e { expect e.offset <= text.size }
   }
 }
+
+const nairobi = Zone { number: 37, hemisphere: :south }
+
+test "degrees keep all their places" {
+  rings =
+    parse_degrees("POLYGON Z ((+36.123456789012 -.5 nan,37. 0 9,36.123456789012 -0.5 1))", nairobi)
+  first = Degrees { longitude: 36.123456789012, latitude: -0.5 }
+  expect rings == [
+    utm.Ring { corners: [first, Degrees { longitude: 37.0, latitude: 0.0 }, first], kind: :roof },
+  ]
+}
+
+test "a mistake in the grammar is the same in degrees as in metres" {
+  at = each(0..sample.size)
+  text =
+    "{sample[..at]}{each("", " ", ".", "-", "+", "e3", "nan", ",", "(", ")")}{sample[at + 1..]}"
+  in_metres = ("{parse(text).traced.map(ring => (ring.corners.size, ring.kind))}") catch e {
+    e.message()
+  }
+
+  in_degrees = ("{parse_degrees(text, nairobi).map(ring => (ring.corners.size, ring.kind))}") catch e {
+    e.message()
+  }
+
+  expect in_degrees == in_metres
+}

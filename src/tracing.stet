@@ -1,0 +1,22 @@
+// What comes of reading a building's outline, whatever its format and its units.
+import ./faults { Fault }
+import ./outline { Outline }
+import ./utm { Zone }
+import ./wkt
+
+pub type Tracing = in_metres(Outline) | unusable(Fault)
+
+// With a zone, the corners are in degrees.
+pub fn from_wkt(text: Str, zone: Zone? = none) -> Tracing {
+  match zone {
+    some(given) => project(wkt.parse_degrees(text, given), given)
+    none => Tracing.in_metres(wkt.parse(text))
+  } catch e {
+    :unusable(:unreadable(e))
+  }
+}
+
+fn project(rings: [utm.Ring], zone: Zone) -> Tracing {
+  outline = zone.outline_of(rings) else return :unusable(:outside_zone)
+  :in_metres(outline)
+}
