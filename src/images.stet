@@ -4,6 +4,7 @@ import ./png { Span }
 import ./survey { Survey }
 import ./tables { add_decimal }
 import ./tally { Tally, Totals }
+import ./utm { Zone }
 
 // The smallest frame that shows every roof. If there's none, it's the cell at the origin.
 pub fn frame_around(cells: Tally) -> Frame {
@@ -97,6 +98,11 @@ pub fn Picture.world_file(self, grid: Grid) -> Text {
   }
 
   text
+}
+
+// This tells a GIS which zone the world file's metres are in.
+pub fn zone_file(zone: Zone) -> Text {
+  "<PAMDataset><SRS>EPSG:{zone.hemisphere.epsg_base + zone.number}</SRS></PAMDataset>\n"
 }
 
 pub fn Picture.legend(self) -> Text {

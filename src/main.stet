@@ -78,11 +78,12 @@ fn size_of(frame: Frame) -> Text { "{frame.columns()} by {frame.rows()} cells" }
 
 fn write_results(options: Options, survey: Survey, source: io.Stat?) {
   folder = options.out.path()
-  if source is some(file) and output.would_replace(folder, file) {
+  if source is some(file) and output.would_replace(folder, options.utm, file) {
     fail Failure { cause: :bad_request, message: "the results would replace the input" }
   }
 
-  output.save(folder, survey, Picture(choose_frame(survey, options.window), survey.cells))
+  picture = Picture(choose_frame(survey, options.window), survey.cells)
+  output.save(folder, survey, picture, options.utm, source)
   io.with_stdout(write => write(tables.totals(survey)))
 
   // Degrees that are read as metres shrink most roofs to nothing.

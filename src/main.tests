@@ -103,6 +103,7 @@ test "two runs into one folder don't mix their files" with scenarios {
 fn results_in(folder: Str) -> List<List<u8>?> {
   names =
     "totals.txt cells.csv left-out.csv legend.txt residents.png residents.pgw roof.png roof.pgw"
+      + " residents.png.aux.xml roof.png.aux.xml"
   names.words().map(name => read_file_bytes("{folder}/{name}"))
 }
 
@@ -110,7 +111,7 @@ test "whatever fails, a folder that has totals has all the files of one run" wit
   set_time_limit(120s)
   with_tool(() => {
     _ = run_command("in --cell 10 --out wanted")
-    _ = run_command("- --cell 7 --out map", input: "id,residents,wkt")
+    _ = run_command("- --cell 7 --out map --utm 37S", input: "id,residents,wkt")
     (earlier, wanted) = (results_in("map"), results_in("wanted"))
 
     outcome = simulate(() => run_command("in --cell 10 --out map"))
@@ -502,5 +503,15 @@ test "a zone that doesn't exist is refused" with scenarios {
   with_tool(() => {
     outcome = run_rows(long_rows, "--utm {each("37", "0S", "61N", "37M")}")
     expect outcome.exit_code == 2 and outcome.stderr.contains("--utm")
+  })
+}
+
+test "the images' zone is saved beside them, until a run has none" with scenarios {
+  (zone, code) = each(("37S", 32737), ("1n", 32601))
+  file = each("map/residents.png.aux.xml", "map/roof.png.aux.xml")
+  with_tool(() => {
+    _ = run_rows([], "--utm {zone}")
+    expect read_file(file) == "<PAMDataset><SRS>EPSG:{code}</SRS></PAMDataset>\n"
+    expect run_rows([]).exit_code == 0 and read_file(file) is none
   })
 }
