@@ -4,6 +4,7 @@
 // enough, since a ring may be traced twice or lie in the wrong place, so the second counts the
 // layers of roof along the line.
 import ./crossings { Contact, crosses, meets, orientation }
+import ./geometry
 import ./outline { Edge, Outline, Point, Section, cross }
 import ./wkt { ParseError }
 
@@ -11,6 +12,7 @@ part proofs/faults
 
 pub type Fault =
   | unreadable(ParseError)
+  | bad_geometry(geometry.Mistake)
   | outside_zone
   | too_large
   | crosses_itself
@@ -20,6 +22,7 @@ pub type Fault =
 pub fn Fault.reason(self) -> Text {
   match self {
     :unreadable(error) => "unreadable outline: {error.message()}"
+    :bad_geometry(mistake) => "unreadable outline: {mistake.message}"
     :outside_zone => "outside the zone"
     :too_large => "too large"
     :crosses_itself => "crosses itself"

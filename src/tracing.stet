@@ -1,5 +1,7 @@
 // What comes of reading a building's outline, whatever its format and its units.
+import json
 import ./faults { Fault }
+import ./geometry
 import ./outline { Outline }
 import ./utm { Zone }
 import ./wkt
@@ -14,6 +16,10 @@ pub fn from_wkt(text: Str, zone: Zone? = none) -> Tracing {
   } catch e {
     :unusable(:unreadable(e))
   }
+}
+
+pub fn from_geojson(shape: json.Node, zone: Zone) -> Tracing {
+  project(geometry.rings_of(shape, zone), zone) catch e { :unusable(:bad_geometry(e)) }
 }
 
 fn project(rings: [utm.Ring], zone: Zone) -> Tracing {
