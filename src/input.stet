@@ -8,11 +8,7 @@ pub data BadInput { line: Int, message: Text }
 
 data Columns { id: Size, residents: Size, wkt: Size }
 
-pub type BuildingReader {
-  rows: csv.LineReader,
-  columns: Columns? = none,
-  all_residents: Int = 0,  // If this fits, then so does every total that's made from it.
-}
+pub type BuildingReader { rows: csv.LineReader, columns: Columns? = none }
 
 pub fn BuildingReader.new() -> BuildingReader {
   // Other columns may share a name. `column` refuses that for the ones that are read.
@@ -34,8 +30,6 @@ pub fn BuildingReader.add_line<E>(edit self, text: [u8], visit: fn(Building, Str
   residents = read_residents(@rows.row[columns.residents]) else fail @error(
     "residents must be a whole number from 0 to {shares.max_residents.with_commas()}"
   )
-  @all_residents =
-    @all_residents.checked_add(residents) else fail @error("there are too many residents to add up")
 
   building = Building { id: @rows.row[columns.id], line: @rows.line, residents }
   visit(building, @rows.row[columns.wkt])

@@ -53,13 +53,3 @@ test "a mistake is reported with its line" {
   expect mistake_in("{header}a,1,{roof}\nb,1,\"POLYGON ((0 0,") == "3: a quote isn't closed"
   expect mistake_in("{header}a,1").starts_with("2: ")
 }
-
-test "a total that would overflow is refused" {
-  var reader = BuildingReader()
-  reader.all_residents = Int.max_value()
-  reader.add_line(header, (_, _) => {})
-  expect reader.add_line("a,1,{roof}", (_, _) => {}) fails BadInput {
-    line: 2,
-    message: "there are too many residents to add up",
-  }
-}

@@ -8,7 +8,7 @@ import ./input { BadInput, BuildingReader }
 import ./options { Options, Window }
 import ./output
 import ./png
-import ./survey { Survey, TooWide }
+import ./survey { Survey, TooMany, TooWide }
 import ./tables
 import ./tracing
 
@@ -49,6 +49,10 @@ fn run(options: Options) {
   (survey, source) = read_survey(options) catch e {
     match e {
       BadInput(bad) => fail Failure { cause: :bad_input, message: "line {bad.line}: {bad.message}" }
+      TooMany(many) => fail Failure {
+        cause: :bad_input,
+        message: "line {many.line}: {many.excess.message}",
+      }
       TooWide(wide) => {
         message = "line {wide.line}: the outlines so far span {size_of(wide.span)}. "
           + "Look for a stray corner, or choose less to show with --window"

@@ -25,17 +25,26 @@ spec fn LeftOut.describes(self, building: Building, fault: Fault) -> Bool {
 // With the building on this line, the counted outlines would span too many cells.
 pub data TooWide { line: Int, span: Frame }
 
+pub table Excess | message: Str {
+  total          | "there are too many residents to add up"
+}
+
+// The building on this line would bring too many residents.
+pub data TooMany { line: Int, excess: Excess }
+
 pub type Survey {
   pub readonly grid: Grid,
   pub readonly max_width: Size,  // Of one outline, in millimetres.
   pub readonly cells: Tally,
   pub readonly counted: Totals = Totals {},
   pub readonly left_out: List<LeftOut> = [],
-  span: Frame? = none,  // Around the outlines that were counted.
-  max_span: Int?,       // In cells.
+  span: Frame? = none,     // Around the outlines that were counted.
+  max_span: Int?,          // In cells.
+  all_residents: Int = 0,  // If this fits, then so does every total that's made from it.
 }
   // The residents of all the cells are those of the buildings that were counted.
   claim @cells.residents() == @counted.residents
+  claim @all_residents == @counted.residents + @left_out.sum(row => row.residents)
 
 // Whether a cell that has `area` of a roof has gained just that, one building, and its share of the
 // residents, rounded down or up. If it has none of the roof, it gains nothing.
@@ -63,16 +72,17 @@ spec fn Survey.everyone(self) -> Int { @counted.residents + @left_out.sum(row =>
 
 // Takes a building whose outline may be unreadable, or outside the zone.
 pub fn Survey.add_row(edit self, building: Building, traced: Tracing) {
-  // Whatever was traced, the row is counted or listed once, unless the map gets too wide.
+  // Whatever was traced, the row is counted or listed once, unless it goes over a limit.
   claim if succeeds {
     @counted.buildings + @left_out.size == old @counted.buildings + old @left_out.size + 1
       and @everyone() == (old self).everyone() + building.residents
   } else {
-    fails TooWide
+    fails TooWide or (old self).everyone() + building.residents > Int.max_value()
   }
 
   claim if @left_out != old @left_out { identical(@cells, old @cells) and @counted == old @counted }
 
+  @check_room(building.line, building.residents)
   match traced {
     :in_metres(outline) => @add(building, outline)
     :unusable(fault) => @leave_out(building, fault)
@@ -135,9 +145,14 @@ pub fn Survey.add(edit self, building: Building, outline: Outline) {
   }
 }
 
+fn Survey.check_room(self, line: Int, residents: Residents) {
+  if @all_residents > Int.max_value() - residents { fail TooMany { line, excess: :total } }
+}
+
 fn Survey.leave_out(edit self, building: Building, fault: Fault) {
   Building { id, line, residents } = building
   @left_out.push(LeftOut { id, line, residents, fault })
+  @all_residents += residents
 }
 
 fn Survey.count(edit self, building: Building, roof: Outline) {
@@ -154,6 +169,7 @@ fn Survey.count(edit self, building: Building, roof: Outline) {
   proof raster.runs_make_roof(rasterizer.runs, roof.edges, @grid)
   add_roof(edit @cells, rasterizer.runs, building.residents)
   @counted.add(Totals { buildings: 1, residents: building.residents, area: roof.area() })
+  @all_residents += building.residents
 }
 
 fn is_too_wide(span: Frame, max_span: Int?) -> Bool {

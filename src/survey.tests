@@ -200,3 +200,14 @@ test "the bent outline is the roof for every area and share" {
   expect snapped.counted.area == 98_000_000 and snapped.counted == by_hand.counted
   expect snapped.all_cells() == by_hand.all_cells()
 }
+
+test "a total that would overflow is refused" {
+  var survey = Survey(Grid { cell_size: 1000 })
+  survey.all_residents = Int.max_value() - 1
+  traced = tracing.from_wkt(each("POLYGON ((0 0,4 0,4 3,0 0))", "POINT (1 2)"))
+  survey.add_row(Building { id: "a", line: 2, residents: 1 }, traced)
+  expect survey.add_row(Building { id: "b", line: 3, residents: 1 }, traced) fails TooMany {
+    line: 3,
+    excess: :total,
+  }
+}
