@@ -27,9 +27,7 @@ pub fn BuildingReader.add_line<E>(edit self, text: [u8], visit: fn(Building, Str
 
   if outcome is not :row { return }
   columns = @columns else panic("the header comes before any row")
-  residents = read_residents(@rows.row[columns.residents]) else fail @error(
-    "residents must be a whole number from 0 to {shares.max_residents.with_commas()}"
-  )
+  residents = read_residents(@rows.row[columns.residents], @rows.line)
 
   building = Building { id: @rows.row[columns.id], line: @rows.line, residents }
   visit(building, @rows.row[columns.wkt])
@@ -50,8 +48,14 @@ fn BuildingReader.column(self, name: Str) -> Size {
 fn BuildingReader.error(self, message: Str) -> BadInput { BadInput { line: @rows.line, message } }
 
 // A GIS often exports 4 as 4.000.
-fn read_residents(text: Str) -> Residents? {
+pub fn read_residents(text: Str, line: Int) -> Residents {
   (whole, places) = text.trim().cut('.')
-  if places is some(digits) and digits.bytes.any(digit => digit != '0') { return none }
-  Residents.of(try whole.parse_digits(10))
+  if places is some(digits) and digits.bytes.any(digit => digit != '0') { fail bad_residents(line) }
+  number = whole.parse_digits(10) else fail bad_residents(line)
+  Residents.of(number) else fail bad_residents(line)
+}
+
+pub fn bad_residents(line: Int) -> BadInput {
+  message = "residents must be a whole number from 0 to {shares.max_residents.with_commas()}"
+  BadInput { line, message }
 }

@@ -1,0 +1,78 @@
+// Reads buildings from a FeatureCollection, so that only one feature is ever in memory.
+import io
+import json { Node }
+import ./input { BadInput }
+import ./json_stream { BrokenJson, JsonStream }
+import ./shares { Residents }
+import ./survey { Building }
+
+// Calls `visit` with each building and its geometry. The collection's type may come last, so
+// nothing is certain until this returns.
+pub fn each_feature<E>(take source: io.Reader, visit: fn(Building, Node) fails E) {
+  var document = JsonStream(source), has_type = false, has_features = false
+  document.each_member((edit stream, name) => match name {
+    "type" => {
+      has_type = stream.read_value().root().as_text() is some("FeatureCollection")
+      if not has_type { fail not_a_collection() }
+    }
+    "features" => {
+      if has_features { fail not_a_collection() }
+      has_features = true
+      read_features(edit stream, visit)
+    }
+    else => stream.skip_value()
+  })
+
+  document.finish()
+  if not (has_type and has_features) { fail not_a_collection() }
+}
+
+fn not_a_collection() -> BrokenJson {
+  BrokenJson { message: "expected a FeatureCollection, with one array of features" }
+}
+
+fn read_features<E>(edit features: JsonStream, visit: fn(Building, Node) fails E) {
+  var line = 0
+  features.each_item((edit stream) => {
+    line += 1
+    feature = stream.read_value() catch BrokenJson(e) { fail BadInput { line, message: e.message } }
+    if feature.at("type").as_text() is not some("Feature") {
+      fail BadInput { line, message: "expected a Feature" }
+    }
+
+    properties = feature.at("properties")
+    if properties.has_value() and properties.as_object() is none {
+      fail BadInput { line, message: "properties must be an object or null" }
+    }
+
+    id = id_text(values_named(properties, "id").first() else feature.at("id"))
+    visit(Building { id, line, residents: residents_in(properties, line) }, feature.at("geometry"))
+  })
+}
+
+// A property that's null is as good as absent.
+fn values_named(properties: Node, name: Str) -> List<Node> {
+  var values = List<Node>()
+  for member in properties.as_object() else json.no_members {
+    if member.name.equals_no_case_ascii(name) and member.value.has_value() {
+      values.push(member.value)
+    }
+  }
+
+  values
+}
+
+fn id_text(id: Node) -> Text {
+  if id.as_text() is some(text) { text } else if id.has_value() { id.json() } else { "" }
+}
+
+fn residents_in(properties: Node, line: Int) -> Residents {
+  values = values_named(properties, "residents")
+  if values.size > 1 {
+    fail BadInput { line, message: "two properties are named residents" }
+  }
+
+  value = values.first() else return input.read_residents("", line)
+  if value.as_text() is some(text) { return input.read_residents(text, line) }
+  value.decimal(0, shares.max_residents, places: 0) catch _ { fail input.bad_residents(line) }
+}
