@@ -2,15 +2,19 @@
 import cli
 import io
 import system
+import ./formats { Format }
+import ./geojson
 import ./grid { Frame }
 import ./images { Picture }
 import ./input { BadInput, BuildingReader }
+import ./json_stream { BrokenJson }
 import ./options { Options, Window }
 import ./output
 import ./png
 import ./survey { Survey, TooMany, TooWide }
 import ./tables
 import ./tracing
+import ./utm { Zone }
 
 table Cause    | exit_code: u8 {
   bad_input    | 1
@@ -32,34 +36,58 @@ fn open_input(path: Path?) -> (io.Reader, io.Stat?) {
 const max_cells_without_window: png.Side = 1_000_000_000
 
 fn read_survey(options: Options) -> (Survey, io.Stat?) {
-  (lines, source) = open_input(options.file.path())
+  var (reader, source) = open_input(options.file.path())
   max_span: Int? = if options.window is none { max_cells_without_window } else { none }
-  var survey = Survey(options.grid(), max_span, options.max_width.units), reader = BuildingReader()
-  lines.each_line(line => {
-    reader.add_line(line, (building, text) => {
-      survey.add_row(building, tracing.from_wkt(text, options.utm))
-    })
-  })
+  var survey = Survey(options.grid(), max_span, options.max_width.units), rows = BuildingReader()
+  format = formats.detect(edit reader, edit rows) catch BadInput(bad) {
+    fail row_failure(:bad_input, :csv, bad.line, bad.message)
+  }
 
-  reader.finish()
+  match format {
+    :csv => read_csv(reader, edit rows, options.utm, edit survey)
+    :geojson => read_geojson(reader, options.utm, edit survey)
+  } catch e {
+    fail match e {
+      BadInput(bad) => row_failure(:bad_input, format, bad.line, bad.message)
+      TooMany(many) => row_failure(:bad_input, format, many.line, many.excess.message)
+      TooWide(wide) => {
+        message = "the outlines so far span {size_of(wide.span)}. "
+          + "Look for a stray corner, or choose less to show with --window"
+        row_failure(:bad_request, format, wide.line, message)
+      }
+      BrokenJson(broken) => Failure { cause: :bad_input, message: broken.message }
+      Failure(failure) => failure
+      io.Error(error) => fail error
+    }
+  }
+
   (survey, source)
 }
 
+fn row_failure(cause: Cause, format: Format, line: Int, message: Str) -> Failure {
+  Failure { cause, message: "{format.row_name} {line}: {message}" }
+}
+
+fn read_csv(take reader: io.Reader, edit rows: BuildingReader, zone: Zone?, edit survey: Survey) {
+  reader.each_line(line => {
+    rows.add_line(line, (building, text) => survey.add_row(building, tracing.from_wkt(text, zone)))
+  })
+
+  rows.finish()
+}
+
+fn read_geojson(take reader: io.Reader, given: Zone?, edit survey: Survey) {
+  zone = given
+    else fail Failure { cause: :bad_request, message: "GeoJSON is in degrees, so it needs --utm" }
+
+  geojson.each_feature(reader, (building, shape) => {
+    survey.add_row(building, tracing.from_geojson(shape, zone))
+  })
+}
+
 fn run(options: Options) {
-  (survey, source) = read_survey(options) catch e {
-    match e {
-      BadInput(bad) => fail Failure { cause: :bad_input, message: "line {bad.line}: {bad.message}" }
-      TooMany(many) => fail Failure {
-        cause: :bad_input,
-        message: "line {many.line}: {many.excess.message}",
-      }
-      TooWide(wide) => {
-        message = "line {wide.line}: the outlines so far span {size_of(wide.span)}. "
-          + "Look for a stray corner, or choose less to show with --window"
-        fail Failure { cause: :bad_request, message }
-      }
-      io.Error(error) => fail Failure { cause: :bad_request, message: "{error}" }
-    }
+  (survey, source) = read_survey(options) catch io.Error(error) {
+    fail Failure { cause: :bad_request, message: "{error}" }
   }
 
   write_results(options, survey, source) catch io.Error(error) {

@@ -515,3 +515,104 @@ test "the images' zone is saved beside them, until a run has none" with scenario
     expect run_rows([]).exit_code == 0 and read_file(file) is none
   })
 }
+
+// The outlines of the ticket's export.
+const house = `
+  {"type":"Polygon","coordinates":[
+    [[36.789,-1.313],[36.78904,-1.313],[36.78904,-1.31296],[36.789,-1.31296],[36.789,-1.313]]]}
+  `
+const compound = `
+  {"type":"Polygon","coordinates":[
+    [[36.7892,-1.313],[36.7893,-1.313],[36.7893,-1.3129],[36.7892,-1.3129],[36.7892,-1.313]],
+    [[36.78923,-1.31297],[36.78927,-1.31297],[36.78927,-1.31293],[36.78923,-1.31293],
+      [36.78923,-1.31297]]]}
+  `
+const two_parts = `
+  {"type":"MultiPolygon","coordinates":[
+    [[[36.7895,-1.313],[36.78953,-1.313],[36.78953,-1.31297],[36.7895,-1.31297],[36.7895,-1.313]]],
+    [[[36.78955,-1.313],[36.78957,-1.313],[36.78957,-1.31297],[36.78955,-1.31297],
+      [36.78955,-1.313]]]]}
+  `
+const bow_tie = `
+  {"type":"Polygon","coordinates":[
+    [[36.78984,-1.313],[36.7898,-1.313],[36.78984,-1.31296],[36.7898,-1.31296],[36.78984,-1.313]]]}
+  `
+
+// Each feature is its properties and its geometry.
+fn export(features: [(Str, Str)]) -> Text {
+  texts = features.map(((properties, shape)) => {
+    "\{\"type\":\"Feature\",\"id\":\"way/1\",\"properties\":{properties},\"geometry\":{shape}}"
+  })
+
+  "\{\"type\":\"FeatureCollection\",\"features\":[{texts.join(",")}]}"
+}
+
+fn run_export(text: Str, options: Str = "") -> CommandResult {
+  write_file("export", text)
+  run_command("export --cell 10 --out map --utm 37S {options}")
+}
+
+test "an export is mapped as it comes" with scenarios {
+  with_tool(() => {
+    expect run_export(export([
+      (`{"building":"house","residents":"5"}`, house),
+      (`{"id":2,"Residents":12}`, compound),
+      (`{"residents":3.0}`, two_parts),
+      (`{"residents":1}`, bow_tie),
+      (`{"residents":2}`, `{"type":"Point","coordinates":[36.789,-1.313]}`),
+      (`{"residents":4,"id":6.0}`, "null"),
+    ])) == success((3, 20), "141.6218655", (3, 7))
+    expect_left_out([
+      "4,way/1,1,crosses itself",
+      "5,way/1,2,unreadable outline: expected a Polygon or a MultiPolygon",
+      "6,6.0,4,unreadable outline: the feature has no geometry",
+    ])
+  })
+}
+
+test "GeoJSON may follow a byte order mark and white space" with scenarios {
+  start = each("", "\n ", "\u{feff}", "\u{feff} \r\t\n\n", "\u{feff}{" ".repeat(9000)}")
+  text = `
+    {"features":[{"geometry":{"coordinates":[[[36.789,-2e-05,1795.5],[36.78904,-2e-05,1795.5],
+    [36.78904,2E-5,1795.5],[36.789,2E-5,1795.5],[36.789,-2e-05,1795.5]]],"type":"Polygon"},
+    "properties":{"note":"a \"}]","old":{"residents":99},"residents":1.2e1},"type":"Feature"}],
+    "name":"equator","type":"FeatureCollection"}
+    `
+  with_tool(() => {
+    expect run_command("- --cell 10 --out map --utm 37S", input: "{start}{text}\n")
+      == success((1, 12), "19.704496", (0, 0))
+  })
+}
+
+test "white space before CSV is still CSV's" with scenarios {
+  (start, message) = each(
+    ("\u{feff}\n\r\n", "line 4: a quote isn't closed"),
+    ("\u{feff}{" ".repeat(9000)}", "line 2: a quote isn't closed"),
+    ("\n \n\n", "line 2: no column is named id"),
+    ("\n\u{feff}", "line 2: no column is named id"),
+    ("\r\r\n", "line 1: a CR isn't followed by an LF"),
+  )
+  with_tool(() => {
+    expect run_command("- --cell 10 --out map", input: "{start}id,residents,wkt\n\"")
+      == refusal(1, message)
+  })
+}
+
+test "an export that's refused writes nothing" with scenarios {
+  home = (`{"residents":5}`, house)
+  stray = house.replace("36.", "44.").replace("-1.", "50.")
+  with_tool(() => {
+    expect run_command("- --cell 10 --out map", input: export([home]))
+      == refusal(2, "GeoJSON is in degrees, so it needs --utm")
+
+    cut = export([home]).trim_suffix("]}")
+    expect run_export(cut)
+      == refusal(1, "expected a comma or a closing bracket, at byte {cut.size + 1} of the JSON")
+    expect run_export(export([home, (`{"residents":2.5}`, "null")]))
+      == refusal(1, "feature 2: residents must be a whole number from 0 to 1,000,000,000,000")
+
+    wide = run_export(export([home, (home.0, stray)]))
+    expect wide.exit_code == 2 and wide.stderr.starts_with("roof-area: feature 2: the outlines")
+    expect results_in("map").all(file => file is none)
+  })
+}

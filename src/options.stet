@@ -3,8 +3,8 @@ import cli
 import ./grid { Coordinate, Grid }
 import ./utm { Zone }
 
-// Shares each building's residents among the grid cells that its roof covers. FILE is CSV with the
-// columns id, residents and wkt, and its coordinates are in metres unless --utm is given.
+// Shares each building's residents among the grid cells that its roof covers. FILE is GeoJSON, or
+// CSV with the columns id, residents and wkt. It's in degrees with --utm, and otherwise in metres.
 pub data Options {
   file: cli.FileOrDash,
   out: cli.File,                 // the folder to write to
