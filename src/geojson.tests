@@ -5,7 +5,8 @@ fn outcome_of(text: Str) -> Text {
   var found = List<Text>()
   with Stdin = FakeStdin.new(text) {
     each_feature(io.stdin(), (building, _) => {
-      found.push("{building.line},{building.id},{building.residents}")
+      residents = if building.residents is some(given) { "{given}" } else { "" }
+      found.push("{building.line},{building.id},{residents}")
     }) catch e {
       return match e {
         BadInput(bad) => "{bad.line}: {bad.message}"

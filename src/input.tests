@@ -1,8 +1,8 @@
 import ./wkt
 
 // Returns each building's id, line, residents and area in square metres.
-fn buildings_in(text: Str) -> List<(Text, Int, Int, i128)> {
-  var reader = BuildingReader(), found = List<(Text, Int, Int, i128)>()
+fn buildings_in(text: Str) -> List<(Text, Int, Residents?, i128)> {
+  var reader = BuildingReader(), found = List<(Text, Int, Residents?, i128)>()
   for line in text.lines() {
     reader.add_line(line, (building, outline) => {
       traced = wkt.parse(outline) catch e { panic("{e.message()}") }

@@ -11,7 +11,7 @@ import ./json_stream { BrokenJson }
 import ./options { Options, Window }
 import ./output
 import ./png
-import ./survey { Survey, TooMany, TooWide }
+import ./survey { BadResidents, Survey, TooWide }
 import ./tables
 import ./tracing
 import ./utm { Zone }
@@ -49,7 +49,7 @@ fn read_survey(options: Options) -> (Survey, io.Stat?) {
   } catch e {
     fail match e {
       BadInput(bad) => row_failure(:bad_input, format, bad.line, bad.message)
-      TooMany(many) => row_failure(:bad_input, format, many.line, many.excess.message)
+      BadResidents(bad) => row_failure(:bad_input, format, bad.line, bad.problem.message)
       TooWide(wide) => {
         message = "the outlines so far span {size_of(wide.span)}. "
           + "Look for a stray corner, or choose less to show with --window"

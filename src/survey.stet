@@ -1,5 +1,6 @@
 // Counts buildings one at a time. Each is either added to the cells, or listed as left out.
 // Each gets its own scratch space, so that a large one's isn't kept.
+import ./estimates { AreaPerPerson }
 import ./faults { Fault }
 import ./grid { Frame, Grid, Run }
 import ./inspection { inspect }
@@ -10,10 +11,10 @@ import ./shares { Residents }
 import ./tally { Tally, Totals }
 import ./tracing { Tracing }
 
-// `line` is where the building is in the input.
-pub data Building { id: Str, line: Int, residents: Residents }
+// `line` is the building's line in the input, or its feature's number. Blank residents are none.
+pub data Building { id: Str, line: Int, residents: Residents? }
 
-pub data LeftOut { id: Text, line: Int, residents: Residents, fault: Fault }
+pub data LeftOut { id: Text, line: Int, residents: Residents?, fault: Fault }
 
 spec fn LeftOut.describes(self, building: Building, fault: Fault) -> Bool {
   @id == building.id
@@ -25,18 +26,21 @@ spec fn LeftOut.describes(self, building: Building, fault: Fault) -> Bool {
 // With the building on this line, the counted outlines would span too many cells.
 pub data TooWide { line: Int, span: Frame }
 
-pub table Excess | message: Str {
-  total          | "there are too many residents to add up"
+pub table Problem | message: Str {
+  blank           | "residents are blank. Fill them in, or estimate them with --m2-per-person"
+  large_estimate  | "the estimate is over 1,000,000,000,000 residents"
+  large_total     | "there are too many residents to add up"
 }
 
-// The building on this line would bring too many residents.
-pub data TooMany { line: Int, excess: Excess }
+pub data BadResidents { line: Int, problem: Problem }
 
 pub type Survey {
   pub readonly grid: Grid,
   pub readonly max_width: Size,  // Of one outline, in millimetres.
+  pub readonly area_per_person: AreaPerPerson?,
   pub readonly cells: Tally,
   pub readonly counted: Totals = Totals {},
+  pub readonly buildings_estimated: Int = 0,
   pub readonly left_out: List<LeftOut> = [],
   span: Frame? = none,     // Around the outlines that were counted.
   max_span: Int?,          // In cells.
@@ -44,7 +48,8 @@ pub type Survey {
 }
   // The residents of all the cells are those of the buildings that were counted.
   claim @cells.residents() == @counted.residents
-  claim @all_residents == @counted.residents + @left_out.sum(row => row.residents)
+  claim @cells.estimated() == @counted.estimated
+  claim @all_residents == @counted.residents + @left_out.sum(row => row.residents else 0)
 
 // Whether a cell that has `area` of a roof has gained just that, one building, and its share of the
 // residents, rounded down or up. If it has none of the roof, it gains nothing.
@@ -59,30 +64,62 @@ spec fn has_gained(before: Totals, after: Totals, area: Int, due: Int, roof: Int
     and shares.is_fair(after.residents - before.residents, 1, due, roof)
 }
 
-pub fn Survey.new(grid: Grid, max_span: Int? = none, max_width: Size = grid.max_width) -> Survey {
-  claim result.max_width == max_width
+// In all the cells and in each one, new residents are marked as estimated just if they are.
+spec fn marks_gains(before: Tally, after: Tally, is_estimate: Bool) -> Bool {
+  after.estimated() - before.estimated()
+      == marked(after.residents() - before.residents(), is_estimate)
+    and every cell: Cell {
+      after.at(cell).estimated - before.at(cell).estimated
+        == marked(after.at(cell).residents - before.at(cell).residents, is_estimate)
+    }
+}
+
+spec fn marked(count: Int, is_estimate: Bool) -> Int {
+  if is_estimate { count } else { 0 }
+}
+
+pub fn Survey.new(
+  grid: Grid,
+  max_span: Int? = none,
+  max_width: Size = grid.max_width,
+  area_per_person: AreaPerPerson? = none,
+) -> Survey {
+  claim result.max_width == max_width and result.area_per_person == area_per_person
   claim result.grid == grid and result.counted == Totals {} and result.left_out.is_empty()
   claim every cell: Cell { result.cells.at(cell) == Totals {} }
 
-  Survey { grid, max_width, cells: Tally(), max_span }
+  Survey { grid, max_width, area_per_person, cells: Tally(), max_span }
 }
 
 // The residents of all the rows so far.
-spec fn Survey.everyone(self) -> Int { @counted.residents + @left_out.sum(row => row.residents) }
+spec fn Survey.everyone(self) -> Int {
+  @counted.residents + @left_out.sum(row => row.residents else 0)
+}
 
 // Takes a building whose outline may be unreadable, or outside the zone.
 pub fn Survey.add_row(edit self, building: Building, traced: Tracing) {
-  // Whatever was traced, the row is counted or listed once, unless it goes over a limit.
+  spec given = building.residents else 0
+  spec is_unknown = building.residents is none and old @area_per_person is none
+
+  // Whatever was traced, the row is counted or listed once, unless it's refused.
   claim if succeeds {
     @counted.buildings + @left_out.size == old @counted.buildings + old @left_out.size + 1
-      and @everyone() == (old self).everyone() + building.residents
-  } else {
-    fails TooWide or (old self).everyone() + building.residents > Int.max_value()
+      and @everyone() == (old self).everyone() + given + @counted.estimated - old @counted.estimated
+  }
+
+  claim if is_unknown { fails BadResidents { problem: :blank, .. } }
+  claim if fails {
+    fails TooWide or building.residents is none or (old self).is_too_many(given)
   }
 
   claim if @left_out != old @left_out { identical(@cells, old @cells) and @counted == old @counted }
 
-  @check_room(building.line, building.residents)
+  if building.residents is some(residents) {
+    @check_limits(building.line, residents)
+  } else if @area_per_person is none {
+    fail BadResidents { line: building.line, problem: :blank }
+  }
+
   match traced {
     :in_metres(outline) => @add(building, outline)
     :unusable(fault) => @leave_out(building, fault)
@@ -91,9 +128,11 @@ pub fn Survey.add_row(edit self, building: Building, traced: Tracing) {
 
 pub fn Survey.add(edit self, building: Building, outline: Outline) {
   claim @grid == old @grid and @max_width == old @max_width
+  claim @area_per_person == old @area_per_person
 
   spec verdict = inspect(outline, old @max_width)
   spec roof = if verdict is :bent(bent) { bent } else { outline }
+  spec is_estimate = building.residents is none
 
   // A building with a fault is listed, and adds nothing to any cell or total.
   claim if verdict is :faulty(fault) {
@@ -113,17 +152,33 @@ pub fn Survey.add(edit self, building: Building, outline: Outline) {
   // Only a building that would be counted is refused, and only for going over the limit.
   claim if fails {
     verdict is not :faulty(_)
-      and is_too_wide(roof.frame(@grid).join(old @span), old @max_span)
+      and ((old self).is_too_many((old self).residents_of(building, roof))
+        or is_too_wide(roof.frame(@grid).join(old @span), old @max_span))
       and identical(@cells, old @cells)
       and @counted == old @counted
   }
 
-  // Any other is counted once, with all of its residents and all of its roof.
+  // Any other is counted once, with all of its roof.
   claim if succeeds and @left_out == old @left_out {
     @counted.buildings == old @counted.buildings + 1
-      and @counted.residents == old @counted.residents + building.residents
       and @counted.area == old @counted.area + roof.twice_area * 500_000
   }
+
+  // A given count is kept, and only a blank one is estimated.
+  claim if succeeds and @left_out == old @left_out {
+    match building.residents {
+      some(given) => @counted.residents == old @counted.residents + given
+      none => @area_per_person is some(per_person)
+        and @counted.residents
+          == old @counted.residents + estimates.residents_under(roof.twice_area, per_person)
+    }
+  }
+
+  claim @counted.estimated
+    == old @counted.estimated + marked(@counted.residents - old @counted.residents, is_estimate)
+  claim @buildings_estimated
+    == old @buildings_estimated + marked(@counted.buildings - old @counted.buildings, is_estimate)
+  claim marks_gains(old @cells, @cells, is_estimate)
 
   // Its shares reach their own cells once, and a cell that it doesn't overlap gets nothing.
   claim if succeeds and @left_out == old @left_out {
@@ -132,7 +187,7 @@ pub fn Survey.add(edit self, building: Building, outline: Outline) {
         (old @cells).at(cell),
         @cells.at(cell),
         overlap.roof_in(roof.edges, @grid, cell),
-        building.residents,
+        @counted.residents - old @counted.residents,
         overlap.whole_roof(roof.edges, @grid),
       )
     }
@@ -145,18 +200,35 @@ pub fn Survey.add(edit self, building: Building, outline: Outline) {
   }
 }
 
-fn Survey.check_room(self, line: Int, residents: Residents) {
-  if @all_residents > Int.max_value() - residents { fail TooMany { line, excess: :total } }
+// The count that was given, even if it's 0, or else an estimate.
+fn Survey.residents_of(self, building: Building, roof: Outline) -> i128 {
+  if building.residents is some(given) { return given }
+  per_person = @area_per_person else panic("add_row refuses blanks that can't be estimated")
+  estimates.residents_under(roof.twice_area, per_person)
+}
+
+spec fn Survey.is_too_many(self, residents: Int) -> Bool {
+  residents > shares.max_residents or @everyone() + residents > Int.max_value()
+}
+
+fn Survey.check_limits(self, line: Int, residents: i128) {
+  if residents > shares.max_residents { fail BadResidents { line, problem: :large_estimate } }
+  if @all_residents + residents > Int.max_value() {
+    fail BadResidents { line, problem: :large_total }
+  }
 }
 
 fn Survey.leave_out(edit self, building: Building, fault: Fault) {
   Building { id, line, residents } = building
   @left_out.push(LeftOut { id, line, residents, fault })
-  @all_residents += residents
+  if residents is some(given) { @all_residents += given }
 }
 
 fn Survey.count(edit self, building: Building, roof: Outline) {
   proved require roof.twice_area > 0
+
+  residents = @residents_of(building, roof)
+  @check_limits(building.line, residents)
 
   // This comes before the walk, which a stray corner could make fill the memory.
   span = roof.frame(@grid).join(@span)
@@ -167,24 +239,32 @@ fn Survey.count(edit self, building: Building, roof: Outline) {
   rasterizer.rasterize(roof)
   proof overlap.some_cell_has_roof(roof.edges, @grid)
   proof raster.runs_make_roof(rasterizer.runs, roof.edges, @grid)
-  add_roof(edit @cells, rasterizer.runs, building.residents)
-  @counted.add(Totals { buildings: 1, residents: building.residents, area: roof.area() })
-  @all_residents += building.residents
+  is_estimate = building.residents is none
+  add_roof(edit @cells, rasterizer.runs, Int(residents), is_estimate)
+  @counted.add(one_building(Int(residents), roof.area(), is_estimate))
+  @buildings_estimated += Int(is_estimate)
+  @all_residents += Int(residents)
+}
+
+fn one_building(residents: Int, area: i128, is_estimate: Bool) -> Totals {
+  Totals { buildings: 1, residents, estimated: if is_estimate { residents } else { 0 }, area }
 }
 
 fn is_too_wide(span: Frame, max_span: Int?) -> Bool {
   max_span is some(most) and i128(span.columns()) * span.rows() > most
 }
 
-fn add_roof(edit cells: Tally, runs: [Run], residents: Residents) {
+fn add_roof(edit cells: Tally, runs: [Run], residents: Residents, is_estimate: Bool) {
   proved require any cell: Cell { area_at(runs, cell) > 0 }
   claim cells.residents() == (old cells).residents() + residents
+  claim marks_gains(old cells, cells, is_estimate)
   claim every cell: Cell {
     is_placed((old cells).at(cell), cells.at(cell), runs, cell, residents, area_in(runs))
   }
 
   people = shares.share_out(residents, runs)
   for i, run in runs {
+    invariant marks_gains(old cells, cells, is_estimate)
     invariant every cell: Cell {
       is_placed((old cells).at(cell), cells.at(cell), runs[..i], cell, residents, area_in(runs))
     }
@@ -193,6 +273,7 @@ fn add_roof(edit cells: Tally, runs: [Run], residents: Residents) {
       edit cells,
       run,
       people[i],
+      is_estimate,
       proof_only(Due { due: residents * run.area, roof: area_in(runs) }),
     )
   }
@@ -215,9 +296,10 @@ spec fn is_placed(
     or has_gained(before, after, area_at(runs, cell), residents * area_at(runs, cell), roof)
 }
 
-fn add_run(edit cells: Tally, run: Run, people: Size, owed: ProofOnly<Due>) {
+fn add_run(edit cells: Tally, run: Run, people: Size, is_estimate: Bool, owed: ProofOnly<Due>) {
   proved require owed.due >= 0, shares.is_fair(people, run.length, owed.due, owed.roof)
   claim cells.residents() == (old cells).residents() + people
+  claim marks_gains(old cells, cells, is_estimate)
   claim every cell: Cell {
     if covers(run, cell) {
       has_gained((old cells).at(cell), cells.at(cell), run.area, owed.due, owed.roof)
@@ -227,6 +309,7 @@ fn add_run(edit cells: Tally, run: Run, people: Size, owed: ProofOnly<Due>) {
   }
 
   for position in 0..run.length {
+    invariant marks_gains(old cells, cells, is_estimate)
     invariant cells.residents()
       == (old cells).residents()
         + (if run.length == 0 { 0 } else { shares.spaced(people, run.length, position) })
@@ -240,7 +323,6 @@ fn add_run(edit cells: Tally, run: Run, people: Size, owed: ProofOnly<Due>) {
 
     share = shares.cell_share(people, run.length, position)
     proof shares.cell_shares_are_fair(people, run.length, position, owed.due, owed.roof)
-    totals = Totals { buildings: 1, residents: share, area: run.area }
-    cells.add(run.column + position, run.row, totals)
+    cells.add(run.column + position, run.row, one_building(share, run.area, is_estimate))
   }
 }

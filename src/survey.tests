@@ -45,7 +45,7 @@ test "everyone is in a cell or on the list, and the list leaves no trace in the 
   for line, (corners, residents) in buildings { survey.add_ring(line, corners, residents) }
   expect survey.all_cells().sum(cell => cell.2.residents) == survey.counted.residents
   expect survey.counted.buildings + survey.left_out.size == buildings.size
-  expect survey.counted.residents + survey.left_out.sum(building => building.residents)
+  expect survey.counted.residents + survey.left_out.sum(building => building.residents else 0)
     == buildings.sum(building => building.1)
 
   // The order is reversed, to show that nothing carries over from one building to the next.
@@ -206,8 +206,64 @@ test "a total that would overflow is refused" {
   survey.all_residents = Int.max_value() - 1
   traced = tracing.from_wkt(each("POLYGON ((0 0,4 0,4 3,0 0))", "POINT (1 2)"))
   survey.add_row(Building { id: "a", line: 2, residents: 1 }, traced)
-  expect survey.add_row(Building { id: "b", line: 3, residents: 1 }, traced) fails TooMany {
+  expect survey.add_row(Building { id: "b", line: 3, residents: 1 }, traced) fails BadResidents {
     line: 3,
-    excess: :total,
+    problem: :large_total,
+  }
+}
+
+test "an estimate is shared as a given count is, and its cells are those that it fills alone" (
+  buildings: List<(Corners, Residents?)>,
+  per_person: AreaPerPerson,
+) {
+  set_time_limit(120s)
+  var survey = Survey(Grid { cell_size: 30_000 }, area_per_person: per_person)
+  var filled_in = Survey(survey.grid), blanks = Survey(survey.grid)
+  for line, (corners, given) in buildings {
+    var traced = Outline()
+    traced.add_ring(corners.map(((x, y)) => Point { x: 7001 * x, y: 9001 * y }), :roof)
+    survey.add_row(Building { id: "home", line, residents: given }, :in_metres(traced))
+
+    people = F64(traced.twice_area) / (2000.0 * F64(per_person))
+    guess = max(people.round().to_int() else panic("it's small"), 1)
+    building = Building { id: "home", line, residents: given else guess }
+    filled_in.add(building, traced)
+    if given is none { blanks.add(building, traced) }
+  }
+
+  var expected = filled_in.by_cell()
+  for cell, totals in blanks.by_cell() {
+    expected.get_or_insert(cell, Totals {}).estimated = totals.residents
+  }
+
+  expect survey.by_cell() == expected
+  expect survey.counted == Totals { ..filled_in.counted, estimated: blanks.counted.residents }
+  expect survey.buildings_estimated == blanks.counted.buildings
+  expect survey.left_out.all(row => row.residents == buildings[row.line].1)
+}
+
+fn Survey.add_blank(edit self, text: Str) {
+  @add_row(Building { id: "home", line: 2, residents: none }, tracing.from_wkt(text))
+}
+
+test "an estimate goes by the bent roof" {
+  var survey = Survey(Grid { cell_size: 100_000 }, area_per_person: 100)
+  survey.add_blank("POLYGON ((0 0,400 0,400 10,0 10,0 0),(5 -0.002,7 4,3 4,5 -0.002))")
+  expect survey.counted.residents == 39_924  // Four of them are under the bend.
+}
+
+test "estimates have the limits of given counts" {
+  var survey = Survey(Grid { cell_size: grid.max_cell_size }, area_per_person: 100)
+  survey.add_blank("POLYGON ((0 0,400000 0,0 500000,0 0))")
+  expect survey.counted.estimated == shares.max_residents
+  expect survey.add_blank("POLYGON ((0 0,400000 0,0 500000,0 1,-0.1 0,0 0))") fails BadResidents {
+    line: 2,
+    problem: :large_estimate,
+  }
+
+  survey.all_residents = Int.max_value() - 4
+  expect survey.add_blank("POLYGON ((0 0,1 0,0 1,0 0))") fails BadResidents {
+    line: 2,
+    problem: :large_total,
   }
 }

@@ -31,7 +31,7 @@ pub fn left_out(survey: Survey) -> Text {
     writer.write_row([
       "{building.line}",
       building.id,
-      "{building.residents}",
+      if building.residents is some(given) { "{given}" } else { "" },
       building.fault.reason(),
     ])
   }
@@ -40,11 +40,11 @@ pub fn left_out(survey: Survey) -> Text {
 }
 
 pub fn totals(survey: Survey) -> Text {
-  Totals { buildings, residents, area } = survey.counted
+  Totals { buildings, residents, estimated: _, area } = survey.counted
   var text = "buildings counted: {buildings}\nresidents counted: {residents}\nroof area in m2: "
   add_decimal(edit text, area, 12)
   text.add("\nbuildings left out: {survey.left_out.size}\n")
-  text.add("residents left out: {survey.left_out.sum(building => building.residents)}\n")
+  text.add("residents left out: {survey.left_out.sum(building => building.residents else 0)}\n")
   text
 }
 

@@ -1,11 +1,13 @@
 // The totals of every cell. Only the parts of the grid that have a roof take any memory.
 import ./overlap { Cell }
 
-pub data Totals { buildings: Int = 0, residents: Int = 0, area: i128 = 0 }
+// `estimated` is how many of the residents come from estimates.
+pub data Totals { buildings: Int = 0, residents: Int = 0, estimated: Int = 0, area: i128 = 0 }
 
 pub fn Totals.add(edit self, other: Totals) {
   @buildings += other.buildings
   @residents += other.residents
+  @estimated += other.estimated
   @area += other.area
 }
 
@@ -34,14 +36,21 @@ spec fn residents_in(strips: Row) -> Int {
   strips.entry_list().sum(strip => strip.value.sum(totals => totals.residents))
 }
 
+pub spec fn Tally.estimated(self) -> Int { @rows.entry_list().sum(row => estimated_in(row.value)) }
+
+spec fn estimated_in(strips: Row) -> Int {
+  strips.entry_list().sum(strip => strip.value.sum(totals => totals.estimated))
+}
+
 pub spec fn Totals.is_sum_of(self, a: Totals, b: Totals) -> Bool {
   @buildings == a.buildings + b.buildings
     and @residents == a.residents + b.residents
+    and @estimated == a.estimated + b.estimated
     and @area == a.area + b.area
 }
 
 pub fn Tally.new() -> Tally {
-  claim result.residents() == 0
+  claim result.residents() == 0 and result.estimated() == 0
   claim every cell: Cell { result.at(cell) == Totals {} }
 
   Tally {}
@@ -49,6 +58,7 @@ pub fn Tally.new() -> Tally {
 
 pub fn Tally.add(edit self, column: Int, row: Int, totals: Totals) {
   claim @residents() == (old self).residents() + totals.residents
+  claim @estimated() == (old self).estimated() + totals.estimated
   claim @at(Cell { column, row }).is_sum_of((old self).at(Cell { column, row }), totals)
   claim every other: Cell {
     other == Cell { column, row } or @at(other) == (old self).at(other)
@@ -60,6 +70,7 @@ pub fn Tally.add(edit self, column: Int, row: Int, totals: Totals) {
 
 fn add_to_row(edit strips: Row, column: Int, totals: Totals) {
   claim residents_in(strips) == residents_in(old strips) + totals.residents
+  claim estimated_in(strips) == estimated_in(old strips) + totals.estimated
   claim in_row(strips, column).is_sum_of(in_row(old strips, column), totals)
   claim every other: Cell {
     other.column == column or in_row(strips, other.column) == in_row(old strips, other.column)
