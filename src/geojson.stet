@@ -66,13 +66,13 @@ fn id_text(id: Node) -> Text {
   if id.as_text() is some(text) { text } else if id.has_value() { id.json() } else { "" }
 }
 
-fn residents_in(properties: Node, line: Int) -> Residents {
+fn residents_in(properties: Node, line: Int) -> Residents? {
   values = values_named(properties, "residents")
   if values.size > 1 {
     fail BadInput { line, message: "two properties are named residents" }
   }
 
-  value = values.first() else return input.read_residents("", line)
+  value = try values.first()
   if value.as_text() is some(text) { return input.read_residents(text, line) }
   value.decimal(0, shares.max_residents, places: 0) catch _ { fail input.bad_residents(line) }
 }

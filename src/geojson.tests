@@ -48,6 +48,13 @@ test "residents are a whole value, or a string that's read as in CSV" {
   expect with_residents("12.{"0".repeat(400)}") == "1,,12"
 }
 
+test "residents that are null or absent are blank" {
+  for value in ["null", `""`, `" "`] { expect with_residents(value) == "1,," }
+  for members in [`"properties":{}`, `"properties":null`, `"residents":4`] {
+    expect with_members(members) == "1,,"
+  }
+}
+
 test "other residents stop the run" {
   value = each(
     "-1",

@@ -6,15 +6,15 @@ import ./survey { Building }
 
 pub data BadInput { line: Int, message: Text }
 
-data Columns { id: Size, residents: Size, wkt: Size }
+data Columns { id: Size, residents: Size?, wkt: Size }
 
-pub type BuildingReader { rows: csv.LineReader, columns: Columns? = none }
+pub type BuildingReader { rows: csv.LineReader, needs_residents: Bool, columns: Columns? = none }
 
-pub fn BuildingReader.new() -> BuildingReader {
+pub fn BuildingReader.new(needs_residents: Bool = true) -> BuildingReader {
   // Other columns may share a name. `column` refuses that for the ones that are read.
   header_rules = csv.HeaderRules { duplicate_names: :first }
   rows = csv.named_line_reader_with(csv.Options { header_rules, max_row_bytes: system.no_limit })
-  BuildingReader { rows }
+  BuildingReader { rows, needs_residents }
 }
 
 // Takes the next line, and calls `visit` with the building and its WKT if it completes one.
@@ -22,12 +22,16 @@ pub fn BuildingReader.add_line<E>(edit self, text: [u8], visit: fn(Building, Str
   outcome = @rows.add_line(text)
   if outcome is :invalid(kind) { fail @error("{kind.message()}") }
   if @columns is none and not @rows.names.is_empty() {
-    @columns = Columns { id: @column("id"), residents: @column("residents"), wkt: @column("wkt") }
+    @columns = Columns { id: @column("id"), residents: @residents_column(), wkt: @column("wkt") }
   }
 
   if outcome is not :row { return }
   columns = @columns else panic("the header comes before any row")
-  residents = read_residents(@rows.row[columns.residents], @rows.line)
+  residents = if columns.residents is some(at) {
+    read_residents(@rows.row[at], @rows.line)
+  } else {
+    none
+  }
 
   building = Building { id: @rows.row[columns.id], line: @rows.line, residents }
   visit(building, @rows.row[columns.wkt])
@@ -40,19 +44,33 @@ pub fn BuildingReader.finish(edit self) {
 }
 
 fn BuildingReader.column(self, name: Str) -> Size {
+  @find_column(name) else fail @error("no column is named {name}")
+}
+
+fn BuildingReader.residents_column(self) -> Size? {
+  found = @find_column("residents")
+  if found is none and @needs_residents {
+    fail @error("no column is named residents. Add one, or estimate them with --m2-per-person")
+  }
+
+  found
+}
+
+fn BuildingReader.find_column(self, name: Str) -> Size? {
   names = @rows.names.map(heading => heading.trim().lower_ascii())
   if names.count(heading => heading == name) > 1 { fail @error("two columns are named {name}") }
-  names.find_where(heading => heading == name) else fail @error("no column is named {name}")
+  names.find_where(heading => heading == name)
 }
 
 fn BuildingReader.error(self, message: Str) -> BadInput { BadInput { line: @rows.line, message } }
 
-// A GIS often exports 4 as 4.000.
-pub fn read_residents(text: Str, line: Int) -> Residents {
+// Returns none if they're blank. A GIS often exports 4 as 4.000.
+pub fn read_residents(text: Str, line: Int) -> Residents? {
+  if text.trim().is_empty() { return none }
   (whole, places) = text.trim().cut('.')
   if places is some(digits) and digits.bytes.any(digit => digit != '0') { fail bad_residents(line) }
   number = whole.parse_digits(10) else fail bad_residents(line)
-  Residents.of(number) else fail bad_residents(line)
+  some(Residents.of(number) else fail bad_residents(line))
 }
 
 pub fn bad_residents(line: Int) -> BadInput {

@@ -35,8 +35,12 @@ test "an outline may take several lines, or a very long one" {
     == [("a", 2, 1, 6)]
 }
 
-test "residents are never guessed" {
-  residents = each("", "-1", "2.5", "many", "1000000000001")
+test "blank residents aren't 0" {
+  expect buildings_in("{header}a,{each("", " ", `""`)},{roof}") == [("a", 2, none, 6)]
+}
+
+test "bad residents are never guessed" {
+  residents = each(".", "-1", "2.5", "many", "1000000000001")
   message = "residents must be a whole number from 0 to 1,000,000,000,000"
   expect mistake_in("{header}a,{residents},{roof}") == "2: {message}"
 }
@@ -48,7 +52,8 @@ fn mistake_in(text: Str) -> Text {
 
 test "a mistake is reported with its line" {
   expect mistake_in("") == "1: there's no header"
-  expect mistake_in("id,wkt") == "1: no column is named residents"
+  expect mistake_in("id,wkt")
+    == "1: no column is named residents. Add one, or estimate them with --m2-per-person"
   expect mistake_in("id,ID,residents,wkt") == "1: two columns are named id"
   expect mistake_in("{header}a,1,{roof}\nb,1,\"POLYGON ((0 0,") == "3: a quote isn't closed"
   expect mistake_in("{header}a,1").starts_with("2: ")

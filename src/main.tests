@@ -616,3 +616,87 @@ test "an export that's refused writes nothing" with scenarios {
     expect results_in("map").all(file => file is none)
   })
 }
+
+fn with_estimates(outcome: CommandResult, buildings: Int, residents: Int) -> CommandResult {
+  lines = "buildings estimated: {buildings}\nresidents estimated: {residents}\n"
+  CommandResult { stdout: outcome.stdout + lines }
+}
+
+test "blank residents are estimated from the roof, if it's counted" with scenarios {
+  rows = `
+    id,residents,wkt
+    half,,"POLYGON ((0 0,5 0,5 2,0 2,0 0))"
+    under-half,,"POLYGON ((0 3,4.999 3,4.999 5,0 5,0 3))"
+    tiny,,"POLYGON ((0 6,1 6,1 7,0 7,0 6))"
+    yard,,"POLYGON ((15 0,25 0,25 10,15 10,15 0),(17 2,23 2,23 8,17 8,17 2))"
+    shop,0,"POLYGON ((30 0,38 0,38 5,30 5,30 0))"
+    known,7,"POLYGON ((40 0,42 0,42 2,40 2,40 0))"
+    crossed,,"POLYGON ((50 0,54 4,54 0,50 4,50 0))"
+    `
+  with_tool(() => {
+    expect run_command("- --cell 10 --out map --m2-per-person 4", input: rows)
+      == with_estimates(success((6, 29), "128.998", (1, 0)), 4, 22)
+    expect_left_out(["8,crossed,,crosses itself"])
+    expect read_file("map/cells.csv") == `
+      column,row,west,south,buildings,residents,roof_m2,roof_fraction,estimated
+      0,0,0,0,3,6,20.998,0.20998,6
+      1,0,10,0,1,8,32,0.32,8
+      2,0,20,0,1,8,32,0.32,8
+      3,0,30,0,1,0,40,0.4,0
+      4,0,40,0,1,7,4,0.04,0
+
+      `
+  })
+}
+
+test "with estimates, the residents column may be missing, but not wrong" with scenarios {
+  (area, residents) = each(("0.1", 60), ("10000", 1))
+  command = "- --cell 10 --out map --m2-per-person {area}"
+  with_tool(() => {
+    expect run_command(command, input: "id,wkt\na,\"POLYGON ((0 0,4 0,4 3,0 0))\"")
+      == with_estimates(success((1, residents), "6", (0, 0)), 1, residents)
+    expect run_command(command, input: homes)
+      == with_estimates(CommandResult { stdout: totals }, 0, 0)
+    expect run_command(command, input: "id,wkt,residents,Residents")
+      == refusal(1, "line 1: two columns are named residents")
+    expect run_command(command, input: "id,wkt,residents\na,,many")
+      == refusal(1, "line 2: residents must be a whole number from 0 to 1,000,000,000,000")
+  })
+}
+
+test "blank residents stop the run unless they're estimated" with scenarios {
+  text = export([
+    (`{"building":"yes","residents":"5"}`, house),
+    (`{"building":"yes"}`, compound),
+    ("null", two_parts),
+    (`{"residents":null}`, bow_tie),
+  ])
+  advice = "residents are blank. Fill them in, or estimate them with --m2-per-person"
+  with_tool(() => {
+    expect run_export(text) == refusal(1, "feature 2: {advice}")
+    for shape in ["", `"POLYGON ((0 0,4 0,4 3,0 0))"`] {
+      expect run_command("- --cell 10 --out map", input: "{homes}a,,{shape}")
+        == refusal(1, "line 6: {advice}")
+    }
+
+    expect results_in("map").all(file => file is none)
+    expect run_export(text, "--m2-per-person 4.5")
+      == with_estimates(success((3, 32), "141.6218655", (1, 0)), 2, 27)
+  })
+}
+
+test "an estimate of over a trillion stops the run, before the roof is walked" with scenarios {
+  input = "id,wkt\na,\"POLYGON ((0 0,500000 0,0 500000,0 0))\""
+  with_small_tool(() => {
+    expect run_command("- --cell 100 --out map --m2-per-person 0.1 {any_width}", input: input)
+      == refusal(1, "line 2: the estimate is over 1,000,000,000,000 residents")
+  })
+}
+
+test "an area for each person that's out of range is refused" with scenarios {
+  area = each("0", "-4", "0.099", "4.0001", "10000.001", "some")
+  with_tool(() => {
+    outcome = run_rows(long_rows, "--m2-per-person {area}")
+    expect outcome.exit_code == 2 and outcome.stderr.contains("--m2-per-person")
+  })
+}

@@ -13,6 +13,7 @@ pub data Options {
   window: Window?,               // what the images show, if it isn't every roof
   max_width: WidthMetres = 500,  // list an outline that spans more than this
   utm: Zone?,                    // read degrees, and project them to this zone, such as 37S
+  m2_per_person: SquareMetres?,  // estimate blank residents, at this much roof each
 }
 
 pub Options is cli.Cli {
@@ -22,7 +23,8 @@ pub Options is cli.Cli {
   origin as "--origin X,Y",
   window as "--window W,S,E,N",
   max_width as "--max-width METRES",
-  utm as "--utm ZONE"
+  utm as "--utm ZONE",
+  m2_per_person as "--m2-per-person AREA"
 }
 
 pub fn Options.grid(self) -> Grid {
@@ -37,6 +39,8 @@ pub type CellMetres = Metres
 
 pub type WidthMetres = Metres
   where 1 <= it.units <= grid.max_width, "must be from 0.001 to 200000000"
+
+pub type SquareMetres = Decimal(3) where 100 <= it.units <= 10_000_000, "must be from 0.1 to 10000"
 
 pub data Origin { x: Metres, y: Metres }
 

@@ -5,7 +5,9 @@ import ./tally { Totals }
 
 // Passes the table to `write` a line at a time.
 pub fn write_cells<E>(survey: Survey, write: fn([u8]) fails E) {
-  write("column,row,west,south,buildings,residents,roof_m2,roof_fraction\n")
+  write("column,row,west,south,buildings,residents,roof_m2,roof_fraction")
+  has_estimates = survey.area_per_person is not none
+  write(if has_estimates { ",estimated\n" } else { "\n" })
   grid = survey.grid
   var line = ""
   survey.cells.each_cell((column, row, totals) => {
@@ -18,6 +20,7 @@ pub fn write_cells<E>(survey: Survey, write: fn([u8]) fails E) {
     add_decimal(edit line, totals.area, 12)
     line.push(',')
     add_decimal(edit line, grid.parts_covered(totals.area, 1_000_000_000), 9)
+    if has_estimates { line.add(",{totals.estimated}") }
     line.push('\n')
     write(line)
   })
@@ -40,11 +43,16 @@ pub fn left_out(survey: Survey) -> Text {
 }
 
 pub fn totals(survey: Survey) -> Text {
-  Totals { buildings, residents, estimated: _, area } = survey.counted
+  Totals { buildings, residents, estimated, area } = survey.counted
   var text = "buildings counted: {buildings}\nresidents counted: {residents}\nroof area in m2: "
   add_decimal(edit text, area, 12)
   text.add("\nbuildings left out: {survey.left_out.size}\n")
   text.add("residents left out: {survey.left_out.sum(building => building.residents else 0)}\n")
+  if survey.area_per_person is not none {
+    text.add("buildings estimated: {survey.buildings_estimated}\n")
+    text.add("residents estimated: {estimated}\n")
+  }
+
   text
 }
 
