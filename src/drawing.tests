@@ -65,6 +65,6 @@ fn ring_text(ring: List<Point>) -> Text {
   (ring + [ring[0]]).map(corner => "{metres(corner.x)} {metres(corner.y)}").join(",")
 }
 
-fn metres(mm: Int) -> Text {
+pub fn metres(mm: Int) -> Text {
   "{if mm < 0 { "-" } else { "" }}{mm.abs() / 1000}.{(mm.abs() % 1000).zero_pad(3)}"
 }

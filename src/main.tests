@@ -8,6 +8,7 @@ import tasks
 import ./drawing
 import ./outline { Point }
 import ./png_reader
+import ./utm { Degrees, Zone }
 import ./wkt
 
 const homes = `
@@ -699,4 +700,67 @@ test "an area for each person that's out of range is refused" with scenarios {
     outcome = run_rows(long_rows, "--m2-per-person {area}")
     expect outcome.exit_code == 2 and outcome.stderr.contains("--m2-per-person")
   })
+}
+
+// Writes a MULTIPOLYGON's coordinates between brackets of either kind, and closes each ring.
+fn nested(parts: [drawing.Part], brackets: Str, write: fn(Point) -> Text) -> Text {
+  bracketed(brackets, parts.map(part => {
+    bracketed(brackets, part.map(ring => bracketed(brackets, (ring + [ring[0]]).map(write))))
+  }))
+}
+
+fn bracketed(brackets: Str, items: [Text]) -> Text {
+  "{brackets[..1]}{items.join(",")}{brackets[1..]}"
+}
+
+// Puts a drawing in the zone 60N, where the equator meets the 180th meridian.
+fn in_degrees(corner: Point, step: F64) -> Degrees {
+  east = step * F64(corner.x)
+  Degrees {
+    longitude: east + if east > 0.0 { -180.0 } else { 180.0 },
+    latitude: step * F64(corner.y),
+  }
+}
+
+test "a building in degrees gets just what its projected corners get in metres" (seed: u64)
+    with scenarios {
+  set_time_limit(120s)
+  var rng = random.new(seed)
+  var parts = drawing.sound_building(edit rng)
+  if rng.below(5) == 0 { drawing.tangle(edit rng, edit parts) }
+
+  // Rounding flattens, tangles or bends the smallest, and the largest are too large.
+  step = [1e-10, 1e-9, 3e-9, 1e-7, 3e-6, 2e-4][rng.below(6)]
+  metres = nested(parts, "()", corner => {
+    zone = Zone { number: 60, hemisphere: :north }
+    Point { x, y } = zone.project(in_degrees(corner, step)) else panic("it's in the zone")
+    "{drawing.metres(x)} {drawing.metres(y)}"
+  })
+
+  degrees = nested(parts, "()", corner => {
+    Degrees { longitude, latitude } = in_degrees(corner, step)
+    "{longitude.without_exponent()} {latitude.without_exponent()}"
+  })
+
+  positions = nested(parts, "[]", corner => {
+    Degrees { longitude, latitude } = in_degrees(corner, step)
+    "[{longitude},{latitude}]"
+  })
+
+  with_tool(() => {
+    wanted = (run_rows([("way/1", 997, "MULTIPOLYGON {metres}")]).stdout, cells_and_reason())
+    from_csv = run_rows([("way/1", 997, "MULTIPOLYGON {degrees}")], "--utm 60N")
+    expect (from_csv.stdout, cells_and_reason()) == wanted
+
+    shape = "\{\"type\":\"MultiPolygon\",\"coordinates\":{positions}}"
+    from_geojson =
+      run_command("- --cell 10 --out map --utm 60N", input: export([(`{"residents":997}`, shape)]))
+    expect (from_geojson.stdout, cells_and_reason()) == wanted
+  })
+}
+
+// A feature's number isn't a row's line, so that's left off.
+fn cells_and_reason() -> (Text?, Text?) {
+  listed = read_file("map/left-out.csv") else panic("it wasn't written")
+  (read_file("map/cells.csv"), listed.cut_text("way/1").1)
 }

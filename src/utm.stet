@@ -33,14 +33,33 @@ pub Zone is FromText {
   }
 }
 
+spec fn Zone.has_all(self, corners: [Degrees]) -> Bool {
+  every corner in corners { @project(corner) is not none }
+}
+
+spec fn Zone.maps(self, corners: [Degrees], points: [Point]) -> Bool {
+  points.size == corners.size and every i, corner in corners { @project(corner) == points[i] }
+}
+
 // Returns none if a corner is outside the zone.
 pub fn Zone.outline_of(self, rings: [Ring]) -> Outline? {
+  claim (result is not none) == every ring in rings { @has_all(ring.corners) }
+
+  // It has just the rings that were traced, with each corner in its place.
+  claim if result is some(outline) {
+    outline.traced.size == rings.size and every i, ring in rings {
+      outline.traced[i].kind == ring.kind and @maps(ring.corners, outline.traced[i].corners)
+    }
+  }
+
   var outline = Outline()
   for ring in rings { outline.add_ring(try @project_all(ring.corners), ring.kind) }
   outline
 }
 
 fn Zone.project_all(self, corners: [Degrees]) -> List<Point>? {
+  claim if result is some(points) { @maps(corners, points) } else { not @has_all(corners) }
+
   var points = List<Point>()
   for corner in corners { points.push(try @project(corner)) }
   points
