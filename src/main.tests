@@ -764,3 +764,20 @@ fn cells_and_reason() -> (Text?, Text?) {
   listed = read_file("map/left-out.csv") else panic("it wasn't written")
   (read_file("map/cells.csv"), listed.cut_text("way/1").1)
 }
+
+test "an export takes memory for one feature, wherever its bulk is" with scenarios {
+  set_time_limit(120s)
+  properties = "\{\"residents\":1,\"note\":\"{"x".repeat(1000)}\"}"
+  features = export(List.filled(1000, (properties[..], house))).replace("\n", "")
+  unused = "\"unused\":[{"\"abcdefghi\",".repeat(100_000)}0]"
+  text = "{" \n".repeat(600_000)}{" ".repeat(1_200_000)}\{{unused},{features[1..]}"
+  with_small_tool(() => {
+    outcome = if each(true, false) {
+      run_export(text)
+    } else {
+      run_command("- --cell 10 --out map --utm 37S", input: text)
+    }
+
+    expect outcome.exit_code == 0 and outcome.stdout.contains("residents counted: 1000\n")
+  })
+}
