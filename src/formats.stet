@@ -20,19 +20,21 @@ pub fn detect(edit source: io.Reader, edit rows: BuildingReader) -> Format {
   var at = if source.buffered().starts_with(byte_order_mark) { byte_order_mark.size } else { 0 }
   var mistake_in_csv: BadInput? = none
   while source.fill(at + 1) > at and white_space.has(source.buffered()[at]) {
-    if source.buffered()[at] == '\n' {
-      if mistake_in_csv is none {
-        rows.add_line(source.buffered()[..at + 1], (_, _) => {}) catch e { mistake_in_csv = e }
-      }
-
-      source.skip(at + 1)
-      at = 0
-    } else if at < longest_indent {
+    blank = source.buffered()[..at + 1]
+    is_line = blank.ends_with("\n")
+    if not is_line and at < longest_indent {
       at += 1
-    } else {
-      source.skip(at)
-      at = 1
+      continue
     }
+
+    // CSV refuses a CR inside a line, so one can't just be dropped.
+    if mistake_in_csv is none and (is_line or blank[..at].has('\r')) {
+      rows.add_line(blank, (_, _) => {}) catch e { mistake_in_csv = e }
+    }
+
+    kept = if is_line { 0 } else { 1 }
+    source.skip(at + 1 - kept)
+    at = kept
   }
 
   if source.buffered().get(at) == '{' {

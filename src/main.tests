@@ -591,6 +591,7 @@ test "white space before CSV is still CSV's" with scenarios {
     ("\u{feff}{" ".repeat(9000)}", "line 2: a quote isn't closed"),
     ("\n \n\n", "line 2: no column is named id"),
     ("\n\u{feff}", "line 2: no column is named id"),
+    ("\r{" ".repeat(9000)}", "line 1: a CR isn't followed by an LF"),
     ("\r\r\n", "line 1: a CR isn't followed by an LF"),
   )
   with_tool(() => {
