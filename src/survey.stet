@@ -109,7 +109,10 @@ pub fn Survey.add_row(edit self, building: Building, traced: Tracing) {
 
   claim if is_unknown { fails BadResidents { problem: :blank, .. } }
   claim if fails {
-    fails TooWide or building.residents is none or (old self).is_too_many(given)
+    fails TooWide
+      or is_unknown
+      or (old self).is_too_many(given)
+      or (traced is :in_metres(outline) and (old self).would_count_too_many(building, outline))
   }
 
   claim if @left_out != old @left_out { identical(@cells, old @cells) and @counted == old @counted }
@@ -209,6 +212,14 @@ fn Survey.residents_of(self, building: Building, roof: Outline) -> i128 {
 
 spec fn Survey.is_too_many(self, residents: Int) -> Bool {
   residents > shares.max_residents or @everyone() + residents > Int.max_value()
+}
+
+spec fn Survey.would_count_too_many(self, building: Building, outline: Outline) -> Bool {
+  match inspect(outline, @max_width) {
+    :sound => @is_too_many(@residents_of(building, outline))
+    :bent(roof) => @is_too_many(@residents_of(building, roof))
+    :faulty(_) => false
+  }
 }
 
 fn Survey.check_limits(self, line: Int, residents: i128) {
