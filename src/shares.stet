@@ -56,6 +56,8 @@ pub fn share_out(residents: Residents, runs: [Run]) -> List<Int> {
   prove total > 0
   for at, run in runs {
     invariant quotas.size == at
+
+    // Each quota is its run's proportion of the residents.
     invariant every i, quota in quotas {
       quota.cells == runs[i].length
         and quota.whole == residents * runs[i].area / total

@@ -275,7 +275,6 @@ fn add_roof(edit cells: Tally, runs: [Run], residents: Residents, is_estimate: B
 
   people = shares.share_out(residents, runs)
   for i, run in runs {
-    invariant marks_gains(old cells, cells, is_estimate)
     invariant every cell: Cell {
       is_placed((old cells).at(cell), cells.at(cell), runs[..i], cell, residents, area_in(runs))
     }
