@@ -1,12 +1,12 @@
 # Notes
 
 ## Open questions
-None.
+- **With `--eave`, where do the residents go if every one of a building's cells is an eave?** That's so for a hut that's smaller than AREA, a small home on a grid corner, and every building if a cell is smaller than AREA. Passing over them all would lose the residents, against rule 1. So for now none is passed over: the building is shared as it is without the option, and adds nothing to `eaves passed over`. If it has 0 residents, nobody can be lost, so its eaves are passed over and counted. Another answer would be to put everyone in the cell with the most roof.
 
 ## Rules that must always hold
 1. A building's residents are shared out in whole numbers that add up exactly, however small its roof.
 2. A cell that the roof doesn't overlap gets none of its residents.
-3. A cell's share is less than one person away from its proportion of the roof, going by the cells' areas as they're rounded up to a square micrometre.
+3. Among the cells that share a building's residents, each gets less than one person away from its proportion of those cells' roof, going by their areas as they're rounded up to a square micrometre. They're all the cells that it overlaps, but for eaves that are passed over.
 4. A cell is credited with the roof that really lies in it, less any courtyard, and no sliver is missed.
 5. An outline that crosses itself or is too large is listed, and adds nothing to any cell or total.
 6. Every row or feature is counted or listed once, so the residents counted and left out add up to those given plus those estimated.
@@ -15,10 +15,12 @@ None.
 9. A building in degrees, from GeoJSON or CSV, gets exactly the cells, shares or fault that its projected, rounded corners get in metres.
 10. An estimate never replaces a given count, and the cells' `estimated` add up to `residents estimated`.
 11. Reading GeoJSON takes memory for its largest feature, and not for the whole file.
+12. With `--eave`, a building's eaves get none of its residents, unless it has no other cell.
+13. `--eave` changes no roof area, no cell's `buildings`, no estimate, and no shares of a building that has no eave.
 
 ## Other rules that a user would notice
 - A ring that's only a point still has a corner, which counts toward the outline's width, and which walls bend through.
-- `--max-width` and `--m2-per-person` are judged by their value, as `--cell` is, so `500.0000` and `5e2` are both 500.
+- `--max-width`, `--m2-per-person` and `--eave` are judged by their value, as `--cell` is, so `500.0000` and `5e2` are both 500.
 - Rings don't fit together if a courtyard strays outside the roof of its own part, if courtyards or parts overlap, or if one ring crosses another. They may go either way around.
 - A corner that changes no shape, once it's rounded to the millimetre, never changes whether an outline is sound as it stands. It can change how walls bend.
 - A corner is between a wall's ends if the wall's nearest point to it isn't an end. Two corners that are equally far along are taken from right to left, which doesn't depend on the way that the wall was traced.
