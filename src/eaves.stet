@@ -2,12 +2,65 @@
 //
 // A building has an eave in a cell if it has some roof there, but less than a limit. Under a limit
 // of 0, nothing is an eave.
-import ./grid { CellArea, Run }
+import ./grid { CellArea, Grid, Run }
+import ./outline { Edge }
+import ./overlap { Cell, roof_in }
 import ./shares { Residents }
+
+pub spec fn is_eave(area: Int, limit: Int) -> Bool { 0 < area < limit }
+
+// How much of a cell's roof counts toward its share.
+pub spec fn weight(area: Int, limit: Int) -> Int {
+  if is_eave(area, limit) { 0 } else { area }
+}
+
+// The limit that a roof's shares go by. If it has only eaves, it's shared as if it had none.
+pub spec fn limit_for(edges: [Edge], plan: Grid, limit: Int) -> Int {
+  if any cell: Cell { roof_in(edges, plan, cell) >= limit } { limit } else { 0 }
+}
+
+// The roof in the cells that aren't eaves, once each has been rounded.
+pub spec fn shared_roof(edges: [Edge], plan: Grid, limit: Int) -> Int {
+  opaque
+
+  overlap.world().sum(cell => weight(roof_in(edges, plan, cell), limit))
+}
+
+pub spec fn eaves_of(edges: [Edge], plan: Grid, limit: Int) -> Int {
+  opaque
+
+  overlap.world().sum(cell => Int(is_eave(roof_in(edges, plan, cell), limit)))
+}
+
+// The same three, for a roof's runs.
+pub spec fn limit_in(runs: [Run], limit: Int) -> Int {
+  if runs.any(run => run.length > 0 and run.area >= limit) { limit } else { 0 }
+}
+
+pub spec fn weight_in(runs: [Run], limit: Int) -> Int {
+  runs.sum(run => run.length * weight(run.area, limit))
+}
+
+pub spec fn eaves_in(runs: [Run], limit: Int) -> Int {
+  runs.sum(run => run.length * Int(is_eave(run.area, limit)))
+}
 
 // Returns how many residents each run gets, as `shares.share_out` does. Eaves get nobody, unless
 // there's nowhere else to live.
 pub fn share_out(residents: Residents, runs: [Run], limit: CellArea) -> List<Int> {
+  proved require runs.any(run => run.length > 0 and run.area > 0)
+  claim result.size == runs.size and result.sum() == residents
+
+  spec applied = limit_in(runs, limit)
+  claim every i, run in runs {
+    shares.is_fair(
+      result[i],
+      run.length,
+      residents * weight(run.area, applied),
+      weight_in(runs, applied),
+    )
+  }
+
   if limit == 0 or are_all_eaves(runs, limit) { return shares.share_out(residents, runs) }
   weighed = runs.map(run => Run { ..run, area: if run.area < limit { 0 } else { run.area } })
   shares.share_out(residents, weighed)
@@ -15,6 +68,8 @@ pub fn share_out(residents: Residents, runs: [Run], limit: CellArea) -> List<Int
 
 // How many cells `share_out` passes over.
 pub fn count_passed_over(residents: Residents, runs: [Run], limit: CellArea) -> Int {
+  claim result == eaves_in(runs, if residents == 0 { limit } else { limit_in(runs, limit) })
+
   if limit == 0 or (residents > 0 and are_all_eaves(runs, limit)) { return 0 }
   runs.sum(run => if 0 < run.area < limit { run.length } else { 0 })
 }

@@ -1,12 +1,13 @@
 // Counts buildings one at a time. Each is either added to the cells, or listed as left out.
 // Each gets its own scratch space, so that a large one's isn't kept.
+import ./eaves { weight }
 import ./estimates { AreaPerPerson }
 import ./faults { Fault }
-import ./grid { Frame, Grid, Run }
+import ./grid { CellArea, Frame, Grid, Run }
 import ./inspection { inspect }
 import ./outline { Outline }
 import ./overlap { Cell }
-import ./raster { Rasterizer, area_at, area_in, covers, runs_at }
+import ./raster { Rasterizer, area_at, covers, runs_at }
 import ./shares { Residents }
 import ./tally { Tally, Totals }
 import ./tracing { Tracing }
@@ -38,9 +39,11 @@ pub type Survey {
   pub readonly grid: Grid,
   pub readonly max_width: Size,  // Of one outline, in millimetres.
   pub readonly area_per_person: AreaPerPerson?,
+  pub readonly eave_limit: CellArea?,  // Less roof than this in a cell is an eave.
   pub readonly cells: Tally,
   pub readonly counted: Totals = Totals {},
   pub readonly buildings_estimated: Int = 0,
+  pub readonly eaves_passed_over: Int = 0,
   pub readonly left_out: List<LeftOut> = [],
   span: Frame? = none,     // Around the outlines that were counted.
   max_span: Int?,          // In cells.
@@ -51,11 +54,16 @@ pub type Survey {
   claim @cells.estimated() == @counted.estimated
   claim @all_residents == @counted.residents + @left_out.sum(row => row.residents else 0)
 
+// So many residents are shared over so much roof, which leaves out the eaves under `limit`.
+spec data Sharing { residents: Int, roof: Int, limit: Int }
+
+spec fn Sharing.due(self, area: Int) -> Int { @residents * weight(area, @limit) }
+
 // Whether a cell that has `area` of a roof has gained just that, one building, and its share of the
 // residents, rounded down or up. If it has none of the roof, it gains nothing.
-spec fn has_its_share(before: Totals, after: Totals, area: Int, residents: Int, roof: Int) -> Bool {
+spec fn has_its_share(before: Totals, after: Totals, area: Int, sharing: Sharing) -> Bool {
   if area <= 0 { return after == before }
-  has_gained(before, after, area, residents * area, roof)
+  has_gained(before, after, area, sharing.due(area), sharing.roof)
 }
 
 spec fn has_gained(before: Totals, after: Totals, area: Int, due: Int, roof: Int) -> Bool {
@@ -83,12 +91,14 @@ pub fn Survey.new(
   max_span: Int? = none,
   max_width: Size = grid.max_width,
   area_per_person: AreaPerPerson? = none,
+  eave_limit: CellArea? = none,
 ) -> Survey {
+  claim result.eave_limit == eave_limit and result.eaves_passed_over == 0
   claim result.max_width == max_width and result.area_per_person == area_per_person
   claim result.grid == grid and result.counted == Totals {} and result.left_out.is_empty()
   claim every cell: Cell { result.cells.at(cell) == Totals {} }
 
-  Survey { grid, max_width, area_per_person, cells: Tally(), max_span }
+  Survey { grid, max_width, area_per_person, eave_limit, cells: Tally(), max_span }
 }
 
 // The residents of all the rows so far.
@@ -131,7 +141,7 @@ pub fn Survey.add_row(edit self, building: Building, traced: Tracing) {
 
 pub fn Survey.add(edit self, building: Building, outline: Outline) {
   claim @grid == old @grid and @max_width == old @max_width
-  claim @area_per_person == old @area_per_person
+  claim @area_per_person == old @area_per_person and @eave_limit == old @eave_limit
 
   spec verdict = inspect(outline, old @max_width)
   spec roof = if verdict is :bent(bent) { bent } else { outline }
@@ -183,6 +193,9 @@ pub fn Survey.add(edit self, building: Building, outline: Outline) {
     == old @buildings_estimated + marked(@counted.buildings - old @counted.buildings, is_estimate)
   claim marks_gains(old @cells, @cells, is_estimate)
 
+  spec asked = old @eave_limit else 0
+  spec limit = eaves.limit_for(roof.edges, old @grid, asked)
+
   // Its shares reach their own cells once, and a cell that it doesn't overlap gets nothing.
   claim if succeeds and @left_out == old @left_out {
     every cell: Cell {
@@ -190,11 +203,30 @@ pub fn Survey.add(edit self, building: Building, outline: Outline) {
         (old @cells).at(cell),
         @cells.at(cell),
         overlap.roof_in(roof.edges, @grid, cell),
-        @counted.residents - old @counted.residents,
-        overlap.whole_roof(roof.edges, @grid),
+        Sharing {
+          residents: @counted.residents - old @counted.residents,
+          roof: eaves.shared_roof(roof.edges, @grid, limit),
+          limit,
+        },
       )
     }
   }
+
+  // Nobody is put under an eave, if the building has any other cell.
+  claim if any cell: Cell { overlap.roof_in(roof.edges, @grid, cell) >= asked } {
+    every cell: Cell {
+      overlap.roof_in(roof.edges, @grid, cell) >= asked
+        or @cells.at(cell).residents == (old @cells).at(cell).residents
+    }
+  }
+
+  // Each of a counted building's eaves is counted once, unless they have to hold its residents.
+  claim @eaves_passed_over - old @eaves_passed_over
+    == if succeeds and @left_out == old @left_out {
+      eaves.eaves_of(roof.edges, @grid, if building.residents == 0 { asked } else { limit })
+    } else {
+      0
+    }
 
   match inspect(outline, @max_width) {
     :sound => @count(building, outline)
@@ -251,7 +283,9 @@ fn Survey.count(edit self, building: Building, roof: Outline) {
   proof overlap.some_cell_has_roof(roof.edges, @grid)
   proof raster.runs_make_roof(rasterizer.runs, roof.edges, @grid)
   is_estimate = building.residents is none
-  add_roof(edit @cells, rasterizer.runs, Int(residents), is_estimate)
+  eave_limit = @eave_limit else 0
+  add_roof(edit @cells, rasterizer.runs, Int(residents), is_estimate, eave_limit)
+  @eaves_passed_over += eaves.count_passed_over(Int(residents), rasterizer.runs, eave_limit)
   @counted.add(one_building(Int(residents), roof.area(), is_estimate))
   @buildings_estimated += Int(is_estimate)
   @all_residents += Int(residents)
@@ -265,18 +299,27 @@ fn is_too_wide(span: Frame, max_span: Int?) -> Bool {
   max_span is some(most) and i128(span.columns()) * span.rows() > most
 }
 
-fn add_roof(edit cells: Tally, runs: [Run], residents: Residents, is_estimate: Bool) {
+fn add_roof(
+  edit cells: Tally,
+  runs: [Run],
+  residents: Residents,
+  is_estimate: Bool,
+  eave_limit: CellArea,
+) {
   proved require any cell: Cell { area_at(runs, cell) > 0 }
   claim cells.residents() == (old cells).residents() + residents
   claim marks_gains(old cells, cells, is_estimate)
+
+  spec limit = eaves.limit_in(runs, eave_limit)
+  spec sharing = Sharing { residents, roof: eaves.weight_in(runs, limit), limit }
   claim every cell: Cell {
-    is_placed((old cells).at(cell), cells.at(cell), runs, cell, residents, area_in(runs))
+    is_placed((old cells).at(cell), cells.at(cell), runs, cell, sharing)
   }
 
-  people = shares.share_out(residents, runs)
+  people = eaves.share_out(residents, runs, eave_limit)
   for i, run in runs {
     invariant every cell: Cell {
-      is_placed((old cells).at(cell), cells.at(cell), runs[..i], cell, residents, area_in(runs))
+      is_placed((old cells).at(cell), cells.at(cell), runs[..i], cell, sharing)
     }
 
     add_run(
@@ -284,7 +327,7 @@ fn add_roof(edit cells: Tally, runs: [Run], residents: Residents, is_estimate: B
       run,
       people[i],
       is_estimate,
-      proof_only(Due { due: residents * run.area, roof: area_in(runs) }),
+      proof_only(Due { due: sharing.due(run.area), roof: sharing.roof }),
     )
   }
 }
@@ -298,12 +341,11 @@ spec fn is_placed(
   after: Totals,
   runs: [Run],
   cell: Cell,
-  residents: Int,
-  roof: Int,
+  sharing: Sharing,
 ) -> Bool {
-  if runs_at(runs, cell) == 0 { return after == before and area_at(runs, cell) == 0 }
-  runs_at(runs, cell) > 1
-    or has_gained(before, after, area_at(runs, cell), residents * area_at(runs, cell), roof)
+  area = area_at(runs, cell)
+  if runs_at(runs, cell) == 0 { return after == before and area == 0 }
+  runs_at(runs, cell) > 1 or has_gained(before, after, area, sharing.due(area), sharing.roof)
 }
 
 fn add_run(edit cells: Tally, run: Run, people: Size, is_estimate: Bool, owed: ProofOnly<Due>) {

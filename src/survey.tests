@@ -267,3 +267,78 @@ test "estimates have the limits of given counts" {
     problem: :large_total,
   }
 }
+
+// A plain version of the ticket's rule, which drops the eaves and shares the rest as usual. It
+// needs the walk's runs, since a tie is settled among runs first, and then along each.
+fn shares_without_eaves(
+  traced: Outline,
+  plan: Grid,
+  residents: Residents,
+  limit: i128,
+) -> Map<(Int, Int), Int> {
+  var rasterizer = Rasterizer(plan), by_cell = Map<(Int, Int), Int>()
+  rasterizer.rasterize(traced)
+  var runs = rasterizer.runs.filter(run => run.area >= limit)
+  if runs.is_empty() { runs = rasterizer.runs }
+  for i, people in shares.share_out(residents, runs) {
+    Run { row, column, length, .. } = runs[i]
+    for at in 0..length {
+      by_cell[(column + at, row)] = shares.cell_share(people, length, at)
+    }
+  }
+
+  by_cell
+}
+
+test "each building's eaves are passed over, and nothing but its shares changes" (seed: u64) {
+  set_time_limit(120s)
+  var rng = random.new(seed)
+  size = [4, 7, 10, 25, 100][rng.below(5)]
+  plan = Grid { cell_size: size, origin_x: rng.below(size), origin_y: rng.below(size) }
+  buildings = List.filled_by(3, _ => drawing.sound_building(edit rng))
+
+  // The limit is just some cell's roof, or a square micrometre more.
+  some_areas = clipped_areas(buildings[0], plan).values()
+  limit = some_areas[rng.below(some_areas.size)] + rng.below(2)
+
+  var survey = Survey(plan, eave_limit: limit), plain = Survey(plan)
+  var expected = Map<(Int, Int), Totals>(), passed_over = 0
+  for line, parts in buildings {
+    residents = rng.below([3, 500, shares.max_residents][rng.below(3)] + 1)
+    traced = wkt.parse(drawing.as_wkt(parts))
+    survey.add(Building { id: "home", line, residents }, traced)
+    plain.add(Building { id: "home", line, residents }, traced)
+
+    people = shares_without_eaves(traced, plan, residents, limit)
+    for cell, area in clipped_areas(parts, plan) {
+      share = people.get(cell) else 0
+      expected.get_or_insert(cell, Totals {}).add(Totals { buildings: 1, residents: share, area })
+      if area < limit and (residents == 0 or not people.has(cell)) { passed_over += 1 }
+    }
+
+    expect survey.by_cell() == expected and survey.eaves_passed_over == passed_over
+    expect survey.counted == plain.counted and plain.eaves_passed_over == 0
+  }
+}
+
+test "a building that has no eave, or nothing else, is shared as it is without a limit" (
+  corners: Corners,
+  residents: Residents,
+  size: SmallCell,
+) {
+  var plain = Survey(Grid { cell_size: size })
+  plain.add_ring(1, corners, residents)
+  areas = plain.all_cells().map(cell => cell.2.area)
+  var survey = Survey(plain.grid, eave_limit: each(areas.min() else 1, (areas.max() else 1) + 1))
+  survey.add_ring(1, corners, residents)
+  expect survey.all_cells() == plain.all_cells()
+}
+
+test "an eave is judged by the bent roof" {
+  var survey = Survey(Grid { cell_size: 10 }, eave_limit: 10_000_001)
+  courtyard = "(0.005 -0.002,0.007 0.004,0.003 0.004,0.005 -0.002)"
+  traced = wkt.parse("POLYGON ((0 0,0.01 0,0.01 0.01,0 0.01,0 0),{courtyard})")
+  survey.add(Building { id: "home", line: 2, residents: 1000 }, traced)
+  expect survey.all_cells().map(cell => (cell.1, cell.2.residents)) == [(0, 1000), (-1, 0)]
+  expect survey.eaves_passed_over == 1
+}
