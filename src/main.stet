@@ -39,7 +39,8 @@ fn read_survey(options: Options) -> (Survey, io.Stat?) {
   var (reader, source) = open_input(options.file.path())
   max_span: Int? = if options.window is none { max_cells_without_window } else { none }
   area_per_person = options.m2_per_person?.units
-  var survey = Survey(options.grid(), max_span, options.max_width.units, area_per_person)
+  var survey =
+    Survey(options.grid(), max_span, options.max_width.units, area_per_person, options.eave_limit())
   var rows = BuildingReader(needs_residents: area_per_person is none)
   format = formats.detect(edit reader, edit rows) catch BadInput(bad) {
     fail row_failure(:bad_input, :csv, bad.line, bad.message)

@@ -1,6 +1,6 @@
 // The command line.
 import cli
-import ./grid { Coordinate, Grid }
+import ./grid { CellArea, Coordinate, Grid }
 import ./utm { Zone }
 
 // Shares each building's residents among the grid cells that its roof covers. FILE is GeoJSON, or
@@ -14,6 +14,7 @@ pub data Options {
   max_width: WidthMetres = 500,  // list an outline that spans more than this
   utm: Zone?,                    // read degrees, and project them to this zone, such as 37S
   m2_per_person: SquareMetres?,  // estimate blank residents, at this much roof each
+  eave: EaveSquareMetres?,       // put nobody where a building has less roof than this
 }
 
 pub Options is cli.Cli {
@@ -24,12 +25,18 @@ pub Options is cli.Cli {
   window as "--window W,S,E,N",
   max_width as "--max-width METRES",
   utm as "--utm ZONE",
-  m2_per_person as "--m2-per-person AREA"
+  m2_per_person as "--m2-per-person AREA",
+  eave as "--eave AREA"
 }
 
 pub fn Options.grid(self) -> Grid {
   origin = @origin else Origin { x: 0, y: 0 }
   Grid { cell_size: @cell.units, origin_x: origin.x.units, origin_y: origin.y.units }
+}
+
+pub fn Options.eave_limit(self) -> CellArea? {
+  square_mm = (try @eave).units * 1000
+  i128(square_mm) * grid.area_per_square_mm
 }
 
 pub type Metres = Decimal(3)
@@ -41,6 +48,9 @@ pub type WidthMetres = Metres
   where 1 <= it.units <= grid.max_width, "must be from 0.001 to 200000000"
 
 pub type SquareMetres = Decimal(3) where 100 <= it.units <= 10_000_000, "must be from 0.1 to 10000"
+
+pub type EaveSquareMetres = Decimal(3)
+  where 1 <= it.units <= 10_000_000, "must be from 0.001 to 10000"
 
 pub data Origin { x: Metres, y: Metres }
 

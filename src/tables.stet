@@ -53,6 +53,8 @@ pub fn totals(survey: Survey) -> Text {
     text.add("residents estimated: {estimated}\n")
   }
 
+  if survey.eave_limit is not none { text.add("eaves passed over: {survey.eaves_passed_over}\n") }
+
   text
 }
 
