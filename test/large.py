@@ -41,15 +41,18 @@ def check_image(name, cells):
         assert pixels[(north - row) * zoom * (width + 1) + 1 + (column - west) * zoom]
 
 
-def check(buildings, cell, traced=None):
-    """`traced` is the input, if its walls have to be bent to give the buildings."""
-    rows = enumerate(traced or buildings)
-    lines = (town.csv_line(i, people, rings) for i, (people, rings, _) in rows)
+def run(buildings, cell, *options):
+    """Returns the totals and the cells."""
+    lines = (town.csv_line(i, people, rings) for i, (people, rings, _) in enumerate(buildings))
     command = [os.environ["PROGRAM"], "-", "--cell", str(cell), "--out", "map", "--max-width", "200000000"]
     table = "id,residents,wkt\n" + "".join(lines)
-    printed = subprocess.check_output(command, input=table, text=True, timeout=15)
-    totals = dict(line.split(": ") for line in printed.splitlines())
-    cells = read_table("cells.csv")
+    printed = subprocess.check_output([*command, *options], input=table, text=True, timeout=15)
+    return dict(line.split(": ") for line in printed.splitlines()), read_table("cells.csv")
+
+
+def check(buildings, cell, traced=None):
+    """`traced` is the input, if its walls have to be bent to give the buildings."""
+    totals, cells = run(traced or buildings, cell)
 
     crossed = [f"b{i}" for i, (_, _, crosses) in enumerate(buildings) if crosses]
     assert [row["id"] for row in read_table("left-out.csv")] == crossed
@@ -67,9 +70,27 @@ def check(buildings, cell, traced=None):
     check_image("roof.png", cells)
 
 
+def check_eaves(buildings, cell, eave):
+    """Only residents move, and nobody is lost. A lone building's cells show its eaves too."""
+    plain_totals, plain_cells = run(buildings, cell)
+    totals, cells = run(buildings, cell, "--eave", eave)
+    passed_over = int(totals.pop("eaves passed over"))
+    shares = [int(c.pop("residents")) for c in cells]
+    assert sum(shares) == sum(int(c.pop("residents")) for c in plain_cells)
+    assert passed_over > 0 and totals == plain_totals and cells == plain_cells
+
+    if len(buildings) == 1:
+        areas = [Fraction(c["roof_m2"]) for c in cells]
+        weights = [roof if roof >= Fraction(eave) else 0 for roof in areas]
+        per_m2 = buildings[0][0] / sum(weights)
+        assert passed_over == weights.count(0)
+        assert all(abs(share - weight * per_m2) < 1 for share, weight in zip(shares, weights))
+
+
 settlement = list(town.buildings(50_000))
 check(settlement, 100)
 check(settlement, 5)
+check_eaves(settlement, 5, "3")  # Some of these homes have only eaves.
 
 # One roof with 200,000 corners, along a saw-toothed wall.
 saw = [(50_000 + 37 * (i % 2), 3 * i) for i in range(200_000)]
@@ -105,3 +126,4 @@ check([(1234, [bent, yard], False)], 7, traced=[(1234, [straight, yard], False)]
 far = 10**11
 sliver = [(-far, 1), (far, 12_345_678), (far - 1, 30_000_001), (-far, 1)]
 check([(10**12, [sliver], False)], 10_000)
+check_eaves([(10**12, [sliver], False)], 10_000, "10000")
