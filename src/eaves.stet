@@ -5,6 +5,7 @@
 import ./grid { CellArea, Grid, Run }
 import ./outline { Edge }
 import ./overlap { Cell, roof_in }
+import ./raster
 import ./shares { Residents }
 
 pub spec fn is_eave(area: Int, limit: Int) -> Bool { 0 < area < limit }
@@ -45,6 +46,29 @@ pub spec fn eaves_in(runs: [Run], limit: Int) -> Int {
   runs.sum(run => run.length * Int(is_eave(run.area, limit)))
 }
 
+pub proof fn runs_match_cells(runs: [Run], edges: [Edge], plan: Grid, limit: CellArea) {
+  require outline.is_closed(edges)
+  require every cell: Cell { raster.lists(runs, cell, roof_in(edges, plan, cell)) }
+  claim weight_in(runs, limit) == shared_roof(edges, plan, limit)
+  claim eaves_in(runs, limit) == eaves_of(edges, plan, limit)
+
+  raster.runs_make_roof(runs, edges, plan, area => weight(area, limit))
+  raster.runs_make_roof(runs, edges, plan, area => Int(is_eave(area, limit)))
+}
+
+pub proof fn limits_match(runs: [Run], edges: [Edge], plan: Grid, limit: CellArea) {
+  require every cell: Cell { raster.lists(runs, cell, roof_in(edges, plan, cell)) }
+  claim limit_in(runs, limit) == limit_for(edges, plan, limit)
+
+  prove every at, run in runs {
+    run.length == 0 or roof_in(edges, plan, Cell { column: run.column, row: run.row }) == run.area
+  } by {
+    if run.length > 0 {
+      raster.run_has_its_cells(runs, at, Cell { column: run.column, row: run.row })
+    }
+  }
+}
+
 // Returns how many residents each run gets, as `shares.share_out` does. Eaves get nobody, unless
 // there's nowhere else to live.
 pub fn share_out(residents: Residents, runs: [Run], limit: CellArea) -> List<Int> {
@@ -59,6 +83,11 @@ pub fn share_out(residents: Residents, runs: [Run], limit: CellArea) -> List<Int
       residents * weight(run.area, applied),
       weight_in(runs, applied),
     )
+  }
+
+  // Without an eave, the limit changes nothing.
+  claim if runs.all(run => not is_eave(run.area, limit)) {
+    result == shares.share_out(residents, runs)
   }
 
   if limit == 0 or are_all_eaves(runs, limit) { return shares.share_out(residents, runs) }

@@ -104,13 +104,6 @@ pub spec fn world() -> Block {
   Block { west: -far, south: -far, east: far, north: far }
 }
 
-// What a roof's cells add up to, once each has been rounded.
-pub spec fn whole_roof(edges: [Edge], plan: Grid) -> Int {
-  opaque
-
-  world().sum(cell => roof_in(edges, plan, cell))
-}
-
 // Before they're rounded, a roof's cells add up to exactly its area.
 pub proof fn cells_add_up(edges: [Edge], plan: Grid, block: Block) {
   require is_closed(edges), block.surrounds(plan, edges)

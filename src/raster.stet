@@ -41,8 +41,6 @@ pub spec fn area_at(runs: [Run], cell: Cell) -> Int {
   runs.sum(run => if covers(run, cell) { run.area } else { 0 })
 }
 
-pub spec fn area_in(runs: [Run]) -> Int { runs.sum(run => run.length * run.area) }
-
 // The cell is in one run, which has this area. If the area is 0, it's in none.
 pub spec fn lists(runs: [Run], cell: Cell, area: Int) -> Bool {
   runs_at(runs, cell) == Int(area > 0) and area_at(runs, cell) == area

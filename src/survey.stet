@@ -281,9 +281,11 @@ fn Survey.count(edit self, building: Building, roof: Outline) {
   var rasterizer = Rasterizer(@grid)
   rasterizer.rasterize(roof)
   proof overlap.some_cell_has_roof(roof.edges, @grid)
-  proof raster.runs_make_roof(rasterizer.runs, roof.edges, @grid)
   is_estimate = building.residents is none
   eave_limit = @eave_limit else 0
+  proof eaves.limits_match(rasterizer.runs, roof.edges, @grid, eave_limit)
+  proof eaves.runs_match_cells(rasterizer.runs, roof.edges, @grid, eave_limit)
+  proof eaves.runs_match_cells(rasterizer.runs, roof.edges, @grid, 0)
   add_roof(edit @cells, rasterizer.runs, Int(residents), is_estimate, eave_limit)
   @eaves_passed_over += eaves.count_passed_over(Int(residents), rasterizer.runs, eave_limit)
   @counted.add(one_building(Int(residents), roof.area(), is_estimate))
