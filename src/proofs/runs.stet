@@ -20,7 +20,6 @@ pub proof fn runs_make_roof(runs: [Run], edges: [Edge], plan: Grid, measure: fn(
     cell => measure(area_at(runs, cell)),
     _ => 0,
   )
-  sum_of_run(Run { row: 0, column: 0, length: 0, area: 0 }, 0, world, _ => 0)
 }
 
 proof fn runs_add_up(runs: [Run], block: Block, measure: fn(Int) -> Int) {
