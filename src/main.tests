@@ -666,6 +666,27 @@ test "with estimates, the residents column may be missing, but not wrong" with s
   })
 }
 
+const square = `"POLYGON ((0 0,4 0,4 4,0 4,0 0))"`
+
+fn run_estimating(rows: Str) -> CommandResult {
+  run_command("- --cell 10 --out map --m2-per-person 4", input: rows)
+}
+
+test "a count under a heading with a no-break space isn't replaced by an estimate" with scenarios {
+  with_tool(() => {
+    expect run_estimating("id,residents\u{a0},wkt\na,40,{square}\n")
+      == with_estimates(success((1, 40), "16", (0, 0)), 0, 0)
+  })
+}
+
+test "a count under a property with a space isn't replaced by an estimate" with scenarios {
+  text = export([(`{"residents ":40}`, house), (`{"\u00a0Residents":"7"}`, house), ("\{}", house)])
+  with_tool(() => {
+    expect run_export(text, "--m2-per-person 4")
+      == with_estimates(success((3, 52), "59.126898", (0, 0)), 1, 5)
+  })
+}
+
 test "blank residents stop the run unless they're estimated" with scenarios {
   text = export([
     (`{"building":"yes","residents":"5"}`, house),
