@@ -1,5 +1,6 @@
 // These tests run the real main on a simulated machine.
 import csv
+import json
 import random
 import server/scenarios {
   CommandResult, check_concurrent, read_file, read_file_bytes, run_command, write_file,
@@ -684,6 +685,47 @@ test "a count under a property with a space isn't replaced by an estimate" with 
   with_tool(() => {
     expect run_export(text, "--m2-per-person 4")
       == with_estimates(success((3, 52), "59.126898", (0, 0)), 1, 5)
+  })
+}
+
+// All of Unicode's white space.
+const spaces = "\t\n\u{b}\u{c}\r \u{85}\u{a0}\u{1680}\u{2000}\u{2001}\u{2002}\u{2003}\u{2004}"
+  + "\u{2005}\u{2006}\u{2007}\u{2008}\u{2009}\u{200a}\u{2028}\u{2029}\u{202f}\u{205f}\u{3000}"
+
+fn some_space(edit rng: random.Rng) -> Text {
+  choices = spaces.char_list()
+  List.filled_by(rng.below(3), _ => "{choices[rng.below(choices.size)]}").join("")
+}
+
+fn respelled(edit rng: random.Rng, name: Str) -> Text {
+  letters = if rng.below(2) == 0 { copy name } else { name.upper_ascii() }
+  "{some_space(edit rng)}{letters}{some_space(edit rng)}"
+}
+
+// Runs one listed building as CSV and as GeoJSON. Each field is a name and a value.
+fn outcomes_with(fields: [(Text, Text)]) -> List<(CommandResult, Text?)> {
+  var writer = csv.Writer.for_programs(',')
+  writer.write_row(fields.map(field => field.0))
+  writer.write_row(fields.map(field => field.1))
+  members = fields.map(((name, value)) => "{json.encode(name)}:{json.encode(value)}")
+  [writer.take_text(), export([(bracketed("\{}", members), "null")])].map(text => {
+    (run_export(text, "--m2-per-person 4"), read_file("map/left-out.csv"))
+  })
+}
+
+test "white space around a name changes nothing, even if the name is repeated" (seed: u64)
+    with scenarios {
+  set_time_limit(120s)
+  var rng = random.new(seed)
+  var fields: List<(Text, Text)> = [("id", "home"), ("residents", "40"), ("wkt", "")]
+  if rng.below(3) == 0 { fields.push((fields[rng.below(3)].0, "7")) }
+  rng.shuffle(edit fields)
+  padded = fields.map(((name, value)) => (respelled(edit rng, name), value))
+
+  // A line break in a heading moves the row down, so the plain header gets as many.
+  breaks = "\n".repeat(padded.sum(field => field.0.count("\n")))
+  with_tool(() => {
+    expect outcomes_with(padded + [("note", "")]) == outcomes_with(fields + [("note{breaks}", "")])
   })
 }
 
