@@ -28,6 +28,7 @@
 - `roof_fraction` is rounded up to nine places. The total roof area is exact, and the cells' areas can add up to more by under a square micrometre for each building in each cell.
 - People who are left over among cells that tie are spaced evenly through them, row by row from the south-west. Of two cells that tie for one person, the southern or western one wins.
 - Broken CSV, a missing column, and residents that are fractional stop the run before anything is written. So do blank residents without `--m2-per-person`, even in a row that would be listed. `4.0` residents are 4, and white space alone is blank.
+- The white space that's ignored around a heading or a property's name is all that Unicode calls white space. Zero-width characters aren't. Names that differ only by it are repeats. Around a value, only ASCII's is ignored.
 - A ring in degrees is closed if its ends project to the same millimetre. An end that's outside the zone has to equal the other in degrees. Degrees are read as 64-bit floats, and one that's huge is outside the zone, and not unreadable.
 - A GeoJSON ring is judged as one in WKT is, so it needs only one position, and empty `coordinates` have `no area`. Whatever follows a latitude has to be numbers or null.
 - A feature stops the run if its `properties` aren't an object or null, or if two of them are named `residents` and neither is null. Of two named `id`, the first that isn't null is used. An id that's neither a string nor a number is kept as JSON.

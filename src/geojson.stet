@@ -54,9 +54,7 @@ fn read_features<E>(edit features: JsonStream, visit: fn(Building, Node) fails E
 fn values_named(properties: Node, name: Str) -> List<Node> {
   var values = List<Node>()
   for member in properties.as_object() else json.no_members {
-    if member.name.equals_no_case_ascii(name) and member.value.has_value() {
-      values.push(member.value)
-    }
+    if input.is_named(member.name, name) and member.value.has_value() { values.push(member.value) }
   }
 
   values

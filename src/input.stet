@@ -1,6 +1,7 @@
 // Reads buildings from CSV, a line at a time, so that only one outline is ever in memory.
 import csv
 import system
+import unicode
 import ./shares { Residents }
 import ./survey { Building }
 
@@ -57,9 +58,17 @@ fn BuildingReader.residents_column(self) -> Size? {
 }
 
 fn BuildingReader.find_column(self, name: Str) -> Size? {
-  names = @rows.names.map(heading => heading.trim().lower_ascii())
-  if names.count(heading => heading == name) > 1 { fail @error("two columns are named {name}") }
-  names.find_where(heading => heading == name)
+  if @rows.names.count(heading => is_named(heading, name)) > 1 {
+    fail @error("two columns are named {name}")
+  }
+
+  @rows.names.find_where(heading => is_named(heading, name))
+}
+
+// Whether a heading or a property has this name. Spreadsheets often leave no-break spaces, which
+// `Str.trim` doesn't know.
+pub fn is_named(written: Str, name: Str) -> Bool {
+  unicode.trim(written).equals_no_case_ascii(name)
 }
 
 fn BuildingReader.error(self, message: Str) -> BadInput { BadInput { line: @rows.line, message } }

@@ -709,7 +709,8 @@ fn outcomes_with(fields: [(Text, Text)]) -> List<(CommandResult, Text?)> {
   writer.write_row(fields.map(field => field.1))
   members = fields.map(((name, value)) => "{json.encode(name)}:{json.encode(value)}")
   [writer.take_text(), export([(bracketed("\{}", members), "null")])].map(text => {
-    (run_export(text, "--m2-per-person 4"), read_file("map/left-out.csv"))
+    outcome = run_export(text, "--m2-per-person 4")
+    (outcome, if outcome.exit_code == 0 { read_file("map/left-out.csv") } else { none })
   })
 }
 
