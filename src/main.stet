@@ -121,6 +121,11 @@ fn write_results(options: Options, survey: Survey, source: io.Stat?) {
   output.save(folder, survey, picture, options.utm, source)
   io.with_stdout(write => write(tables.totals(survey)))
 
+  // Counts under a misspelled name aren't read.
+  if survey.has_only_estimates() {
+    io.print_error("roof-area: no residents were given, so all are estimates")
+  }
+
   // Degrees that are read as metres shrink most roofs to nothing.
   shrunk = survey.left_out.count(building => building.fault is :no_area)
   if options.utm is none and shrunk > survey.counted.buildings {

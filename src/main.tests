@@ -625,6 +625,10 @@ fn with_estimates(outcome: CommandResult, buildings: Int, residents: Int) -> Com
   CommandResult { stdout: outcome.stdout + lines }
 }
 
+fn with_warning(outcome: CommandResult) -> CommandResult {
+  CommandResult { ..outcome, stderr: "roof-area: no residents were given, so all are estimates\n" }
+}
+
 test "blank residents are estimated from the roof, if it's counted" with scenarios {
   rows = `
     id,residents,wkt
@@ -657,7 +661,7 @@ test "with estimates, the residents column may be missing, but not wrong" with s
   command = "- --cell 10 --out map --m2-per-person {area}"
   with_tool(() => {
     expect run_command(command, input: "id,wkt\na,\"POLYGON ((0 0,4 0,4 3,0 0))\"")
-      == with_estimates(success((1, residents), "6", (0, 0)), 1, residents)
+      == with_warning(with_estimates(success((1, residents), "6", (0, 0)), 1, residents))
     expect run_command(command, input: homes)
       == with_estimates(CommandResult { stdout: totals }, 0, 0)
     expect run_command(command, input: "id,wkt,residents,Residents")
@@ -685,6 +689,26 @@ test "a count under a property with a space isn't replaced by an estimate" with 
   with_tool(() => {
     expect run_export(text, "--m2-per-person 4")
       == with_estimates(success((3, 52), "59.126898", (0, 0)), 1, 5)
+  })
+}
+
+test "a misspelled heading isn't guessed at, but gets a warning" with scenarios {
+  with_tool(() => {
+    expect run_estimating("id,resident,wkt\na,40,{square}\n")
+      == with_warning(with_estimates(success((1, 4), "16", (0, 0)), 1, 4))
+    expect run_export(export([(`{"resident":40}`, house)]), "--m2-per-person 4")
+      == with_warning(with_estimates(success((1, 5), "19.708966", (0, 0)), 1, 5))
+  })
+}
+
+test "the warning comes just if something is estimated, and no row gives a count" with scenarios {
+  rows = List.filled_by(each(0..=2), _ => (each("", "0", "40"), each(square, "unreadable")))
+  lines = rows.map(((residents, shape)) => "a,{residents},{shape}\n")
+  is_due = rows.any(row => row.1 == square) and rows.all(row => row.0 == "")
+  with_tool(() => {
+    outcome = run_estimating("id,residents,wkt\n{lines.join("")}")
+    quiet = CommandResult { stdout: read_file("map/totals.txt") else panic("it wasn't written") }
+    expect outcome == if is_due { with_warning(quiet) } else { quiet }
   })
 }
 

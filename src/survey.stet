@@ -101,6 +101,11 @@ pub fn Survey.new(
   Survey { grid, max_width, area_per_person, eave_limit, cells: Tally(), max_span }
 }
 
+// Whether some building was estimated, and no row gave a count, even one that was listed.
+pub fn Survey.has_only_estimates(self) -> Bool {
+  0 < @buildings_estimated == @counted.buildings and @left_out.all(row => row.residents is none)
+}
+
 // The residents of all the rows so far.
 spec fn Survey.everyone(self) -> Int {
   @counted.residents + @left_out.sum(row => row.residents else 0)
