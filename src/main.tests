@@ -620,6 +620,27 @@ test "an export that's refused writes nothing" with scenarios {
   })
 }
 
+fn crs_named(name: Str) -> Text {
+  `"crs":{"type":"name","properties":{"name":` + json.encode(name) + "}}"
+}
+
+// An export of one house, with a member of its own before or after the features.
+fn export_with(member: Str, is_first: Bool) -> Text {
+  plain = export([(`{"residents":4}`, house)])
+  if is_first { "\{{member},{plain[1..]}" } else { "{plain.trim_suffix("}")},{member}}" }
+}
+
+const wrong_crs = "the collection's crs doesn't name WGS 84. Export it as WGS 84 (EPSG:4326)"
+
+test "an export in Arc 1960 is refused, and one that says it's in WGS 84 is mapped" with scenarios {
+  with_tool(() => {
+    expect run_export(export_with(crs_named("urn:ogc:def:crs:EPSG::4210"), is_first: false))
+      == refusal(1, wrong_crs)
+    expect run_export(export_with(crs_named("urn:ogc:def:crs:OGC:1.3:CRS84"), is_first: true))
+      == success((1, 4), "19.708966", (0, 0))
+  })
+}
+
 fn with_estimates(outcome: CommandResult, buildings: Int, residents: Int) -> CommandResult {
   lines = "buildings estimated: {buildings}\nresidents estimated: {residents}\n"
   CommandResult { stdout: outcome.stdout + lines }
