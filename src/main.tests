@@ -109,6 +109,11 @@ fn results_in(folder: Str) -> List<List<u8>?> {
   names.words().map(name => read_file_bytes("{folder}/{name}"))
 }
 
+// Every folder and file on the machine.
+fn disk_contents() -> (List<Text>, Map<Text, List<u8>>) {
+  scenarios.main_host().edit_disk(disk => (disk.folders.keys(), copy disk.files))
+}
+
 test "whatever fails, a folder that has totals has all the files of one run" with scenarios {
   set_time_limit(120s)
   with_tool(() => {
@@ -638,6 +643,58 @@ test "an export in Arc 1960 is refused, and one that says it's in WGS 84 is mapp
       == refusal(1, wrong_crs)
     expect run_export(export_with(crs_named("urn:ogc:def:crs:OGC:1.3:CRS84"), is_first: true))
       == success((1, 4), "19.708966", (0, 0))
+  })
+}
+
+// A `crs` member, and whether it's one that's accepted.
+fn some_crs(edit rng: random.Rng) -> (Text, Bool) {
+  starts = ["", ":", "EPSG:", "urn:ogc:def:crs:EPSG::", "http://a/4326/", "a/b:", "CRS84:b/"]
+  right = ["CRS84", "crs84", "Crs84", "4326", "4979"]
+  wrong = ["", "4210", "32737", "14326", "43260", "04326", " 4326", "4326/", "4979:0", "CRS84h"]
+  is_right = rng.below(2) == 0
+  last = if is_right { right[rng.below(right.size)] } else { wrong[rng.below(wrong.size)] }
+  name = "{starts[rng.below(starts.size)]}{last}"
+  (shape, is_accepted) = [
+    ("null", true),
+    (`{"type":"name","properties":{"name":NAME}}`, is_right),
+    (`{"properties":{"code":[4210],"name":NAME,"a":{"name":"4210"}},"name":"4210"}`, is_right),
+    (`{"properties":{"name":"4326","name":NAME}}`, is_right),
+    (`{"properties":{"name":"4326"},"properties":{"name":NAME}}`, is_right),
+    (`{"properties":{"name":NAME},"properties":null}`, false),
+    (`{"properties":{"name":[NAME]}}`, false),
+    (`{"properties":{"name":4326}}`, false),
+    (`{"properties":{"href":NAME},"name":NAME}`, false),
+    (`{"properties":NAME}`, false),
+    ("NAME", false),
+    ("\{}", false),
+    ("false", false),
+  ][rng.below([2, 13][rng.below(2)])]
+  ("\"crs\":{shape.replace("NAME", json.encode(name))}", is_accepted)
+}
+
+test "an export is mapped just if each crs is WGS 84, and otherwise changes no file" (seed: u64)
+    with scenarios {
+  set_time_limit(120s)
+  var rng = random.new(seed)
+  members = List.filled_by(1 + rng.below(2), _ => some_crs(edit rng))
+  text = export_with(members.map(member => member.0).join(","), is_first: rng.below(2) == 0)
+  with_tool(() => {
+    if rng.below(2) == 0 { _ = run_command("in --cell 10 --out map") }
+    earlier = disk_contents()
+    outcome = run_command("- --cell 10 --out map --utm 37S", input: text)
+    if members.all(member => member.1) {
+      expect outcome == success((1, 4), "19.708966", (0, 0)) and disk_contents() != earlier
+    } else {
+      expect outcome == refusal(1, wrong_crs) and disk_contents() == earlier
+    }
+  })
+}
+
+test "a crs inside a feature is ignored" with scenarios {
+  place = each(`"id"`, `"residents"`, `"coordinates"`)
+  text = export([(`{"residents":4}`, house)]).replace(place, "{crs_named("EPSG:4210")},{place}")
+  with_tool(() => {
+    expect run_export(text) == success((1, 4), "19.708966", (0, 0))
   })
 }
 
