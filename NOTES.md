@@ -17,6 +17,7 @@
 11. Reading GeoJSON takes memory for its largest feature, and not for the whole file.
 12. With `--eave`, a building's eaves get none of its residents, unless it has no other cell.
 13. `--eave` changes no roof area, no cell's `buildings`, no estimate, and no shares of a building that has no eave.
+14. A run that's refused for its `crs` leaves the results' folder as it was.
 
 ## Other rules that a user would notice
 - A ring that's only a point still has a corner, which counts toward the outline's width, and which walls bend through.
@@ -32,7 +33,8 @@
 - A ring in degrees is closed if its ends project to the same millimetre. An end that's outside the zone has to equal the other in degrees. Degrees are read as 64-bit floats, and one that's huge is outside the zone, and not unreadable.
 - A GeoJSON ring is judged as one in WKT is, so it needs only one position, and empty `coordinates` have `no area`. Whatever follows a latitude has to be numbers or null.
 - A feature stops the run if its `properties` aren't an object or null, or if two of them are named `residents` and neither is null. Of two named `id`, the first that isn't null is used. An id that's neither a string nor a number is kept as JSON.
-- A second `features` member stops the run. If a feature or a geometry repeats a member, the last is used.
+- A second `features` member stops the run. If `crs` is repeated, each has to be accepted. If a feature, a geometry or a `crs` repeats a member, the last is used.
+- An export's first mistake is the one that's reported. So a feature that stops the run, or makes the map too wide, hides a wrong `crs` that follows it.
 - In WKT, a number with an exponent makes an outline unreadable, in degrees too. The heights in a `POLYGON Z` are read like coordinates in metres, or as `nan` with no sign, and then ignored.
 - Coordinates are within 100,000 km of zero, and a building has at most a trillion residents, so that the arithmetic fits in 128 bits. An estimate of more stops the run, as a given count does.
 - Once the counted outlines span more than a billion cells, the run names the line or feature, writes nothing and asks for `--window`, since that usually means a stray building. A spike with no width is part of that span. A window is limited only by the PNG format.

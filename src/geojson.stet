@@ -6,8 +6,8 @@ import ./json_stream { BrokenJson, JsonStream }
 import ./shares { Residents }
 import ./survey { Building }
 
-// Calls `visit` with each building and its geometry. The collection's type may come last, so
-// nothing is certain until this returns.
+// Calls `visit` with each building and its geometry. The collection's type or crs may come last,
+// so nothing is certain until this returns.
 pub fn each_feature<E>(take source: io.Reader, visit: fn(Building, Node) fails E) {
   var document = JsonStream(source), has_type = false, has_features = false
   document.each_member((edit stream, name) => match name {
@@ -20,6 +20,7 @@ pub fn each_feature<E>(take source: io.Reader, visit: fn(Building, Node) fails E
       has_features = true
       read_features(edit stream, visit)
     }
+    "crs" => check_crs(edit stream)
     else => stream.skip_value()
   })
 
@@ -29,6 +30,21 @@ pub fn each_feature<E>(take source: io.Reader, visit: fn(Building, Node) fails E
 
 fn not_a_collection() -> BrokenJson {
   BrokenJson { message: "expected a FeatureCollection, with one array of features" }
+}
+
+// Degrees in another datum would be projected without a fault, but to the wrong place.
+fn check_crs(edit stream: JsonStream) {
+  if stream.skip_null() { return }
+  if stream.read_text_at(["properties", "name"]) is some(name) and names_wgs_84(name) { return }
+  message = "the collection's crs doesn't name WGS 84. Export it as WGS 84 (EPSG:4326)"
+  fail BrokenJson { message }
+}
+
+const crs_separators = ascii_set(":/")
+
+fn names_wgs_84(name: Str) -> Bool {
+  name.split_in(crs_separators).last() is some(code)
+    and code.upper_ascii() is "CRS84" | "4326" | "4979"
 }
 
 fn read_features<E>(edit features: JsonStream, visit: fn(Building, Node) fails E) {

@@ -55,6 +55,30 @@ pub fn JsonStream.read_value(edit self) -> json.Doc {
   json.parse_with(@input.buffered()[..@at], options) catch e { fail BrokenJson { message: "{e}" } }
 }
 
+// Skips a value, and keeps only the string that's in it under these members' names, if there's one.
+// Of members that share a name, the last is used.
+pub fn JsonStream.read_text_at(edit self, names: [Str]) -> Text? {
+  var found: Text? = none
+  if names.is_empty() and @next_mark() == '"' {
+    found = @read_value().root().as_text()
+  } else if names.first() is some(wanted) and @next_mark() == '{' {
+    @each_member((edit stream, name) => {
+      if name == wanted { found = stream.read_text_at(names[1..]) } else { stream.skip_value() }
+    })
+  } else {
+    @skip_value()
+  }
+
+  found
+}
+
+// Skips the next value if it's null, and returns whether it was.
+pub fn JsonStream.skip_null(edit self) -> Bool {
+  is_null = @next_mark() == 'n'
+  if is_null { @skip_value() }
+  is_null
+}
+
 pub fn JsonStream.skip_value(edit self) {
   var closers = List<u8>()
   loop {

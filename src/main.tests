@@ -937,7 +937,8 @@ test "an export takes memory for one feature, wherever its bulk is" with scenari
   properties = "\{\"residents\":1,\"note\":\"{"x".repeat(1000)}\"}"
   features = export(List.filled(1000, (properties[..], house))).replace("\n", "")
   unused = "\"unused\":[{"\"abcdefghi\",".repeat(100_000)}0]"
-  text = "{" \n".repeat(600_000)}{" ".repeat(1_200_000)}\{{unused},{features[1..]}"
+  crs = `"crs":{"properties":{"name":"CRS84",` + unused + "}}"
+  text = "{" \n".repeat(600_000)}{" ".repeat(1_200_000)}\{{unused},{crs},{features[1..]}"
   with_small_tool(() => {
     outcome = if each(true, false) {
       run_export(text)
