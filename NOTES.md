@@ -18,6 +18,7 @@
 12. With `--eave`, a building's eaves get none of its residents, unless it has no other cell.
 13. `--eave` changes no roof area, no cell's `buildings`, no estimate, and no shares of a building that has no eave.
 14. A run that's refused for its `crs` leaves the results' folder as it was.
+15. The results never replace or remove a file that's named or redirected as the input.
 
 ## Other rules that a user would notice
 - A ring that's only a point still has a corner, which counts toward the outline's width, and which walls bend through.
@@ -40,5 +41,5 @@
 - Once the counted outlines span more than a billion cells, the run names the line or feature, writes nothing and asks for `--window`, since that usually means a stray building. A spike with no width is part of that span. A window is limited only by the PNG format.
 - A small map is drawn with up to 32 pixels to a cell's side. With no roofs, the images show one transparent cell.
 - In left-out.csv, an id that a spreadsheet would run as a formula gets a `'` in front.
-- The results never replace the input file, whether it's named or redirected with `<`. What feeds a pipe can't be known. A run without `--utm` whose input is one of the .aux.xml files goes ahead, and leaves it there.
+- A redirected file is the input even if some of it has been read, or it's opened with `<>`. If a result would replace the input, the run exits 2. What feeds a pipe can't be known. A run without `--utm` whose input is one of the .aux.xml files goes ahead, and leaves it there.
 - Two runs into one folder take turns.

@@ -27,9 +27,11 @@ data Failure { cause: Cause, message: Text }
 // Also returns which file the input is, if it's one. Standard input is after `< file`.
 fn open_input(path: Path?) -> (io.Reader, io.Stat?) {
   if path is some(named) { return (io.reader(named), io.stat(named)) }
-  file = io.open_stdin() else return (io.stdin(), none)
-  source = file.stat()
-  (file.into_reader(), source)
+  if Stdin.stat_file() is :ok(source) { return (io.stdin(), source) }
+
+  // A file passes for a stream if some of it has been read, or if it's open for writing too.
+  found = io.stat("/dev/stdin")
+  (io.stdin(), if found?.kind == :file { found } else { none })
 }
 
 // One stray outline, far from the rest, would otherwise make images that no viewer can open.
