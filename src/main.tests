@@ -1068,3 +1068,26 @@ test "an eave's area that's out of range is refused" with scenarios {
     expect outcome.exit_code == 2 and outcome.stdout == "" and outcome.stderr.contains("--eave")
   })
 }
+
+// Runs a rectangle of whole cells. Returns the number of each cell that has someone, from 1 in the
+// south-west and row by row.
+fn occupied_cells(residents: Int, columns: Int, rows: Int) -> List<Int> {
+  (east, north) = (10 * columns, 10 * rows)
+  outline = "POLYGON ((0 0,{east} 0,{east} {north},0 {north},0 0))"
+  expect run_rows([("a", residents, outline)]) == success((1, residents), "{east * north}", (0, 0))
+  cells = csv.rows(read_file("map/cells.csv") else panic("it wasn't written"), ',')
+  numbers = cells[1..].filter(cell => cell[5] != "0").map(cell => {
+    [some(column), some(row)] = cell[..2].map(text => text.to_int()) else panic("they're whole")
+    row * columns + column + 1
+  })
+
+  numbers.sorted()
+}
+
+test "people are spaced evenly through the rows of cells that tie" with scenarios {
+  with_tool(() => {
+    expect occupied_cells(15, columns: 3, rows: 10) == List.filled_by(15, i => 2 * i + 1)
+    expect occupied_cells(3, columns: 3, rows: 3) == [2, 5, 8]
+    expect occupied_cells(3, columns: 5, rows: 5) == [5, 13, 21]
+  })
+}
