@@ -268,26 +268,74 @@ test "estimates have the limits of given counts" {
   }
 }
 
-// A plain version of the ticket's rule, which drops the eaves and shares the rest as usual. It
-// needs the walk's runs, since a tie is settled among runs first, and then along each.
+// A plain version of the sharing, which goes a cell at a time. The areas are by column and row.
+fn plain_shares(areas: Map<(Int, Int), i128>, residents: Residents) -> Map<(Int, Int), Int> {
+  total = areas.values().sum()
+  var people = Map<(Int, Int), Int>(), ties = Map<i128, List<(Int, Int)>>()
+  for cell in areas.keys().sorted_by(((column, row)) => (row, column)) {
+    due = residents * (areas.get(cell) else panic("the key came from this map"))
+    people[cell] = Int(due / total)
+    ties.get_or_insert(due % total, []).push(cell)
+  }
+
+  var spare = residents - people.values().sum()
+  for tie in reverse ties.entry_list().sorted_by(entry => entry.key) {
+    (cells, last) = (tie.value, min(spare, tie.value.size))
+    var given = 0
+    for at, cell in cells {
+      // Someone more is due once even spacing is half a person ahead.
+      if 2 * last * (at + 1) >= (2 * given + 1) * cells.size {
+        people.get_or_insert(cell, 0) += 1
+        given += 1
+      }
+    }
+
+    spare -= last
+  }
+
+  people
+}
+
+// Walls that run along the grid make many cells tie, in runs of any length.
+fn boxy_building(edit rng: random.Rng) -> List<drawing.Part> {
+  List.filled_by(1 + rng.below(2), plot => {
+    (west, south) = (38 * plot - 38 + rng.below(5), rng.below(20) - 30)
+    (east, north) = (west + 12 + rng.below(20), south + 12 + rng.below(30))
+    var part: drawing.Part = [box(west, south, east, north)]
+    if rng.below(2) == 0 { part.push(box(west + 4, south + 4, east - 7, north - 4)) }
+    part
+  })
+}
+
+fn box(west: Int, south: Int, east: Int, north: Int) -> List<Point> {
+  [(west, south), (east, south), (east, north), (west, north)].map(((x, y)) => Point { x, y })
+}
+
+test "the largest remainders are rounded up, and ties are spaced evenly from the south-west" (
+  seed: u64,
+) {
+  set_time_limit(120s)
+  var rng = random.new(seed)
+  size = [3, 4, 7, 10][rng.below(4)]
+  plan = Grid { cell_size: size, origin_x: rng.below(size), origin_y: rng.below(size) }
+  parts = if rng.below(3) == 0 { drawing.sound_building(edit rng) } else { boxy_building(edit rng) }
+  residents = rng.below([10, 500, shares.max_residents][rng.below(3)] + 1)
+
+  var survey = Survey(plan)
+  survey.add(Building { id: "home", line: 2, residents }, wkt.parse(drawing.as_wkt(parts)))
+  expect Map.of(survey.all_cells(), ((column, row, totals)) => ((column, row), totals.residents))
+    == plain_shares(clipped_areas(parts, plan), residents)
+}
+
+// A plain version of the rule for eaves, which drops them and shares the rest as usual.
 fn shares_without_eaves(
-  traced: Outline,
-  plan: Grid,
+  areas: Map<(Int, Int), i128>,
   residents: Residents,
   limit: i128,
 ) -> Map<(Int, Int), Int> {
-  var rasterizer = Rasterizer(plan), by_cell = Map<(Int, Int), Int>()
-  rasterizer.rasterize(traced)
-  var runs = rasterizer.runs.filter(run => run.area >= limit)
-  if runs.is_empty() { runs = rasterizer.runs }
-  for i, people in shares.share_out(residents, runs) {
-    Run { row, column, length, .. } = runs[i]
-    for at in 0..length {
-      by_cell[(column + at, row)] = shares.cell_share(people, length, at)
-    }
-  }
-
-  by_cell
+  var others = copy areas
+  others.retain((_, area) => area >= limit)
+  plain_shares(if others.is_empty() { areas } else { others }, residents)
 }
 
 test "each building's eaves are passed over, and nothing but its shares changes" (seed: u64) {
@@ -309,8 +357,9 @@ test "each building's eaves are passed over, and nothing but its shares changes"
     survey.add(Building { id: "home", line, residents }, traced)
     plain.add(Building { id: "home", line, residents }, traced)
 
-    people = shares_without_eaves(traced, plan, residents, limit)
-    for cell, area in clipped_areas(parts, plan) {
+    areas = clipped_areas(parts, plan)
+    people = shares_without_eaves(areas, residents, limit)
+    for cell, area in areas {
       share = people.get(cell) else 0
       expected.get_or_insert(cell, Totals {}).add(Totals { buildings: 1, residents: share, area })
       if area < limit and (residents == 0 or not people.has(cell)) { passed_over += 1 }
