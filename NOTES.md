@@ -19,6 +19,7 @@
 13. `--eave` changes no roof area, no cell's `buildings`, no estimate, and no shares of a building that has no eave.
 14. A run that's refused for its `crs` leaves the results' folder as it was.
 15. The results never replace or remove a file that's named or redirected as the input.
+16. Along a building's tied cells, row by row from the south-west, the people left over are never more than half a person from even spacing.
 
 ## Other rules that a user would notice
 - A ring that's only a point still has a corner, which counts toward the outline's width, and which walls bend through.
@@ -28,7 +29,7 @@
 - A corner is between a wall's ends if the wall's nearest point to it isn't an end. Two corners that are equally far along are taken from right to left, which doesn't depend on the way that the wall was traced.
 - Two buildings that overlap, or that have the same id, are both counted. So `roof_fraction` can be above 1.
 - `roof_fraction` is rounded up to nine places. The total roof area is exact, and the cells' areas can add up to more by under a square micrometre for each building in each cell.
-- People who are left over among cells that tie are spaced evenly through them, row by row from the south-west. Of two cells that tie for one person, the southern or western one wins.
+- Cells tie if they lose the same by rounding down, even if their areas differ. The T cells that tie for the last P people are taken row by row from the south, each row from the west. The first n of them together get P × n / T of those people, rounded to the nearest whole number, halves up.
 - Broken CSV, a missing column, and residents that are fractional stop the run before anything is written. So do blank residents without `--m2-per-person`, even in a row that would be listed. `4.0` residents are 4, and white space alone is blank.
 - The white space that's ignored around a heading or a property's name is all that Unicode calls white space. Zero-width characters aren't. Names that differ only by it are repeats. Around a value, only ASCII's is ignored.
 - A ring in degrees is closed if its ends project to the same millimetre. An end that's outside the zone has to equal the other in degrees. Degrees are read as 64-bit floats, and one that's huge is outside the zone, and not unreadable.

@@ -6,7 +6,7 @@ import ./grid { CellArea, Grid, Run }
 import ./outline { Edge }
 import ./overlap { Cell, roof_in }
 import ./raster
-import ./shares { Residents }
+import ./shares { Residents, Share }
 
 pub spec fn is_eave(area: Int, limit: Int) -> Bool { 0 < area < limit }
 
@@ -69,20 +69,16 @@ pub proof fn limits_match(runs: [Run], edges: [Edge], plan: Grid, limit: CellAre
   }
 }
 
-// Returns how many residents each run gets, as `shares.share_out` does. Eaves get nobody, unless
-// there's nowhere else to live.
-pub fn share_out(residents: Residents, runs: [Run], limit: CellArea) -> List<Int> {
+// Returns each run's share, as `shares.share_out` does. Eaves get nobody, unless there's nowhere
+// else to live.
+pub fn share_out(residents: Residents, runs: [Run], limit: CellArea) -> List<Share> {
   proved require runs.any(run => run.length > 0 and run.area > 0)
-  claim result.size == runs.size and result.sum() == residents
+  claim result.size == runs.size and result.sum(share => share.people()) == residents
 
   spec applied = limit_in(runs, limit)
   claim every i, run in runs {
-    shares.is_fair(
-      result[i],
-      run.length,
-      residents * weight(run.area, applied),
-      weight_in(runs, applied),
-    )
+    result[i].cells == run.length
+      and result[i].is_fair(residents * weight(run.area, applied), weight_in(runs, applied))
   }
 
   // Without an eave, the limit changes nothing.

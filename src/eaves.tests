@@ -4,7 +4,8 @@ fn cells_with(areas: [Int]) -> List<Run> {
 
 // The shares, and how many cells were passed over.
 fn outcome(residents: Residents, runs: [Run], limit: CellArea) -> (List<Int>, Int) {
-  (share_out(residents, runs, limit), count_passed_over(residents, runs, limit))
+  people = share_out(residents, runs, limit).map(share => share.in_first(share.cells))
+  (people, count_passed_over(residents, runs, limit))
 }
 
 test "an eave's residents go to the other cells, in proportion to their roof" {

@@ -43,7 +43,9 @@ test "a slanted roof is walked and shared in memory that follows its edges" {
     var rasterizer = Rasterizer(Grid { cell_size: 1, origin_x: origin, origin_y: -origin })
     rasterizer.rasterize(traced)
     expect rasterizer.runs.sum(run => run.length) > 3 * r * r / 2
-    expect shares.share_out(1_000_000_007, rasterizer.runs).sum() == 1_000_000_007
+    expect shares.share_out(1_000_000_007, rasterizer.runs)
+        .sum(share => share.in_first(share.cells))
+      == 1_000_000_007
   })
 }
 

@@ -15,13 +15,30 @@ data Quota { cells: Size, whole: Size, remainder: i128 }
 // none. Those in between share whoever is still left.
 data Cutoff { low: i128, high: i128 }
 
-// Whether `people` can be what `cells` cells get, if each has `due / total` rounded down or up.
-pub spec fn is_fair(people: Int, cells: Int, due: Int, total: Int) -> Bool {
-  total > 0 and is_rounded(people, cells, due / total, due % total)
+// Each of a run's `cells` cells gets `whole` people. If they tie for the last `extra` people, then
+// `tied` cells do in all, and `start` of those are in earlier runs.
+pub data Share { cells: Size, whole: Size, extra: Size = 0, tied: Size = 0, start: Size = 0 }
+  where extra <= tied
+
+// How many people the run's first `count` cells get.
+pub spec fn Share.placed(self, count: Int) -> Int {
+  @whole * count + spaced(@extra, @tied, @start + count) - spaced(@extra, @tied, @start)
 }
 
-spec fn is_rounded(people: Int, cells: Int, whole: Int, remainder: Int) -> Bool {
-  0 <= people - cells * whole <= if remainder > 0 { cells } else { 0 }
+pub spec fn Share.people(self) -> Int { @placed(@cells) }
+
+// Whether `people` is `due / total`, rounded down or up.
+pub spec fn is_fair(people: Int, due: Int, total: Int) -> Bool {
+  total > 0 and 0 <= people - due / total <= Int(due % total > 0)
+}
+
+// Whether each of the run's cells gets `due / total`, rounded down or up.
+pub spec fn Share.is_fair(self, due: Int, total: Int) -> Bool {
+  total > 0 and @is_rounded(due / total, due % total)
+}
+
+spec fn Share.is_rounded(self, whole: Int, remainder: Int) -> Bool {
+  whole <= @whole and @whole + Int(@extra > 0) <= whole + Int(remainder > 0)
 }
 
 spec fn count_above(quotas: [Quota], level: Int) -> Int {
@@ -32,22 +49,23 @@ spec fn Cutoff.fits(self, quotas: [Quota], spare: Int) -> Bool {
   0 <= @low < @high and count_above(quotas, @high) <= spare <= count_above(quotas, @low)
 }
 
-// Returns how many residents each run gets. `cell_share` divides that among the run's cells.
-pub fn share_out(residents: Residents, runs: [Run]) -> List<Int> {
+// Returns each run's share. Cells that tie are taken in the order of the runs.
+pub fn share_out(residents: Residents, runs: [Run]) -> List<Share> {
   require runs.any(run => run.length > 0 and run.area > 0)
   proved require runs.any(run => run.length > 0 and run.area > 0)
   claim result.size == runs.size
 
   // Nobody is lost or made up.
-  claim result.sum() == residents
+  claim result.sum(share => share.people()) == residents
 
   // Nobody lives where there's no roof.
   claim every i, run in runs {
-    if run.area == 0 { result[i] == 0 }
+    if run.area == 0 { result[i].people() == 0 }
   }
 
   claim every i, run in runs {
-    is_fair(result[i], run.length, residents * run.area, runs.sum(each => each.length * each.area))
+    result[i].cells == run.length
+      and result[i].is_fair(residents * run.area, runs.sum(each => each.length * each.area))
   }
 
   total = runs.sum(run => run.length * run.area)
@@ -109,83 +127,62 @@ fn find_cutoff(quotas: [Quota], spare: Int, total: i128) -> Cutoff {
   Cutoff { low, high }
 }
 
-fn round_quotas(quotas: [Quota], spare: Int, cutoff: Cutoff) -> List<Int> {
+fn round_quotas(quotas: [Quota], spare: Int, cutoff: Cutoff) -> List<Share> {
   proved require cutoff.fits(quotas, spare)
   claim result.size == quotas.size
-  claim result.sum() == quotas.sum(quota => quota.cells * quota.whole) + spare
+  claim result.sum(share => share.people())
+    == quotas.sum(quota => quota.cells * quota.whole) + spare
   claim every i, quota in quotas {
-    is_rounded(result[i], quota.cells, quota.whole, quota.remainder)
+    result[i].cells == quota.cells and result[i].is_rounded(quota.whole, quota.remainder)
   }
 
   winners = cells_above(quotas, cutoff.high)
   tied = cells_above(quotas, cutoff.low) - winners
-  var shares = List<Int>(), tied_so_far = 0, given = 0
+  var shares = List<Share>(), start = 0
   for at, quota in quotas {
-    invariant tied_so_far
+    invariant start
       == count_above(quotas[..at], cutoff.low) - count_above(quotas[..at], cutoff.high)
-    invariant tied_so_far >= 0 and given == spaced(spare - winners, tied, tied_so_far)
-    invariant shares.sum()
+    invariant shares.sum(share => share.people())
       == quotas[..at].sum(each => each.cells * each.whole)
         + count_above(quotas[..at], cutoff.high)
-        + given
+        + spaced(spare - winners, tied, start)
 
-    var extra = 0
-    if quota.remainder > cutoff.high {
-      extra = quota.cells
-    } else if quota.remainder > cutoff.low {
-      proof spacing_is_even(spare - winners, tied, tied_so_far, quota.cells, 0, 1)
-      tied_so_far += quota.cells
-      extra = people_before(spare - winners, tied, tied_so_far) - given
-      given += extra
+    Quota { cells, whole, remainder } = quota
+    if remainder > cutoff.high {
+      shares.push(Share { cells, whole: whole + 1 })
+    } else if remainder > cutoff.low {
+      shares.push(Share { cells, whole, extra: spare - winners, tied, start })
+      start += cells
+    } else {
+      shares.push(Share { cells, whole })
     }
-
-    shares.push(quota.cells * quota.whole + extra)
   }
 
   shares
 }
 
 // When `people` are spaced evenly along `cells` cells, this many are in the first `position`.
-pub spec fn spaced(people: Int, cells: Int, position: Int) -> Int {
+spec fn spaced(people: Int, cells: Int, position: Int) -> Int {
   if cells <= 0 { people } else { (people * position + cells / 2) / cells }
 }
 
-// If the average is between two whole numbers, then it's between them along any stretch of cells.
-proof fn spacing_is_even(people: Int, cells: Int, start: Int, length: Int, least: Int, most: Int) {
-  require people >= 0, cells >= 0, start >= 0, length >= 0, most >= 0, cells > 0 or least == 0
-  require least * cells <= people <= most * cells
-  claim least * length
-    <= spaced(people, cells, start + length) - spaced(people, cells, start)
-    <= most * length
+// Returns how many people live in the run's first `count` cells.
+pub fn Share.in_first(self, count: Size) -> Int {
+  claim result == @placed(count)
+
+  if @extra == 0 { return @whole * count }
+  @whole * count + @extra_before(@start + count) - @extra_before(@start)
 }
 
-fn people_before(people: Size, cells: Size, position: Size) -> Int {
-  require position <= cells
-  claim result == spaced(people, cells, position)
-
-  if position == cells { return people }
-  Int((i128(people) * position + cells / 2) / cells)
+fn Share.extra_before(self, position: Int) -> Int {
+  Int((i128(@extra) * position + @tied / 2) / @tied)
 }
 
-// Returns how many of a run's `people` live in the cell at `position` along it.
-pub fn cell_share(people: Size, cells: Size, position: Size) -> Int {
-  require position < cells
-  claim result == spaced(people, cells, position + 1) - spaced(people, cells, position)
+// Returns how many people live in the cell at `position` along the run.
+pub fn Share.at(self, position: Size) -> Int {
+  require position < @cells
+  claim result == @placed(position + 1) - @placed(position)
+  claim @whole <= result <= @whole + Int(@extra > 0)
 
-  people_before(people, cells, position + 1) - people_before(people, cells, position)
-}
-
-// Dividing a run's people among its cells loses nobody either.
-pub proof fn cell_shares_add_up(people: Size, cells: Size, count: Size) {
-  require cells > 0, count <= cells
-
-  spec placed = range_list(0, count).sum(position => cell_share(people, cells, position))
-  claim placed == spaced(people, cells, count)
-  claim if count == cells { placed == people }
-}
-
-// If a run's share is fair, then so is the share of each of its cells.
-pub proof fn cell_shares_are_fair(people: Size, cells: Size, position: Size, due: Int, total: Int) {
-  require position < cells, due >= 0, is_fair(people, cells, due, total)
-  claim is_fair(cell_share(people, cells, position), 1, due, total)
+  @in_first(position + 1) - @in_first(position)
 }

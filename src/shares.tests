@@ -3,26 +3,21 @@ fn cells_with(areas: [Int]) -> List<Run> {
 }
 
 fn by_cell(residents: Residents, runs: [Run]) -> List<Int> {
-  var cells = List<Int>()
-  for i, people in share_out(residents, runs) {
-    for position in 0..runs[i].length { cells.push(cell_share(people, runs[i].length, position)) }
-  }
-
-  cells
+  share_out(residents, runs).flat_map(share => List.filled_by(share.cells, at => share.at(at)))
 }
 
 test "residents follow the roof's area" {
-  expect share_out(10, cells_with([50, 30, 20])) == [5, 3, 2]
-  expect share_out(4, cells_with([45, 0, 40, 15])) == [2, 0, 2, 0]
-  expect share_out(0, cells_with([1, 2])) == [0, 0]
+  expect by_cell(10, cells_with([50, 30, 20])) == [5, 3, 2]
+  expect by_cell(4, cells_with([45, 0, 40, 15])) == [2, 0, 2, 0]
+  expect by_cell(0, cells_with([1, 2])) == [0, 0]
 }
 
 test "someone who lives alone is put where most of the roof is" {
-  expect share_out(1, cells_with([48, 3, 49])) == [0, 0, 1]
+  expect by_cell(1, cells_with([48, 3, 49])) == [0, 0, 1]
 }
 
 test "the smallest roof keeps all of its residents" {
-  expect share_out(1_000_000_000_000, cells_with([0, 1])) == [0, 1_000_000_000_000]
+  expect by_cell(1_000_000_000_000, cells_with([0, 1])) == [0, 1_000_000_000_000]
 }
 
 test "people are spaced evenly among cells that tie" {

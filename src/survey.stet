@@ -8,7 +8,7 @@ import ./inspection { inspect }
 import ./outline { Outline }
 import ./overlap { Cell }
 import ./raster { Rasterizer, area_at, covers, runs_at }
-import ./shares { Residents }
+import ./shares { Residents, Share }
 import ./tally { Tally, Totals }
 import ./tracing { Tracing }
 
@@ -69,7 +69,7 @@ spec fn has_its_share(before: Totals, after: Totals, area: Int, sharing: Sharing
 spec fn has_gained(before: Totals, after: Totals, area: Int, due: Int, roof: Int) -> Bool {
   after.buildings == before.buildings + 1
     and after.area == before.area + area
-    and shares.is_fair(after.residents - before.residents, 1, due, roof)
+    and shares.is_fair(after.residents - before.residents, due, roof)
 }
 
 // In all the cells and in each one, new residents are marked as estimated just if they are.
@@ -323,7 +323,7 @@ fn add_roof(
     is_placed((old cells).at(cell), cells.at(cell), runs, cell, sharing)
   }
 
-  people = eaves.share_out(residents, runs, eave_limit)
+  run_shares = eaves.share_out(residents, runs, eave_limit)
   for i, run in runs {
     invariant every cell: Cell {
       is_placed((old cells).at(cell), cells.at(cell), runs[..i], cell, sharing)
@@ -332,7 +332,7 @@ fn add_roof(
     add_run(
       edit cells,
       run,
-      people[i],
+      run_shares[i],
       is_estimate,
       proof_only(Due { due: sharing.due(run.area), roof: sharing.roof }),
     )
@@ -355,9 +355,9 @@ spec fn is_placed(
   runs_at(runs, cell) > 1 or has_gained(before, after, area, sharing.due(area), sharing.roof)
 }
 
-fn add_run(edit cells: Tally, run: Run, people: Size, is_estimate: Bool, owed: ProofOnly<Due>) {
-  proved require owed.due >= 0, shares.is_fair(people, run.length, owed.due, owed.roof)
-  claim cells.residents() == (old cells).residents() + people
+fn add_run(edit cells: Tally, run: Run, share: Share, is_estimate: Bool, owed: ProofOnly<Due>) {
+  proved require share.cells == run.length, share.is_fair(owed.due, owed.roof)
+  claim cells.residents() == (old cells).residents() + share.people()
   claim marks_gains(old cells, cells, is_estimate)
   claim every cell: Cell {
     if covers(run, cell) {
@@ -369,9 +369,7 @@ fn add_run(edit cells: Tally, run: Run, people: Size, is_estimate: Bool, owed: P
 
   for position in 0..run.length {
     invariant marks_gains(old cells, cells, is_estimate)
-    invariant cells.residents()
-      == (old cells).residents()
-        + (if run.length == 0 { 0 } else { shares.spaced(people, run.length, position) })
+    invariant cells.residents() == (old cells).residents() + share.placed(position)
     invariant every cell: Cell {
       if covers(run, cell) and cell.column < run.column + position {
         has_gained((old cells).at(cell), cells.at(cell), run.area, owed.due, owed.roof)
@@ -380,8 +378,7 @@ fn add_run(edit cells: Tally, run: Run, people: Size, is_estimate: Bool, owed: P
       }
     }
 
-    share = shares.cell_share(people, run.length, position)
-    proof shares.cell_shares_are_fair(people, run.length, position, owed.due, owed.roof)
-    cells.add(run.column + position, run.row, one_building(share, run.area, is_estimate))
+    people = share.at(position)
+    cells.add(run.column + position, run.row, one_building(people, run.area, is_estimate))
   }
 }
