@@ -4,6 +4,8 @@
 // go to the cells that lost most by that rounding, and are spaced evenly among cells that tie.
 import ./grid { Run }
 
+part proofs/ties
+
 // This limit keeps the product of residents and a cell's area within 128 bits.
 pub const max_residents = 1_000_000_000_000
 pub type Residents = Int where 0 <= it <= max_residents
@@ -46,7 +48,36 @@ spec fn count_above(quotas: [Quota], level: Int) -> Int {
 }
 
 spec fn Cutoff.fits(self, quotas: [Quota], spare: Int) -> Bool {
-  0 <= @low < @high and count_above(quotas, @high) <= spare <= count_above(quotas, @low)
+  0 <= @low < @high
+    and count_above(quotas, @high) <= spare <= count_above(quotas, @low)
+    and (@high == @low + 1 or count_above(quotas, @high) == spare)
+}
+
+// How many cells lose more than `level` parts by rounding down, if `residents` share `total` roof.
+spec fn losing_over(runs: [Run], residents: Int, total: Int, level: Int) -> Int {
+  runs.sum(run => if residents * run.area % total > level { run.length } else { 0 })
+}
+
+spec fn losing_just(runs: [Run], residents: Int, total: Int, level: Int) -> Int {
+  runs.sum(run => if residents * run.area % total == level { run.length } else { 0 })
+}
+
+// Whether this is the share of the run at `at`. Cells that lose more than its cells do are served
+// first. Whoever is left is spaced evenly along all that lose the same, one to a cell at most.
+spec fn Share.takes_its_turn(self, runs: [Run], at: Int, residents: Int, total: Int) -> Bool {
+  due = residents * runs[at].area
+  spare = residents - runs.sum(run => run.length * (residents * run.area / total))
+  left = spare - losing_over(runs, residents, total, due % total)
+  tied = losing_just(runs, residents, total, due % total)
+  @is_spaced(due / total, left, tied, losing_just(runs[..at], residents, total, due % total))
+}
+
+spec fn Share.is_spaced(self, whole: Int, left: Int, tied: Int, start: Int) -> Bool {
+  people = min(max(left, 0), tied)
+  every count in 0..=@cells {
+    @placed(count) - whole * count
+      == spaced(people, tied, start + count) - spaced(people, tied, start)
+  }
 }
 
 // Returns each run's share. Cells that tie are taken in the order of the runs.
@@ -66,6 +97,11 @@ pub fn share_out(residents: Residents, runs: [Run]) -> List<Share> {
   claim every i, run in runs {
     result[i].cells == run.length
       and result[i].is_fair(residents * run.area, runs.sum(each => each.length * each.area))
+  }
+
+  // The largest remainders are rounded up, and ties are spaced evenly, wherever the runs divide.
+  claim every i in 0..runs.size {
+    result[i].takes_its_turn(runs, i, residents, runs.sum(each => each.length * each.area))
   }
 
   total = runs.sum(run => run.length * run.area)
@@ -99,7 +135,13 @@ pub fn share_out(residents: Residents, runs: [Run]) -> List<Share> {
   }
 
   prove parts == spare * total  // The remainders make up just the spare people.
-  round_quotas(quotas, spare, find_cutoff(quotas, spare, total))
+  cutoff = find_cutoff(quotas, spare, total)
+  shares = round_quotas(quotas, spare, cutoff)
+  prove every i in 0..runs.size { shares[i].takes_its_turn(runs, i, residents, total) } by {
+    cutoff_gives_turns(shares[i], runs, quotas, i, residents, total, spare, cutoff)
+  }
+
+  shares
 }
 
 fn cells_above(quotas: [Quota], level: i128) -> Int {
@@ -136,6 +178,8 @@ fn round_quotas(quotas: [Quota], spare: Int, cutoff: Cutoff) -> List<Share> {
     result[i].cells == quota.cells and result[i].is_rounded(quota.whole, quota.remainder)
   }
 
+  claim every i in 0..quotas.size { result[i].follows(cutoff, quotas, i, spare) }
+
   winners = cells_above(quotas, cutoff.high)
   tied = cells_above(quotas, cutoff.low) - winners
   var shares = List<Share>(), start = 0
@@ -163,6 +207,11 @@ fn round_quotas(quotas: [Quota], spare: Int, cutoff: Cutoff) -> List<Share> {
 
 // When `people` are spaced evenly along `cells` cells, this many are in the first `position`.
 spec fn spaced(people: Int, cells: Int, position: Int) -> Int {
+  // That's never more than half a person from `people * position / cells`, and halves go up.
+  claim if cells > 0 and people >= 0 and position >= 0 {
+    -cells < 2 * (result * cells - people * position) <= cells
+  }
+
   if cells <= 0 { people } else { (people * position + cells / 2) / cells }
 }
 
