@@ -513,6 +513,29 @@ test "a zone that doesn't exist is refused" with scenarios {
   })
 }
 
+const two_homes = `
+  id,residents,wkt
+  a,4,"POLYGON ((36.78 -1.31,36.7801 -1.31,36.7801 -1.3101,36.78 -1.3101,36.78 -1.31))"
+  b,4,"POLYGON ((36.781 -1.311,36.7811 -1.311,36.7811 -1.3111,36.781 -1.3111,36.781 -1.311))"
+  `
+
+const cell_in_degrees =
+  "--cell is in metres, and not degrees. With --utm it must be at least 0.1 (see --help)"
+
+test "a cell that's meant as degrees is refused before it fills the memory" with scenarios {
+  with_small_tool(() => {
+    expect run_command("- --cell 0.001 --out map --utm 37S", input: two_homes)
+      == refusal(2, cell_in_degrees)
+  })
+}
+
+test "with a zone, a cell may be as small as 0.1 m" with scenarios {
+  with_tool(() => {
+    expect run_command("- --cell 0.1 --out map --utm 37S", input: two_homes)
+      == success((2, 8), "246.295559", (0, 0))
+  })
+}
+
 test "the images' zone is saved beside them, until a run has none" with scenarios {
   (zone, code) = each(("37S", 32737), ("1n", 32601))
   file = each("map/residents.png.aux.xml", "map/roof.png.aux.xml")
