@@ -529,6 +529,40 @@ test "a cell that's meant as degrees is refused before it fills the memory" with
   })
 }
 
+test "with a zone, any cell under 0.1 is refused before the input is opened" (seed: u64)
+    with scenarios {
+  set_time_limit(120s)
+  var rng = random.new(seed)
+
+  // Most sizes in degrees have more places than a size in metres may.
+  (digits, zeros) = (rng.below(10.pow(1 + rng.below(15))), 1 + rng.below(6))
+  cell =
+    ["0.{"0".repeat(zeros)}{digits}", "0.{digits}e-{zeros}", "-{digits}", "0.099"][rng.below(4)]
+  options = ["--cell {cell} --utm 37S", "--utm=1n --cell={cell} --window 0,0,1,1"][rng.below(2)]
+  with_tool(() => {
+    if rng.below(2) == 0 { _ = run_command("in --cell 10 --out map") }
+    earlier = disk_contents()
+    expect run_command("{["in", "missing"][rng.below(2)]} --out map {options}")
+      == refusal(2, cell_in_degrees)
+    expect disk_contents() == earlier
+  })
+}
+
+test "any other cell that's out of range is told its range or its places" with scenarios {
+  range = "--cell: must be from 0.001 to 10000 (see --help)"
+  places = "--cell has to be a number with at most 3 decimal places (see --help)"
+  (options, message) = each(
+    ("0", range),
+    ("0.0005", places),
+    ("10000.001 --utm 37S", range),
+    ("0.1005 --utm 37S", places),
+    ("wide --utm 37S", places),
+  )
+  with_tool(() => {
+    expect run_command("in --out map --cell {options}") == refusal(2, message)
+  })
+}
+
 test "with a zone, a cell may be as small as 0.1 m" with scenarios {
   with_tool(() => {
     expect run_command("- --cell 0.1 --out map --utm 37S", input: two_homes)
