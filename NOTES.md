@@ -1,7 +1,7 @@
 # Notes
 
 ## Open questions
-- **With `--eave`, where do the residents go if every one of a building's cells is an eave?** That's so for a hut that's smaller than AREA, a small home on a grid corner, and every building if a cell is smaller than AREA. Passing over them all would lose the residents, against rule 1. So for now none is passed over: the building is shared as it is without the option, and adds nothing to `eaves passed over`. If it has 0 residents, nobody can be lost, so its eaves are passed over and counted. Another answer would be to put everyone in the cell with the most roof.
+None.
 
 ## Rules that must always hold
 1. A building's residents are shared out in whole numbers that add up exactly, however small its roof.
@@ -15,9 +15,9 @@
 9. A building in degrees, from GeoJSON or CSV, gets exactly the cells, shares or fault that its projected, rounded corners get in metres.
 10. An estimate never replaces a given count, and the cells' `estimated` add up to `residents estimated`.
 11. Reading GeoJSON takes memory for its largest feature, and not for the whole file.
-12. With `--eave`, a building's eaves get none of its residents, unless it has no other cell.
+12. With `--eave`, a building's eaves get none of its residents, unless it has no other cell. A building with residents and only eaves is shared as it is without the option, and adds nothing to `eaves passed over`. With 0 residents, its eaves are counted.
 13. `--eave` changes no roof area, no cell's `buildings`, no estimate, and no shares of a building that has no eave.
-14. A run that's refused for its `crs` leaves the results' folder as it was.
+14. A run that's refused for its `crs` or `--cell` leaves the results' folder as it was.
 15. The results never replace or remove a file that's named or redirected as the input.
 16. Along a building's tied cells, row by row from the south-west, the people left over are never more than half a person from even spacing.
 

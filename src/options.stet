@@ -1,6 +1,6 @@
 // The command line.
 import cli
-import ./grid { CellArea, Coordinate, Grid }
+import ./grid { CellArea, CellSize, Coordinate, Grid }
 import ./utm { Zone }
 
 // Shares each building's residents among the grid cells that its roof covers. FILE is GeoJSON, or
@@ -8,7 +8,7 @@ import ./utm { Zone }
 pub data Options {
   file: cli.FileOrDash,
   out: cli.File,                 // the folder to write to
-  cell: CellMetres,              // the length of a cell's side
+  cell: Text,                    // the length of a cell's side
   origin: Origin?,               // a corner of the grid, if it isn't 0,0
   window: Window?,               // what the images show, if it isn't every roof
   max_width: WidthMetres = 500,  // list an outline that spans more than this
@@ -16,6 +16,16 @@ pub data Options {
   m2_per_person: SquareMetres?,  // estimate blank residents, at this much roof each
   eave: EaveSquareMetres?,       // put nobody where a building has less roof than this
 }
+  // The cell is kept as text because a size in degrees, such as 0.0001, often has too many places
+  // to be read as metres, and its user most needs to be told the unit.
+  where utm is none or not is_like_degrees(cell),
+    "--cell is in metres, and not degrees. With --utm it must be at least 0.1",
+    Metres.read(cell) is not none, "--cell has to be a number with at most 3 decimal places",
+    cell_size_of(cell) is not none, "--cell: must be from 0.001 to 10000"
+
+fn is_like_degrees(cell: Str) -> Bool { cell.to_float() is some(side) and side < 0.1 }
+
+fn cell_size_of(cell: Str) -> CellSize? { CellSize.of((try Metres.read(cell)).units) }
 
 pub Options is cli.Cli {
   file as "FILE",
@@ -31,7 +41,8 @@ pub Options is cli.Cli {
 
 pub fn Options.grid(self) -> Grid {
   origin = @origin else Origin { x: 0, y: 0 }
-  Grid { cell_size: @cell.units, origin_x: origin.x.units, origin_y: origin.y.units }
+  cell_size = cell_size_of(@cell) else panic("it was checked with the other options")
+  Grid { cell_size, origin_x: origin.x.units, origin_y: origin.y.units }
 }
 
 pub fn Options.eave_limit(self) -> CellArea? {
@@ -40,9 +51,6 @@ pub fn Options.eave_limit(self) -> CellArea? {
 }
 
 pub type Metres = Decimal(3)
-
-pub type CellMetres = Metres
-  where 1 <= it.units <= grid.max_cell_size, "must be from 0.001 to 10000"
 
 pub type WidthMetres = Metres
   where 1 <= it.units <= grid.max_width, "must be from 0.001 to 200000000"
