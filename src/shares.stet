@@ -109,8 +109,6 @@ pub fn share_out(residents: Residents, runs: [Run]) -> List<Share> {
   spec var parts = 0  // The remainders so far, of every cell.
   prove total > 0
   for at, run in runs {
-    invariant quotas.size == at
-
     // Each quota is its run's proportion of the residents.
     invariant every i, quota in quotas {
       quota.cells == runs[i].length

@@ -369,6 +369,8 @@ fn add_run(edit cells: Tally, run: Run, share: Share, is_estimate: Bool, owed: P
 
   for position in 0..run.length {
     invariant marks_gains(old cells, cells, is_estimate)
+
+    // The cells so far have just their part of the run's people, so the whole run loses nobody.
     invariant cells.residents() == (old cells).residents() + share.placed(position)
     invariant every cell: Cell {
       if covers(run, cell) and cell.column < run.column + position {

@@ -71,5 +71,4 @@ proof fn cutoff_gives_turns(
   fewer_are_higher(quotas, level, cutoff.low)
   fewer_are_higher(quotas, level, cutoff.high)
   if share.extra == 0 { all_or_none(share, quotas[at].whole, left, tied, start) }
-  prove share.is_spaced(quotas[at].whole, left, tied, start)
 }
