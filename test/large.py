@@ -6,6 +6,7 @@ import struct
 import subprocess
 import zlib
 from fractions import Fraction
+from itertools import accumulate
 from pathlib import Path
 
 import town
@@ -87,10 +88,21 @@ def check_eaves(buildings, cell, eave):
         assert all(abs(share - weight * per_m2) < 1 for share, weight in zip(shares, weights))
 
 
+def check_ties(residents, columns, rows):
+    """A rectangle of whole cells, which all tie, is never over half a person from even spacing."""
+    east, north = 1000 * columns, 1000 * rows
+    _, cells = run([(residents, [[(0, 0), (east, 0), (east, north), (0, north), (0, 0)]], False)], 1)
+    cells.sort(key=lambda c: (int(c["row"]), int(c["column"])))
+    assert len(cells) == columns * rows
+    for n, placed in enumerate(accumulate(int(c["residents"]) for c in cells), 1):
+        assert -len(cells) < 2 * (placed * len(cells) - residents * n) <= len(cells)
+
+
 settlement = list(town.buildings(50_000))
 check(settlement, 100)
 check(settlement, 5)
 check_eaves(settlement, 5, "3")  # Some of these homes have only eaves.
+check_ties(10**12, 499, 301)
 
 # One roof with 200,000 corners, along a saw-toothed wall.
 saw = [(50_000 + 37 * (i % 2), 3 * i) for i in range(200_000)]
