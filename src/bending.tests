@@ -1,6 +1,7 @@
 import random
-import ./wkt
+import ./drawing
 import ./grid
+import ./wkt
 
 // The corners that the first ring has once it's bent, in millimetres.
 fn bent_roof(text: Str) -> List<(Int, Int)> {
@@ -52,13 +53,9 @@ fn plain_path(rings: [List<Point>], number: Size) -> List<Point> {
   path
 }
 
-fn outline_of(rings: [List<Point>]) -> Outline {
-  var traced = Outline()
-  for i, ring in rings {
-    traced.add_ring(ring, if i % 2 == 0 { :roof } else { :courtyard })
-  }
-
-  traced
+// Every second ring is a courtyard of the one before it.
+fn in_pairs(rings: [List<Point>]) -> Outline {
+  drawing.outline_of(rings.chunks(2).map(part => copy part))
 }
 
 test "bending agrees with the plain version, whichever way the rings were traced" (seed: u64) {
@@ -68,10 +65,10 @@ test "bending agrees with the plain version, whichever way the rings were traced
     List.filled_by(1 + rng.below(6), _ => Point { x: rng.below(size), y: rng.below(size) })
   })
 
-  bent = bend(outline_of(rings))
-  expect bent == outline_of(List.filled_by(rings.size, number => plain_path(rings, number)))
+  bent = bend(in_pairs(rings))
+  expect bent == in_pairs(List.filled_by(rings.size, number => plain_path(rings, number)))
 
-  backward = bend(outline_of(rings.map(ring => ring.reversed())))
+  backward = bend(in_pairs(rings.map(ring => ring.reversed())))
   expect backward?.twice_area == bent?.twice_area
 }
 
@@ -81,5 +78,5 @@ test "an outline may have 100,000 bends, and ten more for each corner" {
   (points, is_allowed) = each((536, true), (537, false))
   rings =
     List.filled(100, line) + List.filled_by(points, i => List.filled(1, Point { x: i + 1, y: 1 }))
-  expect (bend(outline_of(rings)) is not none) == is_allowed
+  expect (bend(in_pairs(rings)) is not none) == is_allowed
 }

@@ -1,9 +1,33 @@
-// Draws buildings for the tests, with parts, courtyards and slanted walls, and writes them as WKT.
+// Draws shapes for the tests, from plain rings to buildings with parts, courtyards and slanted
+// walls, and writes them as WKT.
 import random
-import ./outline { Point }
+import ./grid { Run }
+import ./outline { Outline, Point }
 
 // A part's first ring is its roof, and the rest are its courtyards.
 pub type Part = List<List<Point>>
+
+pub fn ring_of(corners: [(Int, Int)]) -> List<Point> { corners.map(((x, y)) => Point { x, y }) }
+
+pub fn box(west: Int, south: Int, east: Int, north: Int) -> List<Point> {
+  ring_of([(west, south), (east, south), (east, north), (west, north)])
+}
+
+pub fn outline_of(parts: [Part]) -> Outline {
+  var traced = Outline()
+  for part in parts {
+    for i, ring in part {
+      traced.add_ring(ring, if i == 0 { :roof } else { :courtyard })
+    }
+  }
+
+  traced
+}
+
+// A run of one cell for each area. They're all in one place, since sharing doesn't look at that.
+pub fn cells_with(areas: [Int]) -> List<Run> {
+  areas.map(area => Run { row: 0, column: 0, length: 1, area })
+}
 
 const directions = [(1, 0), (1, 1), (0, 1), (-1, 1), (-1, 0), (-1, -1), (0, -1), (1, -1)]
 

@@ -1,6 +1,4 @@
-fn cells_with(areas: [Int]) -> List<Run> {
-  areas.map(area => Run { row: 0, column: 0, length: 1, area })
-}
+import ./drawing { cells_with }
 
 // The shares, and how many cells were passed over.
 fn outcome(residents: Residents, runs: [Run], limit: CellArea) -> (List<Int>, Int) {

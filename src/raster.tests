@@ -1,27 +1,13 @@
 import random
 import ./clipping
+import ./drawing { box, outline_of, ring_of }
 import ./faults { Sweep }
 import ./outline { Point }
-
-fn ring_of(corners: [(Int, Int)]) -> List<Point> { corners.map(((x, y)) => Point { x, y }) }
-
-fn box(west: Int, south: Int, east: Int, north: Int) -> List<Point> {
-  ring_of([(west, south), (east, south), (east, north), (west, north)])
-}
-
-fn outline_of(rings: [List<Point>]) -> Outline {
-  var traced = Outline()
-  for i, ring in rings {
-    traced.add_ring(ring, if i == 0 { :roof } else { :courtyard })
-  }
-
-  traced
-}
 
 // Returns the column, the row and the area of each cell that the roof overlaps.
 fn cells_of(rings: [List<Point>], plan: Grid = Grid { cell_size: 10 }) -> List<(Int, Int, i128)> {
   var rasterizer = Rasterizer(plan), cells = List<(Int, Int, i128)>()
-  rasterizer.rasterize(outline_of(rings))
+  rasterizer.rasterize(outline_of([copy rings]))
   for run in rasterizer.runs {
     for i in 0..run.length { cells.push((run.column + i, run.row, run.area)) }
   }
@@ -63,11 +49,11 @@ test "a corner that's clipped by far less than a square micrometre still counts"
 
 test "scratch space follows the outline, and not the hundred million cells inside it" {
   var rasterizer = Rasterizer(Grid { cell_size: 1 })
-  rasterizer.rasterize(outline_of([box(0, 0, 10_000, 10_000)]))
+  rasterizer.rasterize(outline_of([[box(0, 0, 10_000, 10_000)]]))
   expect rasterizer.runs.sum(run => run.length) == 100_000_000
   expect rasterizer.fragments.size == 20_000 and rasterizer.runs.size == 20_000
 
-  rasterizer.rasterize(outline_of([box(0, 0, 2, 1)]))
+  rasterizer.rasterize(outline_of([[box(0, 0, 2, 1)]]))
   expect rasterizer.fragments.size == 2 and rasterizer.runs.size == 2
 }
 
@@ -82,7 +68,7 @@ fn random_roof(edit rng: random.Rng, centre: Int, spread: Int) -> List<List<Poin
     }
 
     rings.push(ring)
-    if sweep.find_fault(outline_of(rings)) is not none { _ = rings.pop() }
+    if sweep.find_fault(outline_of([copy rings])) is not none { _ = rings.pop() }
   }
 
   rings
@@ -117,7 +103,7 @@ test "the longest edges in the largest cells are still exact" {
   (far, size) = (grid.max_coordinate, grid.max_cell_size)
   rings = [ring_of([(-far, 1 - far), (far, far - 7), (3 - far, far)])]
   var rasterizer = Rasterizer(Grid { cell_size: size, origin_x: far - 1, origin_y: 1 - far })
-  rasterizer.rasterize(outline_of(rings))
+  rasterizer.rasterize(outline_of([copy rings]))
   expect rasterizer.runs.size > 60_000
   for i in 0..rasterizer.runs.size by 499 {
     run = rasterizer.runs[i]

@@ -5,11 +5,11 @@
 import random
 import sim
 import tasks
-import ./drawing
+import ./drawing { ring_of }
 import ./faults { Sweep }
 import ./grid { Grid }
 import ./input { BuildingReader }
-import ./outline { Outline, Point }
+import ./outline { Outline }
 import ./raster { Rasterizer }
 import ./shares
 import ./survey { Building, Survey }
@@ -26,8 +26,6 @@ test "the limit is enforced, so the tests below can fail" {
     for cell in 0..50_000 { cells.push(cell) }
   }) fails tasks.StopReport { reason: :memory, .. }
 }
-
-fn ring_of(corners: [(Int, Int)]) -> List<Point> { corners.map(((x, y)) => Point { x, y }) }
 
 test "a slanted roof is walked and shared in memory that follows its edges" {
   set_time_limit(120s)

@@ -1,6 +1,4 @@
-fn cells_with(areas: [Int]) -> List<Run> {
-  areas.map(area => Run { row: 0, column: 0, length: 1, area })
-}
+import ./drawing { cells_with }
 
 fn by_cell(residents: Residents, runs: [Run]) -> List<Int> {
   share_out(residents, runs).flat_map(share => List.filled_by(share.cells, at => share.at(at)))

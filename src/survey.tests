@@ -1,6 +1,6 @@
 import random
 import ./clipping
-import ./drawing
+import ./drawing { box }
 import ./outline { Point }
 import ./wkt
 
@@ -8,11 +8,14 @@ type Near = Int where -6 <= it <= 6
 type Corners = List<(Near, Near)> where 3 <= it.size <= 5
 type SmallCell = Int where 1 <= it <= 8
 
-fn ring_of(corners: Corners) -> List<Point> { corners.map(((x, y)) => Point { x, y }) }
+// A step between generated corners is so many millimetres each way.
+fn scaled(corners: Corners, east: Int = 1, north: Int = 1) -> List<Point> {
+  corners.map(((x, y)) => Point { x: east * x, y: north * y })
+}
 
 fn Survey.add_ring(edit self, line: Int, corners: Corners, residents: Residents) {
   var traced = Outline()
-  traced.add_ring(ring_of(corners), :roof)
+  traced.add_ring(scaled(corners), :roof)
   @add(Building { id: "home", line, residents }, traced)
 }
 
@@ -31,7 +34,7 @@ test "residents live only under their roof, and in proportion to it" (
   survey.add_ring(1, corners, residents)
   total = survey.all_cells().sum(cell => cell.2.area)
   for (column, row, totals) in survey.all_cells() {
-    area = clipping.area_in_square([ring_of(corners)], column * size, row * size, size)
+    area = clipping.area_in_square([scaled(corners)], column * size, row * size, size)
     expect area > 0 and totals.area == area and totals.buildings == 1
     expect (totals.residents * total - residents * area).abs() < total
   }
@@ -221,7 +224,7 @@ test "an estimate is shared as a given count is, and its cells are those that it
   var filled_in = Survey(survey.grid), blanks = Survey(survey.grid)
   for line, (corners, given) in buildings {
     var traced = Outline()
-    traced.add_ring(corners.map(((x, y)) => Point { x: 7001 * x, y: 9001 * y }), :roof)
+    traced.add_ring(scaled(corners, east: 7001, north: 9001), :roof)
     survey.add_row(Building { id: "home", line, residents: given }, :in_metres(traced))
 
     people = F64(traced.twice_area) / (2000.0 * F64(per_person))
@@ -305,10 +308,6 @@ fn boxy_building(edit rng: random.Rng) -> List<drawing.Part> {
     if rng.below(2) == 0 { part.push(box(west + 4, south + 4, east - 7, north - 4)) }
     part
   })
-}
-
-fn box(west: Int, south: Int, east: Int, north: Int) -> List<Point> {
-  [(west, south), (east, south), (east, north), (west, north)].map(((x, y)) => Point { x, y })
 }
 
 test "the largest remainders are rounded up, and ties are spaced evenly from the south-west" (

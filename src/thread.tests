@@ -1,5 +1,6 @@
 // Says what crossing means with no rule about corners or spikes. A ring is a loop of thread, and it
 // doesn't cross itself if it can be pulled apart a little, so that it no longer meets itself.
+import ./drawing { ring_of }
 import ./outline { Point }
 
 // East, north, west and south.
@@ -52,8 +53,6 @@ fn place_on_circle(centre: Point, toward: Point, lane: Int) -> (Int, Int) {
   way = ways.find((toward.x - centre.x, toward.y - centre.y)) else panic("it's one step away")
   (way, if way < 2 { lane } else { -lane })
 }
-
-fn ring_of(corners: [(Int, Int)]) -> List<Point> { corners.map(((x, y)) => Point { x, y }) }
 
 test "wings that touch can be pulled apart, and a figure of eight can't" {
   wing = [(0, 0), (1, 0), (1, 1), (0, 1), (0, 0)]
