@@ -1,18 +1,17 @@
-// These tests run the real main on a simulated machine.
+// Runs the real main on a simulated machine. These helpers also serve the tests in command/, which
+// has a file for each group of rules.
 import csv
 import json
 import random
-import server/scenarios {
-  CommandResult, check_concurrent, read_file, read_file_bytes, run_command, write_file,
-}
 import tasks
+import server/scenarios { CommandResult, read_file, read_file_bytes, run_command, write_file }
 import ./drawing
 import ./outline { Point }
-import ./png_reader
 import ./utm { Degrees, Zone }
 import ./wkt
+import ./png_reader
 
-const homes = `
+pub const homes = `
   id,residents,wkt
   kiosk,1,"POLYGON ((1 1,3 1,3 3,1 3,1 1))"
   home,5,"POLYGON ((8 1,13 1,13 4,8 4,8 1))"
@@ -21,7 +20,7 @@ const homes = `
 
   `
 
-const totals = """
+pub const totals = """
   buildings counted: 3
   residents counted: 26
   roof area in m2: 106.5
@@ -30,14 +29,70 @@ const totals = """
 
   """
 
-const cells_header = "column,row,west,south,buildings,residents,roof_m2,roof_fraction\n"
+pub const cells_header = "column,row,west,south,buildings,residents,roof_m2,roof_fraction\n"
 
-fn with_tool(scene: fn()) {
+pub const any_width = "--max-width 200000000"
+
+pub fn with_tool(scene: fn()) {
   scenarios.run(main, autostart: false, files: [("in", homes)], scene)
 }
 
-fn refusal(exit_code: u8, message: Str) -> CommandResult {
+// Runs the tool with a megabyte of memory.
+pub fn with_small_tool(scene: fn()) { scenarios.run(main_in_a_megabyte, autostart: false, scene) }
+
+fn main_in_a_megabyte() -> u8 {
+  tasks.isolated(limits: tasks.Limits { memory: 1 << 20 }, () => main()) catch _ { 102 }
+}
+
+// Each row is an id, its residents and its outline.
+pub fn run_rows(rows: [(Str, Int, Str)], options: Str = "") -> CommandResult {
+  lines = rows.map(((id, residents, text)) => "{id},{residents},\"{text}\"\n")
+  run_command("- --cell 10 --out map {options}", input: "id,residents,wkt\n{lines.join("")}")
+}
+
+// What's counted and what's left out are each so many buildings and so many residents.
+pub fn success(counted: (Int, Int), area: Str, left_out: (Int, Int)) -> CommandResult {
+  stdout = "buildings counted: {counted.0}\nresidents counted: {counted.1}\n"
+    + "roof area in m2: {area}\n"
+    + "buildings left out: {left_out.0}\nresidents left out: {left_out.1}\n"
+  CommandResult { stdout }
+}
+
+pub fn with_estimates(outcome: CommandResult, buildings: Int, residents: Int) -> CommandResult {
+  lines = "buildings estimated: {buildings}\nresidents estimated: {residents}\n"
+  CommandResult { stdout: outcome.stdout + lines }
+}
+
+pub fn refusal(exit_code: u8, message: Str) -> CommandResult {
   CommandResult { exit_code, stderr: "roof-area: {message}\n" }
+}
+
+pub fn unreadable(message: Str, character: Int) -> Text {
+  "unreadable outline: {message}, at character {character} of the outline"
+}
+
+// The totals come first.
+pub fn results_in(folder: Str) -> List<List<u8>?> {
+  names =
+    "totals.txt cells.csv left-out.csv legend.txt residents.png residents.pgw roof.png roof.pgw"
+      + " residents.png.aux.xml roof.png.aux.xml"
+  names.words().map(name => read_file_bytes("{folder}/{name}"))
+}
+
+// Every folder and file on the machine.
+pub fn disk_contents() -> (List<Text>, Map<Text, List<u8>>) {
+  scenarios.main_host().edit_disk(disk => (disk.folders.keys(), copy disk.files))
+}
+
+pub fn expect_left_out(lines: [Str]) {
+  expect read_file("map/left-out.csv") == "line,id,residents,reason\n{lines.join("\n")}\n"
+}
+
+// Expects each of the cells to be a square of 32 pixels, in its shade.
+pub fn expect_image(name: Str, shades: [List<u8>]) {
+  rows = shades.map(row => row.flat_map(shade => List.filled(32, shade)))
+  file = read_file_bytes(name) else panic("the image wasn't written")
+  expect png_reader.pixels(file) == rows.flat_map(row => List.filled(32, row))
 }
 
 test "a neighbourhood's tables" with scenarios {
@@ -59,35 +114,6 @@ test "another grid has the same totals" with scenarios {
   })
 }
 
-test "a mistake in the input leaves the last results alone" with scenarios {
-  with_tool(() => {
-    _ = run_command("in --cell 10 --out map")
-    expect run_command("- --cell 10 --out map", input: "{homes}shed,many,POLYGON")
-      == refusal(1, "line 6: residents must be a whole number from 0 to 1,000,000,000,000")
-    expect read_file("map/totals.txt") == totals
-  })
-}
-
-test "files that can't be used" with scenarios {
-  with_tool(() => {
-    expect run_command("x --cell 10 --out map") == refusal(2, `"x": no such file or folder`)
-    expect run_command("in --cell 10 --out in").exit_code == 3
-
-    write_file("cells.csv", homes)
-    expect run_command("cells.csv --cell 10 --out .")
-      == refusal(2, "the results would replace the input")
-    expect read_file("cells.csv") == homes
-  })
-}
-
-test "a grid that's out of range is refused" with scenarios {
-  grid =
-    each("0", "0.0005", "10000.001", "1 --origin 5", "1 --window 0,0,0,5", "1 --origin 0,100000001")
-  with_tool(() => {
-    expect run_command("in --out map --cell {grid}").exit_code == 2
-  })
-}
-
 test "outlines in degrees get a hint" with scenarios {
   outline = "POLYGON ((36.7871 -1.3131,36.7872 -1.3131,36.7872 -1.3132,36.7871 -1.3131))"
   with_tool(() => {
@@ -95,179 +121,6 @@ test "outlines in degrees get a hint" with scenarios {
     expect outcome.stderr.contains("in degrees")
       and outcome.stdout.contains("residents left out: 4")
   })
-}
-
-test "two runs into one folder don't mix their files" with scenarios {
-  with_tool(() => check_concurrent("in --cell 10 --out map", "in --cell 7 --out map"))
-}
-
-// The totals come first.
-fn results_in(folder: Str) -> List<List<u8>?> {
-  names =
-    "totals.txt cells.csv left-out.csv legend.txt residents.png residents.pgw roof.png roof.pgw"
-      + " residents.png.aux.xml roof.png.aux.xml"
-  names.words().map(name => read_file_bytes("{folder}/{name}"))
-}
-
-// Every folder and file on the machine.
-fn disk_contents() -> (List<Text>, Map<Text, List<u8>>) {
-  scenarios.main_host().edit_disk(disk => (disk.folders.keys(), copy disk.files))
-}
-
-test "whatever fails, a folder that has totals has all the files of one run" with scenarios {
-  set_time_limit(120s)
-  with_tool(() => {
-    _ = run_command("in --cell 10 --out wanted")
-    _ = run_command("- --cell 7 --out map --utm 37S", input: "id,residents,wkt")
-    (earlier, wanted) = (results_in("map"), results_in("wanted"))
-
-    outcome = simulate(() => run_command("in --cell 10 --out map"))
-    found = results_in("map")
-    expect found == wanted or (outcome.exit_code != 0 and (found == earlier or found[0] is none))
-
-    expect run_command("in --cell 10 --out map") == CommandResult { stdout: totals }
-    expect results_in("map") == wanted
-  })
-}
-
-// Expects each of the cells to be a square of 32 pixels, in its shade.
-fn expect_image(name: Str, shades: [List<u8>]) {
-  rows = shades.map(row => row.flat_map(shade => List.filled(32, shade)))
-  file = read_file_bytes(name) else panic("the image wasn't written")
-  expect png_reader.pixels(file) == rows.flat_map(row => List.filled(32, row))
-}
-
-test "a neighbourhood's images" with scenarios {
-  with_tool(() => {
-    _ = run_command("in --cell 10 --out map")
-    expect_image("map/residents.png", [[255, 0], [40, 40]])
-    expect_image("map/roof.png", [[224, 0], [26, 23]])
-    expect read_file("map/roof.pgw") == "0.3125\n0\n0\n-0.3125\n0.15625\n19.84375\n"
-    expect read_file("map/residents.pgw") == read_file("map/roof.pgw")
-    expect read_file("map/legend.txt") is some(legend) and legend.contains("to 20 (dark red)")
-  })
-}
-
-test "a window changes the images, and not the totals" with scenarios {
-  with_tool(() => {
-    expect run_command("in --cell 10 --out map --window 10,-0.001,30,20")
-      == CommandResult { stdout: totals }
-    expect_image("map/residents.png", [[0, 0], [255, 0], [0, 0]])
-  })
-}
-
-test "any window shows each cell in its own place" with scenarios {
-  (west, south, columns, rows) = (each(-1..=1), each(-1..=1), each(1, 3), each(1, 2))
-  shades = Map.of_pairs([((0, 1), u8(224)), ((0, 0), u8(26)), ((1, 0), u8(23))])
-  window = "{10 * west},{10 * south + 9},{10 * (west + columns) - 9},{10 * (south + rows)}"
-  with_tool(() => {
-    _ = run_command("in --cell 10 --out map --window {window}")
-    expect_image("map/roof.png", List.filled_by(rows, down => {
-      List.filled_by(columns, across => shades.get((west + across, south + rows - 1 - down)) else 0)
-    }))
-  })
-}
-
-test "no buildings make a blank map" with scenarios {
-  with_tool(() => {
-    expect run_command("- --cell 10 --out map", input: "id,residents,wkt").exit_code == 0
-    expect read_file("map/cells.csv") == cells_header
-    expect_image("map/roof.png", [[0]])
-  })
-}
-
-test "a window can't be wider than a PNG" with scenarios {
-  with_tool(() => {
-    expect run_command(
-      "- --cell 0.001 --out map --window 0,0,2147483.648,1",
-      input: "id,residents,wkt",
-    )
-      == refusal(
-        2,
-        "the images would be 2147483648 by 1000 cells. Choose less to show with --window",
-      )
-  })
-}
-
-test "a stray roof needs a window, and is still counted" with scenarios {
-  advice = "Look for a stray corner, or choose less to show with --window"
-  with_tool(() => {
-    write_file(
-      "in",
-      "{homes}far,1,\"POLYGON ((250000 9850000,250001 9850000,250000 9850001,250000 9850000))\"",
-    )
-    expect run_command("in --cell 10 --out map")
-      == refusal(2, "line 6: the outlines so far span 25001 by 985001 cells. {advice}")
-    expect run_command("in --cell 10 --out map --window 0,0,20,20").stdout
-      .contains("residents counted: 27")
-  })
-}
-
-const any_width = "--max-width 200000000"
-
-// Runs the tool with a megabyte of memory.
-fn with_small_tool(scene: fn()) { scenarios.run(main_in_a_megabyte, autostart: false, scene) }
-
-fn main_in_a_megabyte() -> u8 {
-  tasks.isolated(limits: tasks.Limits { memory: 1 << 20 }, () => main()) catch _ { 102 }
-}
-
-test "a roof with stray corners, if it's allowed, asks for a window before it fills the memory"
-    with scenarios {
-  stray = `typo,4,"POLYGON ((0 0,253005 0,253005 9854005,0 0))"`
-  with_small_tool(() => {
-    outcome = run_command("- --cell 10 --out map {any_width}", input: "{homes}{stray}")
-    expect outcome.exit_code == 2 and outcome.stderr.contains("--window")
-  })
-}
-
-fn far_away(edit rng: random.Rng) -> Int {
-  [-1, 1][rng.below(2)] * (1_000_000 + rng.below(9_000_000))
-}
-
-test "whatever makes a map too wide is refused cheaply, unless it's left out" (seed: u64)
-    with scenarios {
-  set_time_limit(120s)
-  var rng = random.new(seed)
-  cell = ["0.5", "1", "10", "30"][rng.below(4)]
-  (x, y) = (far_away(edit rng), far_away(edit rng))
-  (ring, is_counted) = [
-    ("0 0,4 0,{x} {y},0 0", true),                            // One stray corner.
-    ("0 0,{x} 0,{x} {y},0 0", true),                          // Two.
-    ("{x} {y},{x + 9000} {y},{x} {y + 9000},{x} {y}", true),  // A large roof, far from the rest.
-    ("0 0,{x} {y},{x} 0,0 {y},0 0", false),                   // A bow tie.
-  ][rng.below(4)]
-
-  with_small_tool(() => {
-    outcome = run_command(
-      "- --cell {cell} --out map {any_width}",
-      input: "{homes}a,4,\"POLYGON (({ring}))\"",
-    )
-    if is_counted {
-      expect outcome.exit_code == 2 and outcome.stderr.contains("--window")
-      expect read_file("map/cells.csv") is none
-    } else {
-      expect outcome.exit_code == 0 and outcome.stdout.contains("residents left out: 7")
-    }
-  })
-}
-
-// Each row is an id, its residents and its outline.
-fn run_rows(rows: [(Str, Int, Str)], options: Str = "") -> CommandResult {
-  lines = rows.map(((id, residents, text)) => "{id},{residents},\"{text}\"\n")
-  run_command("- --cell 10 --out map {options}", input: "id,residents,wkt\n{lines.join("")}")
-}
-
-// What's counted and what's left out are each so many buildings and so many residents.
-fn success(counted: (Int, Int), area: Str, left_out: (Int, Int)) -> CommandResult {
-  stdout = "buildings counted: {counted.0}\nresidents counted: {counted.1}\n"
-    + "roof area in m2: {area}\n"
-    + "buildings left out: {left_out.0}\nresidents left out: {left_out.1}\n"
-  CommandResult { stdout }
-}
-
-fn expect_left_out(lines: [Str]) {
-  expect read_file("map/left-out.csv") == "line,id,residents,reason\n{lines.join("\n")}\n"
 }
 
 test "a home whose northing lost a digit is listed" with scenarios {
@@ -343,16 +196,6 @@ test "an outline may be just as wide as the limit, which can be changed" with sc
   })
 }
 
-test "a width that's out of range is refused" with scenarios {
-  width = each("0", "-1", "0.0005", "500.0001", "200000000.001", "wide")
-  with_tool(() => {
-    outcome = run_rows(long_rows, "--max-width {width}")
-    expect outcome.exit_code == 2
-      and outcome.stdout == ""
-      and outcome.stderr.contains("--max-width")
-  })
-}
-
 test "a courtyard and a lean-to that are snapped to a slanted wall are counted" with scenarios {
   roof = "(0 0,10 1,10 10,0 10,0 0)"
   yard = "POLYGON ({roof},(5.004 0.5004,7 4,3 4,5.004 0.5004))"
@@ -395,10 +238,6 @@ test "outlines that can't be read are listed, and a height may be nan" with scen
       "5,far,8,\"{unreadable("a coordinate is beyond 100,000 km", 21)}\"",
     ])
   })
-}
-
-fn unreadable(message: Str, character: Int) -> Text {
-  "unreadable outline: {message}, at character {character} of the outline"
 }
 
 // An outline that may be tangled, and may have a piece replaced, cut out or cut off.
@@ -506,81 +345,7 @@ test "outside the zone comes after unreadable, and before too large" with scenar
   })
 }
 
-test "a zone that doesn't exist is refused" with scenarios {
-  with_tool(() => {
-    outcome = run_rows(long_rows, "--utm {each("37", "0S", "61N", "37M")}")
-    expect outcome.exit_code == 2 and outcome.stderr.contains("--utm")
-  })
-}
-
-const two_homes = `
-  id,residents,wkt
-  a,4,"POLYGON ((36.78 -1.31,36.7801 -1.31,36.7801 -1.3101,36.78 -1.3101,36.78 -1.31))"
-  b,4,"POLYGON ((36.781 -1.311,36.7811 -1.311,36.7811 -1.3111,36.781 -1.3111,36.781 -1.311))"
-  `
-
-const cell_in_degrees =
-  "--cell is in metres, and not degrees. With --utm it must be at least 0.1 (see --help)"
-
-test "a cell that's meant as degrees is refused before it fills the memory" with scenarios {
-  with_small_tool(() => {
-    expect run_command("- --cell 0.001 --out map --utm 37S", input: two_homes)
-      == refusal(2, cell_in_degrees)
-  })
-}
-
-test "with a zone, any cell under 0.1 is refused before the input is opened" (seed: u64)
-    with scenarios {
-  set_time_limit(120s)
-  var rng = random.new(seed)
-
-  // Most sizes in degrees have more places than a size in metres may.
-  (digits, zeros) = (rng.below(10.pow(1 + rng.below(15))), 1 + rng.below(6))
-  cell =
-    ["0.{"0".repeat(zeros)}{digits}", "0.{digits}e-{zeros}", "-{digits}", "0.099"][rng.below(4)]
-  options = ["--cell {cell} --utm 37S", "--utm=1n --cell={cell} --window 0,0,1,1"][rng.below(2)]
-  with_tool(() => {
-    if rng.below(2) == 0 { _ = run_command("in --cell 10 --out map") }
-    earlier = disk_contents()
-    expect run_command("{["in", "missing"][rng.below(2)]} --out map {options}")
-      == refusal(2, cell_in_degrees)
-    expect disk_contents() == earlier
-  })
-}
-
-test "any other cell that's out of range is told its range or its places" with scenarios {
-  range = "--cell: must be from 0.001 to 10000 (see --help)"
-  places = "--cell has to be a number with at most 3 decimal places (see --help)"
-  (options, message) = each(
-    ("0", range),
-    ("0.0005", places),
-    ("10000.001 --utm 37S", range),
-    ("0.1005 --utm 37S", places),
-    ("wide --utm 37S", places),
-  )
-  with_tool(() => {
-    expect run_command("in --out map --cell {options}") == refusal(2, message)
-  })
-}
-
-test "with a zone, a cell may be as small as 0.1 m" with scenarios {
-  with_tool(() => {
-    expect run_command("- --cell 0.1 --out map --utm 37S", input: two_homes)
-      == success((2, 8), "246.295559", (0, 0))
-  })
-}
-
-test "the images' zone is saved beside them, until a run has none" with scenarios {
-  (zone, code) = each(("37S", 32737), ("1n", 32601))
-  file = each("map/residents.png.aux.xml", "map/roof.png.aux.xml")
-  with_tool(() => {
-    _ = run_rows([], "--utm {zone}")
-    expect read_file(file) == "<PAMDataset><SRS>EPSG:{code}</SRS></PAMDataset>\n"
-    expect run_rows([]).exit_code == 0 and read_file(file) is none
-  })
-}
-
-// The outlines of the ticket's export.
+// Four geometries in Nairobi, which is in the zone 37S.
 const house = `
   {"type":"Polygon","coordinates":[
     [[36.789,-1.313],[36.78904,-1.313],[36.78904,-1.31296],[36.789,-1.31296],[36.789,-1.313]]]}
@@ -755,11 +520,6 @@ test "a crs inside a feature is ignored" with scenarios {
   })
 }
 
-fn with_estimates(outcome: CommandResult, buildings: Int, residents: Int) -> CommandResult {
-  lines = "buildings estimated: {buildings}\nresidents estimated: {residents}\n"
-  CommandResult { stdout: outcome.stdout + lines }
-}
-
 fn with_warning(outcome: CommandResult) -> CommandResult {
   CommandResult { ..outcome, stderr: "roof-area: no residents were given, so all are estimates\n" }
 }
@@ -915,14 +675,6 @@ test "an estimate of over a trillion stops the run, before the roof is walked" w
   with_small_tool(() => {
     expect run_command("- --cell 100 --out map --m2-per-person 0.1 {any_width}", input: input)
       == refusal(1, "line 2: the estimate is over 1,000,000,000,000 residents")
-  })
-}
-
-test "an area for each person that's out of range is refused" with scenarios {
-  area = each("0", "-4", "0.099", "4.0001", "10000.001", "some")
-  with_tool(() => {
-    outcome = run_rows(long_rows, "--m2-per-person {area}")
-    expect outcome.exit_code == 2 and outcome.stderr.contains("--m2-per-person")
   })
 }
 
@@ -1115,14 +867,6 @@ test "a home that's all eaves keeps its residents where they were" with scenario
     (plain, cells) = (run_rows(rows), read_file("map/cells.csv"))
     expect run_rows(rows, "--eave {each("2", "10000", "2.0000")}") == with_eaves(plain, 0)
     expect read_file("map/cells.csv") == cells
-  })
-}
-
-test "an eave's area that's out of range is refused" with scenarios {
-  area = each("0", "-1", "0.0005", "2.0001", "10000.001", "some")
-  with_tool(() => {
-    outcome = run_rows([("block", 102, block)], "--eave {area}")
-    expect outcome.exit_code == 2 and outcome.stdout == "" and outcome.stderr.contains("--eave")
   })
 }
 
