@@ -60,6 +60,14 @@ for way in by_name by_link by_descriptor by_redirect by_redirect_of_link by_redi
   done
 done
 
+# A line that's been read already needn't be CSV.
+{ echo "Lane survey"; cat homes.csv; } > titled.csv
+cp titled.csv map/cells.csv
+code=0
+partly_read map/cells.csv > printed 2> errors || code=$?
+cmp titled.csv map/cells.csv
+test "$code" = 2
+
 # A pipe holds no outlines to lose, so one with a result's name only makes the save fail.
 rm map/cells.csv
 mkfifo map/cells.csv

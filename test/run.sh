@@ -22,22 +22,6 @@ code=0
 test "$code" = 3
 test ! -e maps/second/totals.txt
 
-# The results don't replace a file that's redirected to standard input.
-mkdir traced
-cp homes.csv traced/left-out.csv
-code=0
-"$PROGRAM" - --cell 10 --out traced < traced/left-out.csv > printed 2> errors || code=$?
-cmp homes.csv traced/left-out.csv
-test "$code" = 2
-
-# Nor one whose title line has been read already.
-{ echo "Lane survey"; cat homes.csv; } > titled.csv
-cp titled.csv traced/cells.csv
-code=0
-{ read -r title; "$PROGRAM" - --cell 10 --out traced; } < traced/cells.csv > printed 2> errors || code=$?
-cmp titled.csv traced/cells.csv
-test "$code" = 2
-
 # The input is handled as it arrives, and isn't kept until it ends. This one never does.
 code=0
 { printf 'id,residents,wkt\nhome,nonsense,\n'; while echo; do sleep 0.1; done; } 2> /dev/null |
