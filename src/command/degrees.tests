@@ -1,6 +1,6 @@
 // Corners that are longitudes and latitudes.
 import random
-import server/scenarios { read_file, run_command }
+import server/scenarios { CommandResult, read_file, run_command }
 import /src/drawing
 import /src/main { expect_left_out, run_rows, success, unreadable, with_tool }
 import /src/outline { Point }
@@ -33,8 +33,8 @@ test "outlines in degrees get a hint" with scenarios {
   outline = "POLYGON ((36.7871 -1.3131,36.7872 -1.3131,36.7872 -1.3132,36.7871 -1.3131))"
   with_tool(() => {
     outcome = run_command("- --cell 10 --out map", input: "id,residents,wkt\na,4,\"{outline}\"")
-    expect outcome.stderr.contains("in degrees")
-      and outcome.stdout.contains("residents left out: 4")
+    stderr = "roof-area: most outlines have no area. Are they in degrees instead of metres?\n"
+    expect outcome == CommandResult { ..success((0, 0), "0", (1, 4)), stderr }
   })
 }
 

@@ -2,7 +2,8 @@
 import random
 import server/scenarios { CommandResult, read_file, run_command, write_file }
 import /src/main {
-  any_width, cells_header, expect_image, homes, refusal, totals, with_small_tool, with_tool,
+  any_width, cells_header, expect_image, homes, refusal, run_rows, success, totals, with_small_tool,
+  with_tool,
 }
 
 fn far_away(edit rng: random.Rng) -> Int {
@@ -72,6 +73,16 @@ test "a stray roof needs a window, and is still counted" with scenarios {
       == refusal(2, "line 6: the outlines so far span 25001 by 985001 cells. {advice}")
     expect run_command("in --cell 10 --out map --window 0,0,20,20").stdout
       .contains("residents counted: 27")
+  })
+}
+
+test "a stray roof at 0,0 needs a window too, and is counted outside it" with scenarios {
+  home = "POLYGON ((253000 9854000,253004 9854000,253004 9854004,253000 9854004,253000 9854000))"
+  rows: List<(Str, Int, Str)> = [("home", 5, home), ("stray", 2, "POLYGON ((0 0,3 0,3 3,0 3,0 0))")]
+  with_tool(() => {
+    outcome = run_rows(rows)
+    expect outcome.exit_code == 2 and outcome.stdout == "" and outcome.stderr.contains("--window")
+    expect run_rows(rows, "--window 253000,9854000,253020,9854020") == success((2, 7), "25", (0, 0))
   })
 }
 

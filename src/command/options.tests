@@ -33,6 +33,7 @@ test "a cell that's meant as degrees is refused before it fills the memory" with
   with_small_tool(() => {
     expect run_command("- --cell 0.001 --out map --utm 37S", input: two_homes)
       == refusal(2, cell_in_degrees)
+    expect run_command("missing --cell 0.0001 --out map --utm 37S") == refusal(2, cell_in_degrees)
   })
 }
 

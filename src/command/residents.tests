@@ -97,7 +97,7 @@ test "blank residents stop the run unless they're estimated" with scenarios {
   advice = "residents are blank. Fill them in, or estimate them with --m2-per-person"
   with_tool(() => {
     expect run_export(text) == refusal(1, "feature 2: {advice}")
-    for shape in ["", `"POLYGON ((0 0,4 0,4 3,0 0))"`] {
+    for shape in ["", `"POINT (1 2)"`, `"POLYGON ((0 0,4 0,4 3,0 0))"`] {
       expect run_command("- --cell 10 --out map", input: "{homes}a,,{shape}")
         == refusal(1, "line 6: {advice}")
     }

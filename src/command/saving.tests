@@ -15,11 +15,16 @@ test "files that can't be used" with scenarios {
   with_tool(() => {
     expect run_command("x --cell 10 --out map") == refusal(2, `"x": no such file or folder`)
     expect run_command("in --cell 10 --out in").exit_code == 3
+  })
+}
 
-    write_file("cells.csv", homes)
-    expect run_command("cells.csv --cell 10 --out .")
+test "an input that a result would replace is refused, and kept" with scenarios {
+  (file, folder) = each(("cells.csv", "."), ("map/cells.csv", "map"))
+  with_tool(() => {
+    write_file(file, homes)
+    expect run_command("{file} --cell 10 --out {folder}")
       == refusal(2, "the results would replace the input")
-    expect read_file("cells.csv") == homes
+    expect read_file(file) == homes
   })
 }
 

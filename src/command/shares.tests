@@ -117,6 +117,13 @@ test "a long eave is counted in each of its cells" with scenarios {
   })
 }
 
+test "eaves are found on the grid that --origin gives" with scenarios {
+  with_tool(() => {
+    expect run_rows([("block", 102, block)], "--origin 0.1,0 --eave 2")
+      == with_eaves(success((1, 102), "51", (0, 0)), 2)
+  })
+}
+
 test "a home that's all eaves keeps its residents where they were" with scenarios {
   rows: List<(Str, Int, Str)> = [
     ("hut", 3, "POLYGON ((1 1,2 1,2 2,1 2,1 1))"),
@@ -126,6 +133,19 @@ test "a home that's all eaves keeps its residents where they were" with scenario
     (plain, cells) = (run_rows(rows), read_file("map/cells.csv"))
     expect run_rows(rows, "--eave {each("2", "10000", "2.0000")}") == with_eaves(plain, 0)
     expect read_file("map/cells.csv") == cells
+  })
+}
+
+test "a building that's all eaves has them counted only if nobody lives there" with scenarios {
+  with_tool(() => {
+    expect run_rows(
+      [
+        ("hut", 3, "POLYGON ((1 1,2 1,2 2,1 2,1 1))"),
+        ("on-a-corner", 8, "POLYGON ((9 9,11 9,11 11,9 11,9 9))"),
+        ("shed", 0, "POLYGON ((19 1,21 1,21 2,19 2,19 1))"),
+      ],
+      "--eave 2",
+    ) == with_eaves(success((3, 11), "7", (0, 0)), 2)
   })
 }
 
