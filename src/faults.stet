@@ -4,7 +4,7 @@
 // enough, since a ring may be traced twice or lie in the wrong place, so the second counts the
 // layers of roof along the line.
 import ./crossings { Contact, crosses, meets, orientation }
-import ./geometry
+import ./geojson_geometry
 import ./outline { Edge, Outline, Point, Section, cross }
 import ./wkt { ParseError }
 
@@ -12,7 +12,7 @@ part proofs/faults
 
 pub type Fault =
   | unreadable(ParseError)
-  | bad_geometry(geometry.Mistake)
+  | bad_geometry(geojson_geometry.Mistake)
   | outside_zone
   | too_large
   | crosses_itself

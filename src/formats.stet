@@ -1,6 +1,7 @@
 // Tells GeoJSON from CSV.
 import io
-import ./input { BadInput, BuildingReader }
+import ./buildings { BadInput }
+import ./csv_rows { BuildingReader }
 import ./json_stream { white_space }
 
 pub table Format | row_name: Str {

@@ -1,10 +1,9 @@
 // Reads buildings from a FeatureCollection, so that only one feature is ever in memory.
 import io
 import json { Node }
-import ./input { BadInput }
+import ./buildings { BadInput, Building, bad_residents, is_named, read_residents }
 import ./json_stream { BrokenJson, JsonStream }
 import ./shares { Residents }
-import ./survey { Building }
 
 // Calls `visit` with each building and its geometry. The collection's type or crs may come last,
 // so nothing is certain until this returns.
@@ -70,7 +69,7 @@ fn read_features<E>(edit features: JsonStream, visit: fn(Building, Node) fails E
 fn values_named(properties: Node, name: Str) -> List<Node> {
   var values = List<Node>()
   for member in properties.as_object() else json.no_members {
-    if input.is_named(member.name, name) and member.value.has_value() { values.push(member.value) }
+    if is_named(member.name, name) and member.value.has_value() { values.push(member.value) }
   }
 
   values
@@ -87,6 +86,6 @@ fn residents_in(properties: Node, line: Int) -> Residents? {
   }
 
   value = try values.first()
-  if value.as_text() is some(text) { return input.read_residents(text, line) }
-  value.decimal(0, shares.max_residents, places: 0) catch _ { fail input.bad_residents(line) }
+  if value.as_text() is some(text) { return read_residents(text, line) }
+  value.decimal(0, shares.max_residents, places: 0) catch _ { fail bad_residents(line) }
 }

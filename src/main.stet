@@ -2,11 +2,12 @@
 import cli
 import io
 import system
+import ./buildings { BadInput }
+import ./csv_rows { BuildingReader }
 import ./formats { Format }
 import ./geojson
 import ./grid { Frame }
 import ./images { Picture }
-import ./input { BadInput, BuildingReader }
 import ./json_stream { BrokenJson }
 import ./options { Options, Window }
 import ./output

@@ -5,14 +5,15 @@
 import random
 import sim
 import tasks
+import ./buildings { Building }
+import ./csv_rows { BuildingReader }
 import ./drawing { ring_of }
 import ./faults { Sweep }
 import ./grid { Grid }
-import ./input { BuildingReader }
 import ./outline { Outline }
 import ./raster { Rasterizer }
 import ./shares
-import ./survey { Building, Survey }
+import ./survey { Survey }
 import ./tracing
 
 fn with_memory(bytes: Int, work: fn()) {

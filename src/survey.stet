@@ -1,5 +1,6 @@
 // Counts buildings one at a time. Each is either added to the cells, or listed as left out.
 // Each gets its own scratch space, so that a large one's isn't kept.
+import ./buildings { Building }
 import ./eaves { weight }
 import ./estimates { AreaPerPerson }
 import ./faults { Fault }
@@ -11,9 +12,6 @@ import ./raster { Rasterizer, area_at, covers, runs_at }
 import ./shares { Residents, Share }
 import ./tally { Tally, Totals }
 import ./tracing { Tracing }
-
-// `line` is the building's line in the input, or its feature's number. Blank residents are none.
-pub data Building { id: Str, line: Int, residents: Residents? }
 
 pub data LeftOut { id: Text, line: Int, residents: Residents?, fault: Fault }
 

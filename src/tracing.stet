@@ -1,7 +1,7 @@
 // What comes of reading a building's outline, whatever its format and its units.
 import json
 import ./faults { Fault }
-import ./geometry
+import ./geojson_geometry
 import ./outline { Outline }
 import ./utm { Zone }
 import ./wkt
@@ -19,7 +19,7 @@ pub fn from_wkt(text: Str, zone: Zone? = none) -> Tracing {
 }
 
 pub fn from_geojson(shape: json.Node, zone: Zone) -> Tracing {
-  project(geometry.rings_of(shape, zone), zone) catch e { :unusable(:bad_geometry(e)) }
+  project(geojson_geometry.rings_of(shape, zone), zone) catch e { :unusable(:bad_geometry(e)) }
 }
 
 fn project(rings: [utm.Ring], zone: Zone) -> Tracing {

@@ -1,3 +1,4 @@
+import ./shares { Residents }
 import ./wkt
 
 // Returns each building's id, line, residents and area in square metres.

@@ -1,11 +1,7 @@
 // Reads buildings from CSV, a line at a time, so that only one outline is ever in memory.
 import csv
 import system
-import unicode
-import ./shares { Residents }
-import ./survey { Building }
-
-pub data BadInput { line: Int, message: Text }
+import ./buildings { BadInput, Building, is_named, read_residents }
 
 data Columns { id: Size, residents: Size?, wkt: Size }
 
@@ -65,24 +61,4 @@ fn BuildingReader.find_column(self, name: Str) -> Size? {
   @rows.names.find_where(heading => is_named(heading, name))
 }
 
-// Whether a heading or a property has this name. Spreadsheets often leave no-break spaces, which
-// `Str.trim` doesn't know.
-pub fn is_named(written: Str, name: Str) -> Bool {
-  unicode.trim(written).equals_no_case_ascii(name)
-}
-
 fn BuildingReader.error(self, message: Str) -> BadInput { BadInput { line: @rows.line, message } }
-
-// Returns none if they're blank. A GIS often exports 4 as 4.000.
-pub fn read_residents(text: Str, line: Int) -> Residents? {
-  if text.trim().is_empty() { return none }
-  (whole, places) = text.trim().cut('.')
-  if places is some(digits) and digits.bytes.any(digit => digit != '0') { fail bad_residents(line) }
-  number = whole.parse_digits(10) else fail bad_residents(line)
-  some(Residents.of(number) else fail bad_residents(line))
-}
-
-pub fn bad_residents(line: Int) -> BadInput {
-  message = "residents must be a whole number from 0 to {shares.max_residents.with_commas()}"
-  BadInput { line, message }
-}
