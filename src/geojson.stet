@@ -5,6 +5,12 @@ import ./buildings { BadInput, Building, bad_residents, is_named, read_residents
 import ./json_stream { BrokenJson, JsonStream }
 import ./shares { Residents }
 
+// The JSON is sound so far, but it isn't a collection that can be mapped.
+pub table BadCollection | message: Str {
+  wrong_members         | "expected a FeatureCollection, with one array of features"
+  wrong_crs             | "the collection's crs doesn't name WGS 84. Export it as WGS 84 (EPSG:4326)"
+}
+
 // Calls `visit` with each building and its geometry. The collection's type or crs may come last,
 // so nothing is certain until this returns.
 pub fn each_feature<E>(take source: io.Reader, visit: fn(Building, Node) fails E) {
@@ -12,10 +18,10 @@ pub fn each_feature<E>(take source: io.Reader, visit: fn(Building, Node) fails E
   document.each_member((edit stream, name) => match name {
     "type" => {
       has_type = stream.read_value().root().as_text() is some("FeatureCollection")
-      if not has_type { fail not_a_collection() }
+      if not has_type { fail BadCollection.wrong_members }
     }
     "features" => {
-      if has_features { fail not_a_collection() }
+      if has_features { fail BadCollection.wrong_members }
       has_features = true
       read_features(edit stream, visit)
     }
@@ -24,19 +30,14 @@ pub fn each_feature<E>(take source: io.Reader, visit: fn(Building, Node) fails E
   })
 
   document.finish()
-  if not (has_type and has_features) { fail not_a_collection() }
-}
-
-fn not_a_collection() -> BrokenJson {
-  BrokenJson { message: "expected a FeatureCollection, with one array of features" }
+  if not (has_type and has_features) { fail BadCollection.wrong_members }
 }
 
 // Degrees in another datum would be projected without a fault, but to the wrong place.
 fn check_crs(edit stream: JsonStream) {
   if stream.skip_null() { return }
   if stream.read_text_at(["properties", "name"]) is some(name) and names_wgs_84(name) { return }
-  message = "the collection's crs doesn't name WGS 84. Export it as WGS 84 (EPSG:4326)"
-  fail BrokenJson { message }
+  fail BadCollection.wrong_crs
 }
 
 const crs_separators = ascii_set(":/")

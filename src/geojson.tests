@@ -10,6 +10,7 @@ fn outcome_of(text: Str) -> Text {
     }) catch e {
       return match e {
         BadInput(bad) => "{bad.line}: {bad.message}"
+        BadCollection(bad) => bad.message
         BrokenJson(broken) => broken.message
         io.Error(error) => panic("{error}")
       }

@@ -5,6 +5,7 @@ import json
 
 pub const white_space = ascii_set(" \t\r\n")
 
+// The syntax is wrong, or a value isn't the object or array that was to be stepped through.
 pub data BrokenJson { message: Text }
 
 pub unique type JsonStream {

@@ -5,7 +5,7 @@ import system
 import ./buildings { BadInput }
 import ./csv_rows { BuildingReader }
 import ./formats { Format }
-import ./geojson
+import ./geojson { BadCollection }
 import ./grid { Frame }
 import ./images { Picture }
 import ./json_stream { BrokenJson }
@@ -61,6 +61,7 @@ fn read_survey(options: Options) -> (Survey, io.Stat?) {
           + "Look for a stray corner, or choose less to show with --window"
         row_failure(:bad_request, format, wide.line, message)
       }
+      BadCollection(bad) => Failure { cause: :bad_input, message: bad.message }
       BrokenJson(broken) => Failure { cause: :bad_input, message: broken.message }
       Failure(failure) => failure
       io.Error(error) => fail error
