@@ -23,14 +23,21 @@ type Parser { text: [u8], at: Size = 0, has_heights: Bool = false }
 
 pub fn parse(text: [u8]) -> Outline {
   var outline = Outline()
-  each_ring(text, (edit parser, kind) => outline.add_ring(parser.ring(), kind))
+  each_ring(text, (edit parser, kind) => {
+    corners = parser.corners((edit rest) => Point { x: rest.coordinate(), y: rest.coordinate() })
+    if corners[0] != corners[corners.size - 1] { fail parser.error(:open_ring) }
+    outline.add_ring(corners, kind)
+  })
+
   outline
 }
 
 pub fn parse_degrees(text: [u8], zone: Zone) -> List<utm.Ring> {
   var rings = List<utm.Ring>()
   each_ring(text, (edit parser, kind) => {
-    ring = utm.Ring { corners: parser.corners_in_degrees(), kind }
+    corners =
+      parser.corners((edit rest) => Degrees { longitude: rest.degrees(), latitude: rest.degrees() })
+    ring = utm.Ring { corners, kind }
     if not zone.closes(ring) { fail parser.error(:open_ring) }
     rings.push(ring)
   })
@@ -66,29 +73,13 @@ fn Parser.polygon(edit self, read_ring: fn(edit Parser, RingKind) fails ParseErr
   }
 }
 
-fn Parser.ring(edit self) -> List<Point> {
-  var corners = List<Point>()
+// Reads one ring. `read_corner` takes the two numbers that come before any height.
+fn Parser.corners<T>(edit self, read_corner: fn(edit Parser) -> T fails ParseError) -> List<T> {
+  var corners = List<T>()
   @open_list()
   loop {
-    x = @coordinate()
-    y = @coordinate()
+    corners.push(read_corner(edit self))
     if @has_heights { @skip_height() }
-    corners.push(Point { x, y })
-    if @ends_list() { break }
-  }
-
-  if corners[0] != corners[corners.size - 1] { fail @error(:open_ring) }
-  corners
-}
-
-fn Parser.corners_in_degrees(edit self) -> List<Degrees> {
-  var corners = List<Degrees>()
-  @open_list()
-  loop {
-    longitude = @degrees()
-    latitude = @degrees()
-    if @has_heights { @skip_height() }
-    corners.push(Degrees { longitude, latitude })
     if @ends_list() { return corners }
   }
 }
