@@ -36,12 +36,10 @@ pub fn Fault.reason(self) -> Text {
 data Wall { edge: Size, south: Point, north: Point, layers: Int }
 
 // Scratch space, which is reused from one ring to the next.
-pub type Sweep {
+type Sweep {
   walls: List<Wall> = [],
   active: List<Wall> = [],  // The walls that the line has reached, and hasn't left behind.
 }
-
-pub fn Sweep.new() -> Sweep { Sweep {} }
 
 pub spec fn has_crossing(ring: [Edge]) -> Bool {
   any i in 0..ring.size {
@@ -66,7 +64,7 @@ pub spec fn is_ordinary(outline: Outline) -> Bool {
   outline.rings.size == 1 and is_simple(outline.edges, outline.rings[0]) and outline.twice_area > 0
 }
 
-pub fn Sweep.find_fault(edit self, outline: Outline) -> Fault? {
+pub fn find_fault(outline: Outline) -> Fault? {
   claim result is none | some(:crosses_itself | :rings_clash | :no_area)
   claim if result is none { outline.twice_area > 0 }
   claim if is_tangled(outline) { result == :crosses_itself }
@@ -75,8 +73,9 @@ pub fn Sweep.find_fault(edit self, outline: Outline) -> Fault? {
     any ring in outline.rings { not is_simple(outline.edges, ring) }
   }
 
+  var sweep = Sweep {}
   for ring in outline.rings {
-    if not @is_one_layer(outline, ring) { return :crosses_itself }
+    if not sweep.is_one_layer(outline, ring) { return :crosses_itself }
   }
 
   // Each part is checked alone, or another part's roof could make up for a stray courtyard.
@@ -84,10 +83,13 @@ pub fn Sweep.find_fault(edit self, outline: Outline) -> Fault? {
     if part.ring_count == 1 { continue }
 
     // One layer that's all negative is a courtyard with no roof around it.
-    if part.twice_area < 0 or not @is_one_layer(outline, part) { return :rings_clash }
+    if part.twice_area < 0 or not sweep.is_one_layer(outline, part) { return :rings_clash }
   }
 
-  if outline.parts.size > 1 and not @is_one_layer(outline, outline.whole()) { return :rings_clash }
+  if outline.parts.size > 1 and not sweep.is_one_layer(outline, outline.whole()) {
+    return :rings_clash
+  }
+
   if outline.twice_area > 0 { none } else { :no_area }
 }
 

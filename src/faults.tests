@@ -2,10 +2,7 @@ import random
 import ./thread
 import ./wkt
 
-fn fault_in(text: Str) -> Fault? {
-  var sweep = Sweep()
-  sweep.find_fault(wkt.parse(text))
-}
+fn fault_in(text: Str) -> Fault? { find_fault(wkt.parse(text)) }
 
 const square = "(0 0,6 0,6 6,0 6,0 0)"
 
@@ -215,7 +212,7 @@ fn plain_fault(rings: [(List<Point>, outline.RingKind)]) -> Fault? {
 }
 
 test "the sweep agrees with the plain version, on a lattice where rings often touch" (seed: u64) {
-  var rng = random.new(seed), sweep = Sweep()
+  var rng = random.new(seed)
   for _ in 0..100 {
     var rings = List<(List<Point>, outline.RingKind)>(), traced = Outline()
     for i in 0..=rng.below(3) {
@@ -229,14 +226,14 @@ test "the sweep agrees with the plain version, on a lattice where rings often to
       rings.push((ring, kind))
     }
 
-    expect sweep.find_fault(traced) == plain_fault(rings)
+    expect find_fault(traced) == plain_fault(rings)
   }
 }
 
 fn fault_of(rings: [(List<Point>, outline.RingKind)]) -> Fault? {
-  var traced = Outline(), sweep = Sweep()
+  var traced = Outline()
   for (ring, kind) in rings { traced.add_ring(ring, kind) }
-  sweep.find_fault(traced)
+  find_fault(traced)
 }
 
 fn lattice_point(edit rng: random.Rng) -> Point {

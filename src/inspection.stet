@@ -1,6 +1,6 @@
 // Decides whether a building is counted or listed.
 import ./bending { bend }
-import ./faults { Fault, Sweep }
+import ./faults { Fault, find_fault }
 import ./outline { Outline }
 
 pub type Verdict =
@@ -17,21 +17,16 @@ pub fn inspect(outline: Outline, max_width: Size) -> Verdict {
 
   // Only rings that clash are bent, and only to a roof with no fault. The first reason stands.
   claim is_too_large or match result {
-    :sound => fault_in(outline) is none
-    :bent(roof) => fault_in(outline) == :rings_clash and fault_in(roof) is none
-    :faulty(fault) => fault_in(outline) == fault
+    :sound => find_fault(outline) is none
+    :bent(roof) => find_fault(outline) == :rings_clash and find_fault(roof) is none
+    :faulty(fault) => find_fault(outline) == fault
   }
 
   if outline.is_wider_than(max_width) { return :faulty(:too_large) }
-  fault = fault_in(outline) else return :sound
-  if fault is :rings_clash and bend(outline) is some(roof) and fault_in(roof) is none {
+  fault = find_fault(outline) else return :sound
+  if fault is :rings_clash and bend(outline) is some(roof) and find_fault(roof) is none {
     return :bent(roof)
   }
 
   :faulty(fault)
-}
-
-fn fault_in(outline: Outline) -> Fault? {
-  var sweep = Sweep()
-  sweep.find_fault(outline)
 }

@@ -13,7 +13,7 @@ test "a building that's no better for bending keeps its first reason" {
   notched = "(0 0,10 0,10 10,5 0.001,0 10,0 0),(4 0.002,2 -1,3 -1,4 0.002)"
   filled = "(0 0,10 0,10 10,0 0),(0 0,5 -0.001,10 0,10 10,0 0)"
   (rings, second) = each((notched, Fault.crosses_itself), (filled, Fault.no_area))
-  expect bend(wkt.parse("POLYGON ({rings})")) is some(bent) and fault_in(bent) == second
+  expect bend(wkt.parse("POLYGON ({rings})")) is some(bent) and find_fault(bent) == second
   expect verdict_on("POLYGON ({rings})") is :faulty(:rings_clash)
 }
 

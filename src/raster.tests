@@ -1,7 +1,7 @@
 import random
 import ./clipping
 import ./drawing { box, outline_of, ring_of }
-import ./faults { Sweep }
+import ./faults { find_fault }
 import ./outline { Point }
 
 // Returns the column, the row and the area of each cell that the roof overlaps.
@@ -59,7 +59,7 @@ test "scratch space follows the outline, and not the hundred million cells insid
 
 // Random corners within `spread` of the centre, with as many courtyards as happen to fit.
 fn random_roof(edit rng: random.Rng, centre: Int, spread: Int) -> List<List<Point>> {
-  var rings = List<List<Point>>(), sweep = Sweep()
+  var rings = List<List<Point>>()
   for _ in 0..60 {
     var ring = List<Point>()
     for _ in 0..if rings.is_empty() { 4 + rng.below(4) } else { 3 } {
@@ -68,7 +68,7 @@ fn random_roof(edit rng: random.Rng, centre: Int, spread: Int) -> List<List<Poin
     }
 
     rings.push(ring)
-    if sweep.find_fault(outline_of([copy rings])) is not none { _ = rings.pop() }
+    if find_fault(outline_of([copy rings])) is not none { _ = rings.pop() }
   }
 
   rings

@@ -8,7 +8,7 @@ import tasks
 import ./buildings { Building }
 import ./csv_rows { BuildingReader }
 import ./drawing { ring_of }
-import ./faults { Sweep }
+import ./faults { find_fault }
 import ./grid { Grid }
 import ./outline { Outline }
 import ./raster { Rasterizer }
@@ -61,10 +61,7 @@ test "the sweep's memory follows the corners, however far apart they are" {
 
   var traced = Outline()
   traced.add_ring(comb, :roof)
-  with_memory(300 * comb.size, () => {
-    var sweep = Sweep()
-    expect sweep.find_fault(traced) is none
-  })
+  with_memory(300 * comb.size, () => { expect find_fault(traced) is none })
 }
 
 test "a long file takes no more memory than a short one on the same cells" {
