@@ -1,7 +1,7 @@
 // Decides whether a building is counted or listed.
 import ./bending { bend }
-import ./faults { Fault, find_fault }
 import ./outline { Outline }
+import ./sweep { Fault, find_fault }
 
 pub type Verdict =
   | sound          // It's counted as it stands.
@@ -12,8 +12,8 @@ pub type Verdict =
 pub fn inspect(outline: Outline, max_width: Size) -> Verdict {
   spec is_too_large = outline.spans_over(max_width)
   claim (result is :faulty(:too_large)) == is_too_large
-  claim if faults.is_tangled(outline) { result is :faulty(:crosses_itself | :too_large) }
-  claim if faults.is_ordinary(outline) and not is_too_large { result is :sound }
+  claim if sweep.is_tangled(outline) { result is :faulty(:crosses_itself | :too_large) }
+  claim if sweep.is_ordinary(outline) and not is_too_large { result is :sound }
 
   // Only rings that clash are bent, and only to a roof with no fault. The first reason stands.
   claim is_too_large or match result {

@@ -1,8 +1,8 @@
 import random
 import ./clipping
 import ./drawing { box, outline_of, ring_of }
-import ./faults { find_fault }
 import ./outline { Point }
+import ./sweep { find_fault }
 
 // Returns the column, the row and the area of each cell that the roof overlaps.
 fn cells_of(rings: [List<Point>], plan: Grid = Grid { cell_size: 10 }) -> List<(Int, Int, i128)> {

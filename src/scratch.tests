@@ -8,12 +8,12 @@ import tasks
 import ./buildings { Building }
 import ./csv_rows { BuildingReader }
 import ./drawing { ring_of }
-import ./faults { find_fault }
 import ./grid { Grid }
 import ./outline { Outline }
 import ./raster { Rasterizer }
 import ./shares
 import ./survey { Survey }
+import ./sweep { find_fault }
 import ./tracing
 
 fn with_memory(bytes: Int, work: fn()) {

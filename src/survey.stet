@@ -3,13 +3,13 @@
 import ./buildings { Building }
 import ./eaves { weight }
 import ./estimates { AreaPerPerson }
-import ./faults { Fault }
 import ./grid { CellArea, Frame, Grid, Run }
 import ./inspection { inspect }
 import ./outline { Outline }
 import ./overlap { Cell }
 import ./raster { Rasterizer, area_at, covers, runs_at }
 import ./shares { Residents, Share }
+import ./sweep { Fault }
 import ./tally { Tally, Totals }
 import ./tracing { Tracing }
 
@@ -162,8 +162,8 @@ pub fn Survey.add(edit self, building: Building, outline: Outline) {
   }
 
   spec is_too_large = outline.spans_over(old @max_width)
-  claim if is_too_large or faults.is_tangled(outline) { @left_out.size > old @left_out.size }
-  claim if faults.is_ordinary(outline) and not is_too_large { @left_out == old @left_out }
+  claim if is_too_large or sweep.is_tangled(outline) { @left_out.size > old @left_out.size }
+  claim if sweep.is_ordinary(outline) and not is_too_large { @left_out == old @left_out }
 
   // Only a building that would be counted is refused, and only for going over the limit.
   claim if fails {

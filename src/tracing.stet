@@ -1,8 +1,8 @@
 // What comes of reading a building's outline, whatever its format and its units.
 import json
-import ./faults { Fault }
 import ./geojson_geometry
 import ./outline { Outline }
+import ./sweep { Fault }
 import ./utm { Zone }
 import ./wkt
 

@@ -8,7 +8,7 @@ import ./geojson_geometry
 import ./outline { Edge, Outline, Point, Section, cross }
 import ./wkt { ParseError }
 
-part proofs/faults
+part proofs/sweep
 
 pub type Fault =
   | unreadable(ParseError)

@@ -1,6 +1,6 @@
 // Why the sweep meets every pair of edges that cross between their corners, and finds nothing wrong
 // with a ring that never meets itself.
-part of faults
+part of sweep
 
 spec fn comes_before(a: Point, b: Point) -> Bool { a.y < b.y or (a.y == b.y and a.x < b.x) }
 
