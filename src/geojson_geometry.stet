@@ -1,21 +1,13 @@
 // Reads a GeoJSON Polygon or MultiPolygon.
 import json { Node }
+import ./faults { Mistake }
 import ./outline { RingKind }
 import ./utm { Degrees, Ring, Zone }
 
-pub table Mistake | message: Str {
-  missing         | "the feature has no geometry"
-  not_a_polygon   | "expected a Polygon or a MultiPolygon"
-  no_array        | "expected an array in the coordinates"
-  empty           | "a ring or a part is empty"
-  bad_position    | "a position isn't two or more numbers"
-  open_ring       | "a ring doesn't end where it starts"
-}
-
 pub fn rings_of(geometry: Node, zone: Zone) -> List<Ring> {
-  if not geometry.has_value() { fail Mistake.missing }
+  if not geometry.has_value() { fail Mistake.no_geometry }
   shape = geometry.at("type").as_text()
-  if shape is not some("Polygon" | "MultiPolygon") { fail Mistake.not_a_polygon }
+  if shape is not some("Polygon" | "MultiPolygon") { fail Mistake.other_geometry }
 
   var rings = List<Ring>()
   coordinates = geometry.at("coordinates").as_list() else fail Mistake.no_array

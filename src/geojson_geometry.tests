@@ -32,9 +32,9 @@ test "a huge number is readable, and outside the zone" {
 }
 
 test "anything else is unreadable" {
-  expect rings_in("null") fails :missing
-  expect rings_in(each("7", "[]", `{}`)) fails :not_a_polygon
-  expect polygon("[[[1,2]]]", each("Point", "MultiLineString", "polygon")) fails :not_a_polygon
+  expect rings_in("null") fails :no_geometry
+  expect rings_in(each("7", "[]", `{}`)) fails :other_geometry
+  expect polygon("[[[1,2]]]", each("Point", "MultiLineString", "polygon")) fails :other_geometry
   expect rings_in(`{"type":"Polygon"}`) fails :no_array
   for text in ["null", "[1,2]", "[[1,2]]"] { expect polygon(text) fails :no_array }
   expect polygon("[[]]", each("Polygon", "MultiPolygon")) fails :empty

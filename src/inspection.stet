@@ -1,7 +1,8 @@
 // Decides whether a building is counted or listed.
 import ./bending { bend }
+import ./faults { Fault }
 import ./outline { Outline }
-import ./sweep { Fault, find_fault }
+import ./sweep { find_fault }
 
 pub type Verdict =
   | sound          // It's counted as it stands.

@@ -3,13 +3,14 @@
 import ./buildings { Building }
 import ./eaves { weight }
 import ./estimates { AreaPerPerson }
+import ./faults { Fault }
 import ./grid { CellArea, Frame, Grid, Run }
 import ./inspection { inspect }
 import ./outline { Outline }
 import ./overlap { Cell }
 import ./raster { Rasterizer, area_at, covers, runs_at }
 import ./shares { Residents, Share }
-import ./sweep { Fault }
+import ./sweep
 import ./tally { Tally, Totals }
 import ./tracing { Tracing }
 

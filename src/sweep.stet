@@ -4,32 +4,10 @@
 // enough, since a ring may be traced twice or lie in the wrong place, so the second counts the
 // layers of roof along the line.
 import ./crossings { Contact, crosses, meets, orientation }
-import ./geojson_geometry
+import ./faults { Fault }
 import ./outline { Edge, Outline, Point, Section, cross }
-import ./wkt { ParseError }
 
 part proofs/sweep
-
-pub type Fault =
-  | unreadable(ParseError)
-  | bad_geometry(geojson_geometry.Mistake)
-  | outside_zone
-  | too_large
-  | crosses_itself
-  | rings_clash
-  | no_area
-
-pub fn Fault.reason(self) -> Text {
-  match self {
-    :unreadable(error) => "unreadable outline: {error.message()}"
-    :bad_geometry(mistake) => "unreadable outline: {mistake.message}"
-    :outside_zone => "outside the zone"
-    :too_large => "too large"
-    :crosses_itself => "crosses itself"
-    :rings_clash => "courtyard outside the roof or parts that overlap"
-    :no_area => "no area"
-  }
-}
 
 // An edge as the sweep meets it. Stepping eastward over it adds `layers` layers of roof. If it's
 // level, `south` is its west end.

@@ -1,8 +1,8 @@
 // What comes of reading a building's outline, whatever its format and its units.
 import json
+import ./faults { Fault, Unreadable }
 import ./geojson_geometry
 import ./outline { Outline }
-import ./sweep { Fault }
 import ./utm { Zone }
 import ./wkt
 
@@ -19,7 +19,9 @@ pub fn from_wkt(text: Str, zone: Zone? = none) -> Tracing {
 }
 
 pub fn from_geojson(shape: json.Node, zone: Zone) -> Tracing {
-  project(geojson_geometry.rings_of(shape, zone), zone) catch e { :unusable(:bad_geometry(e)) }
+  project(geojson_geometry.rings_of(shape, zone), zone) catch mistake {
+    :unusable(:unreadable(Unreadable { mistake }))
+  }
 }
 
 fn project(rings: [utm.Ring], zone: Zone) -> Tracing {

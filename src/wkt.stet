@@ -1,23 +1,8 @@
 // Reads a POLYGON or a MULTIPOLYGON in well-known text (WKT), in metres or in degrees.
+import ./faults { Mistake, Unreadable }
 import ./grid { Coordinate }
 import ./outline { Outline, Point, RingKind }
 import ./utm { Degrees, Zone }
-
-pub table Mistake | message: Str {
-  not_a_polygon   | "expected POLYGON or MULTIPOLYGON"
-  no_opening      | "expected an opening bracket"
-  no_closing      | "expected a comma or a closing bracket"
-  no_number       | "expected a plain decimal number"
-  too_far         | "a coordinate is beyond 100,000 km"
-  open_ring       | "a ring doesn't end where it starts"
-  trailing_text   | "expected the end of the outline"
-}
-
-pub data ParseError { mistake: Mistake, offset: Size }
-
-pub fn ParseError.message(self) -> Text {
-  "{@mistake.message}, at character {@offset + 1} of the outline"
-}
 
 type Parser { text: [u8], at: Size = 0, has_heights: Bool = false }
 
@@ -45,7 +30,7 @@ pub fn parse_degrees(text: [u8], zone: Zone) -> List<utm.Ring> {
   rings
 }
 
-fn each_ring(text: [u8], read_ring: fn(edit Parser, RingKind) fails ParseError) {
+fn each_ring(text: [u8], read_ring: fn(edit Parser, RingKind) fails Unreadable) {
   var parser = Parser { text }
   is_multiple = parser.eat_word("MULTIPOLYGON")
   if not is_multiple and not parser.eat_word("POLYGON") { fail parser.error(:not_a_polygon) }
@@ -63,7 +48,7 @@ fn each_ring(text: [u8], read_ring: fn(edit Parser, RingKind) fails ParseError) 
   if parser.at < text.size { fail parser.error(:trailing_text) }
 }
 
-fn Parser.polygon(edit self, read_ring: fn(edit Parser, RingKind) fails ParseError) {
+fn Parser.polygon(edit self, read_ring: fn(edit Parser, RingKind) fails Unreadable) {
   @open_list()
   var kind = RingKind.roof
   loop {
@@ -74,7 +59,7 @@ fn Parser.polygon(edit self, read_ring: fn(edit Parser, RingKind) fails ParseErr
 }
 
 // Reads one ring. `read_corner` takes the two numbers that come before any height.
-fn Parser.corners<T>(edit self, read_corner: fn(edit Parser) -> T fails ParseError) -> List<T> {
+fn Parser.corners<T>(edit self, read_corner: fn(edit Parser) -> T fails Unreadable) -> List<T> {
   var corners = List<T>()
   @open_list()
   loop {
@@ -177,4 +162,4 @@ fn Parser.skip_spaces(edit self) {
   while @at < @text.size and @text[@at].is_space() { @at += 1 }
 }
 
-fn Parser.error(self, mistake: Mistake) -> ParseError { ParseError { mistake, offset: @at } }
+fn Parser.error(self, mistake: Mistake) -> Unreadable { Unreadable { mistake, offset: @at } }

@@ -21,8 +21,8 @@ test "each way of writing a polygon" {
 test "only a height may be nan, and only as a whole word" {
   nan = each("nan", "NAN", "NaN")
   expect twice_area("POLYGON Z ((0 0 {nan},1 0 {nan} ,1 1 5,0 0  {nan}))") == 1_000_000
-  expect twice_area("POLYGON Z ((0 0 {nan}1))") fails ParseError { mistake: :no_number, offset: 16 }
-  expect twice_area("POLYGON Z ((0 {nan} 1))") fails ParseError { mistake: :no_number, offset: 14 }
+  expect twice_area("POLYGON Z ((0 0 {nan}1))") fails Unreadable { mistake: :no_number, offset: 16 }
+  expect twice_area("POLYGON Z ((0 {nan} 1))") fails Unreadable { mistake: :no_number, offset: 14 }
 }
 
 test "coordinates are rounded to the millimetre" {
@@ -31,12 +31,12 @@ test "coordinates are rounded to the millimetre" {
   expect millimetres("-.0005") == -1
   expect millimetres("+7.") == 7000
   expect millimetres("-100000000") == -grid.max_coordinate
-  expect millimetres(each("100000000.001", "99999999999999999999999")) fails ParseError {
+  expect millimetres(each("100000000.001", "99999999999999999999999")) fails Unreadable {
     mistake: :too_far,
     ..,
   }
 
-  expect millimetres(each("", "-", ".", "1e3", "1.2.3", "1-2", "NaN")) fails ParseError {
+  expect millimetres(each("", "-", ".", "1e3", "1.2.3", "1-2", "NaN")) fails Unreadable {
     mistake: :no_number,
     ..,
   }
@@ -48,24 +48,24 @@ test "a coordinate reads back as it was written" (mm: Coordinate) {
 }
 
 test "a mistake is reported where it is" {
-  expect twice_area("POINT (1 2)") fails ParseError { mistake: :not_a_polygon, offset: 0 }
-  expect twice_area("POLYGON (0 0)") fails ParseError { mistake: :no_opening, offset: 9 }
-  expect twice_area("POLYGON ((0 0 0))") fails ParseError { mistake: :no_closing, offset: 14 }
-  expect twice_area("POLYGON ((0 0,1 0,1 1))") fails ParseError { mistake: :open_ring, offset: 22 }
-  expect twice_area("POLYGON EMPTY x") fails ParseError { mistake: :trailing_text, offset: 14 }
+  expect twice_area("POINT (1 2)") fails Unreadable { mistake: :not_a_polygon, offset: 0 }
+  expect twice_area("POLYGON (0 0)") fails Unreadable { mistake: :no_opening, offset: 9 }
+  expect twice_area("POLYGON ((0 0 0))") fails Unreadable { mistake: :no_closing, offset: 14 }
+  expect twice_area("POLYGON ((0 0,1 0,1 1))") fails Unreadable { mistake: :open_ring, offset: 22 }
+  expect twice_area("POLYGON EMPTY x") fails Unreadable { mistake: :trailing_text, offset: 14 }
 }
 
 const sample = "MULTIPOLYGON Z (((0 0 1,-9.5 0 1,9 9 1,0 0 1),(1 1 1,2 1 1,2 2 1,1 1 1)),((5 5 0)))"
 
 test "an outline that's cut short is refused" {
-  expect twice_area(sample.bytes[..each(0..sample.size)]) fails ParseError { .. }
+  expect twice_area(sample.bytes[..each(0..sample.size)]) fails Unreadable { .. }
 }
 
 test "a damaged outline doesn't cause a panic" (damage: List<(u8, u8)>) {
   var text = copy sample.bytes
   for (position, byte) in damage {
     text[Int(position) % text.size] = byte
-    _ = twice_area(text) catch e { expect e.offset <= text.size }
+    _ = twice_area(text) catch e { expect e.offset is some(at) and at <= text.size }
   }
 }
 

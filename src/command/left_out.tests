@@ -163,7 +163,8 @@ test "whatever its outline is, each row is counted or listed, in order" (seed: u
       is_listed = (counted & (1 << i)) == 0
       if is_listed { expect listed[next][..3] == ["{i + 2}", "b{i}", "{1 << i}"] }
       _ = wkt.parse(text) catch e {
-        expect is_listed and listed[next][3..] == [unreadable(e.mistake.message, e.offset + 1)]
+        offset = e.offset else panic("a mistake in WKT has a place")
+        expect is_listed and listed[next][3..] == [unreadable(e.mistake.message, offset + 1)]
       }
 
       if is_listed { next += 1 }
