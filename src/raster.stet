@@ -5,7 +5,7 @@
 // east of it. Only the cells that an edge passes through are visited. For all the others in the
 // row, that part is a plain rectangle, which is carried along as a height.
 import ./fractions { Fraction }
-import ./grid { Grid, Run, area_per_square_mm }
+import ./grid { CellSize, Grid, Run, area_per_square_mm }
 import ./outline { Edge, Outline }
 import ./overlap {
   Block, Cell, climb, height_of, is_rising, own_parts, reach_to, shadow, signed, west_end, width_of,
@@ -16,15 +16,6 @@ part proofs/walk, proofs/rows, proofs/runs
 
 // What one edge adds to one cell. `cover` is the height that it adds to every cell further east.
 data Fragment { row: Int, column: Int, cover: Int, area: Fraction }
-
-// Scratch space for one outline. Each list grows with the number of cells along the outline, and
-// not with the number inside it.
-pub type Rasterizer {
-  pub readonly grid: Grid,
-  pub readonly runs: List<Run> = [],
-  fragments: List<Fragment> = [],
-  terms: List<Fraction> = [],
-}
 
 // An edge passes through at most this many cells.
 pub spec fn cells_along(edge: Edge, plan: Grid) -> Int {
@@ -46,62 +37,49 @@ pub spec fn lists(runs: [Run], cell: Cell, area: Int) -> Bool {
   runs_at(runs, cell) == Int(area > 0) and area_at(runs, cell) == area
 }
 
-pub fn Rasterizer.new(grid: Grid) -> Rasterizer { Rasterizer { grid } }
-
-// Replaces `runs` with the cells that the roof overlaps, from the south-west and row by row. The
-// outline must have no fault.
-pub fn Rasterizer.rasterize(edit self, outline: Outline) {
-  claim @grid == old @grid
-
+// Returns the cells that the roof overlaps, from the south-west and row by row. The outline must
+// have no fault.
+pub fn rasterize(outline: Outline, plan: Grid) -> List<Run> {
   // Each cell has just the roof that lies in it, and one that has none is in no run.
   claim every cell: Cell {
-    lists(@runs, cell, overlap.roof_in(outline.edges, @grid, cell))
+    lists(result, cell, overlap.roof_in(outline.edges, plan, cell))
   }
 
-  // The scratch space follows this outline's edges, whatever was rasterized before.
-  claim @fragments.size <= outline.edges.sum(edge => cells_along(edge, @grid))
-  claim @runs.size <= 2 * @fragments.size + 1 and @terms.size <= @fragments.size + 1
+  // The runs grow with the number of cells along the outline, and not with the number inside it.
+  claim result.size <= 2 * outline.edges.sum(edge => cells_along(edge, plan)) + 1
 
-  @fragments.clear()
-  @runs.clear()
-  @terms.clear()
-  if @only_cell(outline) is some(run) {
-    proof one_cell_has_all(outline.edges, @grid, Cell { column: run.column, row: run.row })
-    @add_run(run)
-    return
+  if only_cell(outline, plan) is some(run) {
+    proof one_cell_has_all(outline.edges, plan, Cell { column: run.column, row: run.row })
+    var runs = List<Run>()
+    add_run(edit runs, run)
+    return runs
   }
 
   spec parts = overlap.common_parts(outline.edges)
   proof overlap.parts_are_common(outline.edges)
-  for at, edge in outline.edges {
-    // Each cell has been given what lies east of the edges so far.
-    invariant are_from(@fragments, outline.edges[..at], @grid, parts)
-
-    @walk(edge, proof_only(Parts { count: parts }))
-  }
-
-  spec walked = @fragments
-  @fragments.sort_by(fragment => (fragment.row, fragment.column))
+  var fragments = fragments_of(outline.edges, plan)
+  spec walked = fragments
+  fragments.sort_by(fragment => (fragment.row, fragment.column))
   proof sheet_is_ready(
-    Sheet { fragments: @fragments, size: @grid.cell_size, parts },
+    Sheet { fragments, size: plan.cell_size, parts },
     walked,
     outline.edges,
-    @grid,
+    plan,
   )
-  @add_up_rows(proof_only(Parts { count: parts }))
+  add_up_rows(fragments, plan.cell_size, proof_only(Parts { count: parts }))
 }
 
 // On a coarse grid most homes lie in a single cell, and need no walk.
-fn Rasterizer.only_cell(self, outline: Outline) -> Run? {
+fn only_cell(outline: Outline, plan: Grid) -> Run? {
   claim if result is some(run) {
     run.length == 1
       and run.area == outline.twice_area * 500_000
-      and Cell { column: run.column, row: run.row }.block().surrounds(@grid, outline.edges)
+      and Cell { column: run.column, row: run.row }.block().surrounds(plan, outline.edges)
   }
 
   corner = (try outline.edges.first()).start
-  (column, row) = (@grid.column_of(corner.x), @grid.row_of(corner.y))
-  (west, south, size) = (@grid.west_of(column), @grid.south_of(row), @grid.cell_size)
+  (column, row) = (plan.column_of(corner.x), plan.row_of(corner.y))
+  (west, south, size) = (plan.west_of(column), plan.south_of(row), plan.cell_size)
   for edge in outline.edges {
     if not (0 <= edge.start.x - west <= size and 0 <= edge.start.y - south <= size) { return none }
   }
@@ -109,17 +87,36 @@ fn Rasterizer.only_cell(self, outline: Outline) -> Run? {
   Run { row, column, length: 1, area: outline.area() }
 }
 
+fn fragments_of(edges: [Edge], plan: Grid) -> List<Fragment> {
+  spec parts = overlap.common_parts(edges)
+  claim are_from(result, edges, plan, parts)
+
+  // There are no more of them than there are cells along the edges.
+  claim result.size <= edges.sum(edge => cells_along(edge, plan))
+
+  proof overlap.parts_are_common(edges)
+  var fragments = List<Fragment>()
+  for at, edge in edges {
+    // Each cell has been given what lies east of the edges so far.
+    invariant are_from(fragments, edges[..at], plan, parts)
+
+    walk(edit fragments, edge, plan, proof_only(Parts { count: parts }))
+  }
+
+  fragments
+}
+
 // Follows an edge from its west end to its east end, a cell at a time.
 //
 // Distances from west to east are multiplied by the edge's `height`, which makes them whole numbers
 // wherever it enters a row. `reach` is the distance from that entry to the current cell's east
 // side, and `gap` is the distance to that side from where the edge leaves the row, or ends.
-fn Rasterizer.walk(edit self, edge: Edge, parts: ProofOnly<Parts>) {
-  spec trip = Trip { edge, plan: old @grid, parts: parts.count, before: old @fragments }
+fn walk(edit fragments: List<Fragment>, edge: Edge, plan: Grid, parts: ProofOnly<Parts>) {
+  spec trip = Trip { edge, plan, parts: parts.count, before: old fragments }
   proved require parts.count > 0,
     parts.count % own_parts(edge) == 0,
-    are_whole(@fragments, parts.count)
-  claim trip.is_done(@fragments)
+    are_whole(fragments, parts.count)
+  claim trip.is_done(fragments)
 
   sign = (edge.start.y - edge.end.y).sign()
   if sign == 0 { return }
@@ -130,21 +127,21 @@ fn Rasterizer.walk(edit self, edge: Edge, parts: ProofOnly<Parts>) {
     (edge.end, edge.start)
   }
 
-  size = @grid.cell_size
+  size = plan.cell_size
   width = east.x - west.x
   height = (east.y - west.y).abs()
   row_step = (east.y - west.y).sign()
 
-  var column = @grid.column_of(west.x)
-  var row = @grid.row_of(if row_step > 0 { west.y } else { west.y - 1 })
-  row_exit = @grid.south_of(if row_step > 0 { row + 1 } else { row })
+  var column = plan.column_of(west.x)
+  var row = plan.row_of(if row_step > 0 { west.y } else { west.y - 1 })
+  row_exit = plan.south_of(if row_step > 0 { row + 1 } else { row })
   var rise = min(height, (row_exit - west.y).abs())  // The height of the part in this row.
   var remaining = height
-  var reach = (@grid.west_of(column + 1) - west.x) * height
+  var reach = (plan.west_of(column + 1) - west.x) * height
 
   proof walk_starts(trip.at(row, column, rise, remaining, reach))
   while remaining > 0 {
-    invariant trip.at(row, column, rise, remaining, reach).is_on_track(@fragments)
+    invariant trip.at(row, column, rise, remaining, reach).is_on_track(fragments)
     invariant reach <= size * height and rise >= 0
 
     // Until the edge leaves the row, it makes a triangle with each cell's east side. A cell gets
@@ -152,15 +149,15 @@ fn Rasterizer.walk(edit self, edge: Edge, parts: ProofOnly<Parts>) {
     var triangle: i128 = 0
     while reach < rise * width {
       // The walk stays on track within a row, as it does between rows.
-      invariant trip.at(row, column, rise, remaining, reach).is_on_track(@fragments)
+      invariant trip.at(row, column, rise, remaining, reach).is_on_track(fragments)
       invariant reach - size * height <= rise * width
         and triangle == triangle_of(reach - size * height)
 
       grown = i128(reach) * reach
       area = Fraction { numerator: sign * (grown - triangle), denominator: i128(width) * height }
       fragment = Fragment { row, column, cover: 0, area }
-      proof walk_goes_east(trip.at(row, column, rise, remaining, reach), @fragments, fragment)
-      @fragments.push(fragment)
+      proof walk_goes_east(trip.at(row, column, rise, remaining, reach), fragments, fragment)
+      fragments.push(fragment)
       triangle = grown
       column += 1
       reach += size * height
@@ -180,9 +177,9 @@ fn Rasterizer.walk(edit self, edge: Edge, parts: ProofOnly<Parts>) {
 
     fragment = Fragment { row, column, cover: sign * rise, area }
     spec here = trip.at(row, column, rise, remaining, reach)
-    proof last_cell_is_owed(here, @fragments, area, trapezoid, triangle, width)
-    proof walk_leaves_row(here, @fragments, fragment)
-    @fragments.push(fragment)
+    proof last_cell_is_owed(here, fragments, area, trapezoid, triangle, width)
+    proof walk_leaves_row(here, fragments, fragment)
+    fragments.push(fragment)
 
     remaining -= rise
     rise = min(remaining, size)
@@ -190,49 +187,51 @@ fn Rasterizer.walk(edit self, edge: Edge, parts: ProofOnly<Parts>) {
     row += row_step
   }
 
-  proof walk_ends(trip.at(row, column, rise, remaining, reach), @fragments)
+  proof walk_ends(trip.at(row, column, rise, remaining, reach), fragments)
 }
 
 // Turns the sorted fragments into runs. Rings are closed, so `cover` is back at 0 after each row.
-fn Rasterizer.add_up_rows(edit self, parts: ProofOnly<Parts>) {
-  spec sheet = Sheet { fragments: old @fragments, size: old @grid.cell_size, parts: parts.count }
-  proved require sheet.is_ready(), @runs.is_empty(), @terms.is_empty()
-  claim every cell: Cell { lists(@runs, cell, sheet.roof_in(cell)) }
-  claim @runs.size <= 2 * @fragments.size and @terms.size <= @fragments.size + 1
+fn add_up_rows(fragments: [Fragment], size: CellSize, parts: ProofOnly<Parts>) -> List<Run> {
+  spec sheet = Sheet { fragments, size, parts: parts.count }
+  proved require sheet.is_ready()
+  claim every cell: Cell { lists(result, cell, sheet.roof_in(cell)) }
+  claim result.size <= 2 * fragments.size
 
   proof adding_starts(sheet)
-  size = @grid.cell_size
+  var runs = List<Run>(), terms = List<Fraction>()
   var next = 0, cover = 0
-  while next < @fragments.size {
-    invariant 0 <= next <= @fragments.size
+  while next < fragments.size {
+    invariant 0 <= next <= fragments.size
       and sheet.breaks_at(next)
-      and sheet.is_added_up_to(next, @runs)
-    invariant cover == cover_of(@fragments[..next])
-    invariant @runs.size <= 2 * next and @terms.size <= next + 1
+      and sheet.is_added_up_to(next, runs)
+    invariant cover == cover_of(fragments[..next])
+
+    // Neither list outgrows the fragments by much, so all the scratch space follows the outline.
+    invariant runs.size <= 2 * next and terms.size <= next + 1
 
     spec first = next
-    spec before = @runs
-    Fragment { row, column, .. } = @fragments[next]
-    @terms.clear()
-    @terms.push(Fraction { numerator: 2 * cover * size, denominator: 1 })
-    while @fragments.get(next) is some(fragment)
+    spec before = runs
+    Fragment { row, column, .. } = fragments[next]
+    terms.clear()
+    terms.push(Fraction { numerator: 2 * cover * size, denominator: 1 })
+    while fragments.get(next) is some(fragment)
         and fragment.row == row
         and fragment.column == column {
-      invariant sheet.has_terms(first, next, @terms) and @terms.size == next - first + 1
-      invariant cover == cover_of(@fragments[..next])
+      invariant sheet.has_terms(first, next, terms) and terms.size == next - first + 1
+      invariant cover == cover_of(fragments[..next])
 
-      @terms.push(fragment.area)
+      terms.push(fragment.area)
       cover += fragment.cover
       next += 1
     }
 
-    proof terms_make_roof(sheet, first, next, @terms)
-    @add_run(Run { row, column, length: 1, area: fractions.total_area(@terms) })
+    proof terms_make_roof(sheet, first, next, terms)
+    add_run(edit runs, Run { row, column, length: 1, area: fractions.total_area(terms) })
 
     // `cover` is only a true height before a gap, since until then some edge may be half walked.
-    if cover != 0 and @fragments[next].column > column + 1 {
-      length = @fragments[next].column - column - 1
-      @add_run(Run {
+    if cover != 0 and fragments[next].column > column + 1 {
+      length = fragments[next].column - column - 1
+      add_run(edit runs, Run {
         row,
         column: column + 1,
         length,
@@ -240,16 +239,18 @@ fn Rasterizer.add_up_rows(edit self, parts: ProofOnly<Parts>) {
       })
     }
 
-    proof adding_goes_on(sheet, first, next, before, @runs)
+    proof adding_goes_on(sheet, first, next, before, runs)
   }
+
+  runs
 }
 
-fn Rasterizer.add_run(edit self, run: Run) {
+fn add_run(edit runs: List<Run>, run: Run) {
   claim every cell: Cell {
-    grows_by(old @runs, @runs, cell, if covers(run, cell) { run.area } else { 0 })
+    grows_by(old runs, runs, cell, if covers(run, cell) { run.area } else { 0 })
   }
 
-  claim @runs.size <= old @runs.size + 1
+  claim runs.size <= old runs.size + 1
 
-  if run.area > 0 { @runs.push(run) }
+  if run.area > 0 { runs.push(run) }
 }

@@ -6,9 +6,8 @@ import ./sweep { find_fault }
 
 // Returns the column, the row and the area of each cell that the roof overlaps.
 fn cells_of(rings: [List<Point>], plan: Grid = Grid { cell_size: 10 }) -> List<(Int, Int, i128)> {
-  var rasterizer = Rasterizer(plan), cells = List<(Int, Int, i128)>()
-  rasterizer.rasterize(outline_of([copy rings]))
-  for run in rasterizer.runs {
+  var cells = List<(Int, Int, i128)>()
+  for run in rasterize(outline_of([copy rings]), plan) {
     for i in 0..run.length { cells.push((run.column + i, run.row, run.area)) }
   }
 
@@ -48,13 +47,12 @@ test "a corner that's clipped by far less than a square micrometre still counts"
 }
 
 test "scratch space follows the outline, and not the hundred million cells inside it" {
-  var rasterizer = Rasterizer(Grid { cell_size: 1 })
-  rasterizer.rasterize(outline_of([[box(0, 0, 10_000, 10_000)]]))
-  expect rasterizer.runs.sum(run => run.length) == 100_000_000
-  expect rasterizer.fragments.size == 20_000 and rasterizer.runs.size == 20_000
-
-  rasterizer.rasterize(outline_of([[box(0, 0, 2, 1)]]))
-  expect rasterizer.fragments.size == 2 and rasterizer.runs.size == 2
+  plan = Grid { cell_size: 1 }
+  (east, north) = each((10_000, 10_000), (2, 1))
+  traced = outline_of([[box(0, 0, east, north)]])
+  runs = rasterize(traced, plan)
+  expect runs.sum(run => run.length) == east * north
+  expect fragments_of(traced.edges, plan).size == 2 * north and runs.size == 2 * north
 }
 
 // Random corners within `spread` of the centre, with as many courtyards as happen to fit.
@@ -102,11 +100,11 @@ test "every cell has just what clipping the roof to it leaves" (seed: u64) {
 test "the longest edges in the largest cells are still exact" {
   (far, size) = (grid.max_coordinate, grid.max_cell_size)
   rings = [ring_of([(-far, 1 - far), (far, far - 7), (3 - far, far)])]
-  var rasterizer = Rasterizer(Grid { cell_size: size, origin_x: far - 1, origin_y: 1 - far })
-  rasterizer.rasterize(outline_of([copy rings]))
-  expect rasterizer.runs.size > 60_000
-  for i in 0..rasterizer.runs.size by 499 {
-    run = rasterizer.runs[i]
+  plan = Grid { cell_size: size, origin_x: far - 1, origin_y: 1 - far }
+  runs = rasterize(outline_of([copy rings]), plan)
+  expect runs.size > 60_000
+  for i in 0..runs.size by 499 {
+    run = runs[i]
     (west, south) = (far - 1 + run.column * size, 1 - far + run.row * size)
     expect run.area == clipping.area_in_square(rings, west, south, size)
   }

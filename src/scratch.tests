@@ -10,7 +10,7 @@ import ./csv_rows { BuildingReader }
 import ./drawing { ring_of }
 import ./grid { Grid }
 import ./outline { Outline }
-import ./raster { Rasterizer }
+import ./raster { rasterize }
 import ./shares
 import ./survey { Survey }
 import ./sweep { find_fault }
@@ -39,11 +39,9 @@ test "a slanted roof is walked and shared in memory that follows its edges" {
   // The largest has 33,000 cells along its edges, and 15 million inside.
   cells_along = 11 * r
   with_memory(400 * cells_along, () => {
-    var rasterizer = Rasterizer(Grid { cell_size: 1, origin_x: origin, origin_y: -origin })
-    rasterizer.rasterize(traced)
-    expect rasterizer.runs.sum(run => run.length) > 3 * r * r / 2
-    expect shares.share_out(1_000_000_007, rasterizer.runs)
-        .sum(share => share.in_first(share.cells))
+    runs = rasterize(traced, Grid { cell_size: 1, origin_x: origin, origin_y: -origin })
+    expect runs.sum(run => run.length) > 3 * r * r / 2
+    expect shares.share_out(1_000_000_007, runs).sum(share => share.in_first(share.cells))
       == 1_000_000_007
   })
 }

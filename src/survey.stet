@@ -8,7 +8,7 @@ import ./grid { CellArea, Frame, Grid, Run }
 import ./inspection { inspect }
 import ./outline { Outline }
 import ./overlap { Cell }
-import ./raster { Rasterizer, area_at, covers, runs_at }
+import ./raster { area_at, covers, rasterize, runs_at }
 import ./shares { Residents, Share }
 import ./sweep
 import ./tally { Tally, Totals }
@@ -282,16 +282,15 @@ fn Survey.count(edit self, building: Building, roof: Outline) {
   if is_too_wide(span, @max_span) { fail TooWide { line: building.line, span } }
   @span = span
 
-  var rasterizer = Rasterizer(@grid)
-  rasterizer.rasterize(roof)
+  runs = rasterize(roof, @grid)
   proof overlap.some_cell_has_roof(roof.edges, @grid)
   is_estimate = building.residents is none
   eave_limit = @eave_limit else 0
-  proof eaves.limits_match(rasterizer.runs, roof.edges, @grid, eave_limit)
-  proof eaves.runs_match_cells(rasterizer.runs, roof.edges, @grid, eave_limit)
-  proof eaves.runs_match_cells(rasterizer.runs, roof.edges, @grid, 0)
-  add_roof(edit @cells, rasterizer.runs, Int(residents), is_estimate, eave_limit)
-  @eaves_passed_over += eaves.count_passed_over(Int(residents), rasterizer.runs, eave_limit)
+  proof eaves.limits_match(runs, roof.edges, @grid, eave_limit)
+  proof eaves.runs_match_cells(runs, roof.edges, @grid, eave_limit)
+  proof eaves.runs_match_cells(runs, roof.edges, @grid, 0)
+  add_roof(edit @cells, runs, Int(residents), is_estimate, eave_limit)
+  @eaves_passed_over += eaves.count_passed_over(Int(residents), runs, eave_limit)
   @counted.add(one_building(Int(residents), roof.area(), is_estimate))
   @buildings_estimated += Int(is_estimate)
   @all_residents += Int(residents)
