@@ -1,17 +1,17 @@
 // Counts buildings one at a time. Each is either added to the cells, or listed as left out.
 // Each gets its own scratch space, so that a large one's isn't kept.
 import ./buildings { Building }
-import ./eaves { weight }
+import ./eaves
 import ./estimates { AreaPerPerson }
 import ./faults { Fault }
-import ./grid { CellArea, Frame, Grid, Run }
+import ./grid { CellArea, Frame, Grid }
 import ./inspection { inspect }
 import ./outline { Outline }
 import ./overlap { Cell }
-import ./raster { area_at, covers, rasterize, runs_at }
-import ./shares { Residents, Share }
+import ./placement { Sharing, has_its_share, marked, marks_gains }
+import ./shares { Residents }
 import ./sweep
-import ./tally { Tally, Totals }
+import ./tally { Tally, Totals, one_building }
 import ./tracing { Tracing }
 
 pub data LeftOut { id: Text, line: Int, residents: Residents?, fault: Fault }
@@ -52,38 +52,6 @@ pub type Survey {
   claim @cells.residents() == @counted.residents
   claim @cells.estimated() == @counted.estimated
   claim @all_residents == @counted.residents + @left_out.sum(row => row.residents else 0)
-
-// So many residents are shared over so much roof, which leaves out the eaves under `limit`.
-spec data Sharing { residents: Int, roof: Int, limit: Int }
-
-spec fn Sharing.due(self, area: Int) -> Int { @residents * weight(area, @limit) }
-
-// Whether a cell that has `area` of a roof has gained just that, one building, and its share of the
-// residents, rounded down or up. If it has none of the roof, it gains nothing.
-spec fn has_its_share(before: Totals, after: Totals, area: Int, sharing: Sharing) -> Bool {
-  if area <= 0 { return after == before }
-  has_gained(before, after, area, sharing.due(area), sharing.roof)
-}
-
-spec fn has_gained(before: Totals, after: Totals, area: Int, due: Int, roof: Int) -> Bool {
-  after.buildings == before.buildings + 1
-    and after.area == before.area + area
-    and shares.is_fair(after.residents - before.residents, due, roof)
-}
-
-// In all the cells and in each one, new residents are marked as estimated just if they are.
-spec fn marks_gains(before: Tally, after: Tally, is_estimate: Bool) -> Bool {
-  after.estimated() - before.estimated()
-      == marked(after.residents() - before.residents(), is_estimate)
-    and every cell: Cell {
-      after.at(cell).estimated - before.at(cell).estimated
-        == marked(after.at(cell).residents - before.at(cell).residents, is_estimate)
-    }
-}
-
-spec fn marked(count: Int, is_estimate: Bool) -> Int {
-  if is_estimate { count } else { 0 }
-}
 
 pub fn Survey.new(
   grid: Grid,
@@ -282,103 +250,20 @@ fn Survey.count(edit self, building: Building, roof: Outline) {
   if is_too_wide(span, @max_span) { fail TooWide { line: building.line, span } }
   @span = span
 
-  runs = rasterize(roof, @grid)
-  proof overlap.some_cell_has_roof(roof.edges, @grid)
   is_estimate = building.residents is none
-  eave_limit = @eave_limit else 0
-  proof eaves.limits_match(runs, roof.edges, @grid, eave_limit)
-  proof eaves.runs_match_cells(runs, roof.edges, @grid, eave_limit)
-  proof eaves.runs_match_cells(runs, roof.edges, @grid, 0)
-  add_roof(edit @cells, runs, Int(residents), is_estimate, eave_limit)
-  @eaves_passed_over += eaves.count_passed_over(Int(residents), runs, eave_limit)
+  @eaves_passed_over += placement.add_roof(
+    edit @cells,
+    roof,
+    @grid,
+    Int(residents),
+    is_estimate,
+    @eave_limit else 0,
+  )
   @counted.add(one_building(Int(residents), roof.area(), is_estimate))
   @buildings_estimated += Int(is_estimate)
   @all_residents += Int(residents)
 }
 
-fn one_building(residents: Int, area: i128, is_estimate: Bool) -> Totals {
-  Totals { buildings: 1, residents, estimated: if is_estimate { residents } else { 0 }, area }
-}
-
 fn is_too_wide(span: Frame, max_span: Int?) -> Bool {
   max_span is some(most) and i128(span.columns()) * span.rows() > most
-}
-
-fn add_roof(
-  edit cells: Tally,
-  runs: [Run],
-  residents: Residents,
-  is_estimate: Bool,
-  eave_limit: CellArea,
-) {
-  proved require any cell: Cell { area_at(runs, cell) > 0 }
-  claim cells.residents() == (old cells).residents() + residents
-  claim marks_gains(old cells, cells, is_estimate)
-
-  spec limit = eaves.limit_in(runs, eave_limit)
-  spec sharing = Sharing { residents, roof: eaves.weight_in(runs, limit), limit }
-  claim every cell: Cell {
-    is_placed((old cells).at(cell), cells.at(cell), runs, cell, sharing)
-  }
-
-  run_shares = eaves.share_out(residents, runs, eave_limit)
-  for i, run in runs {
-    invariant every cell: Cell {
-      is_placed((old cells).at(cell), cells.at(cell), runs[..i], cell, sharing)
-    }
-
-    add_run(
-      edit cells,
-      run,
-      run_shares[i],
-      is_estimate,
-      proof_only(Due { due: sharing.due(run.area), roof: sharing.roof }),
-    )
-  }
-}
-
-// Each of a run's cells is due `due / roof` people.
-spec data Due { due: Int, roof: Int }
-
-// A cell that's in no run is left alone, and one that's in a single run gains its share.
-spec fn is_placed(
-  before: Totals,
-  after: Totals,
-  runs: [Run],
-  cell: Cell,
-  sharing: Sharing,
-) -> Bool {
-  area = area_at(runs, cell)
-  if runs_at(runs, cell) == 0 { return after == before and area == 0 }
-  runs_at(runs, cell) > 1 or has_gained(before, after, area, sharing.due(area), sharing.roof)
-}
-
-fn add_run(edit cells: Tally, run: Run, share: Share, is_estimate: Bool, owed: ProofOnly<Due>) {
-  proved require share.cells == run.length, share.is_fair(owed.due, owed.roof)
-  claim cells.residents() == (old cells).residents() + share.people()
-  claim marks_gains(old cells, cells, is_estimate)
-  claim every cell: Cell {
-    if covers(run, cell) {
-      has_gained((old cells).at(cell), cells.at(cell), run.area, owed.due, owed.roof)
-    } else {
-      cells.at(cell) == (old cells).at(cell)
-    }
-  }
-
-  for position in 0..run.length {
-    invariant marks_gains(old cells, cells, is_estimate)
-
-    // The cells so far have just their part of the run's people, so the whole run loses nobody.
-    invariant cells.residents() == (old cells).residents() + share.placed(position)
-    invariant every cell: Cell {
-      if covers(run, cell) and cell.column < run.column + position {
-        has_gained((old cells).at(cell), cells.at(cell), run.area, owed.due, owed.roof)
-      } else {
-        cells.at(cell) == (old cells).at(cell)
-      }
-    }
-
-    people = share.at(position)
-    cells.add(run.column + position, run.row, one_building(people, run.area, is_estimate))
-  }
 }

@@ -4,6 +4,10 @@ import ./overlap { Cell }
 // `estimated` is how many of the residents come from estimates.
 pub data Totals { buildings: Int = 0, residents: Int = 0, estimated: Int = 0, area: i128 = 0 }
 
+pub fn one_building(residents: Int, area: i128, is_estimate: Bool) -> Totals {
+  Totals { buildings: 1, residents, estimated: if is_estimate { residents } else { 0 }, area }
+}
+
 pub fn Totals.add(edit self, other: Totals) {
   @buildings += other.buildings
   @residents += other.residents
