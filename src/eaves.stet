@@ -1,12 +1,14 @@
 // Keeps a building's residents out of the cells that only its eaves reach.
 //
-// A building has an eave in a cell if it has some roof there, but less than a limit. Under a limit
-// of 0, nothing is an eave.
+// A building has an eave in a cell if it has some roof there, but less than a limit.
 import ./grid { CellArea, Grid, Run }
 import ./outline { Edge }
 import ./overlap { Cell, roof_in }
 import ./raster
 import ./shares { Residents, Share }
+
+// Under this limit, nothing is an eave.
+pub const no_limit: CellArea = 0
 
 pub spec fn is_eave(area: Int, limit: Int) -> Bool { 0 < area < limit }
 
@@ -86,7 +88,7 @@ pub fn share_out(residents: Residents, runs: [Run], limit: CellArea) -> List<Sha
     result == shares.share_out(residents, runs)
   }
 
-  if limit == 0 or are_all_eaves(runs, limit) { return shares.share_out(residents, runs) }
+  if limit == no_limit or are_all_eaves(runs, limit) { return shares.share_out(residents, runs) }
   weighed = runs.map(run => Run { ..run, area: if run.area < limit { 0 } else { run.area } })
   shares.share_out(residents, weighed)
 }
@@ -95,7 +97,7 @@ pub fn share_out(residents: Residents, runs: [Run], limit: CellArea) -> List<Sha
 pub fn count_passed_over(residents: Residents, runs: [Run], limit: CellArea) -> Int {
   claim result == eaves_in(runs, if residents == 0 { limit } else { limit_in(runs, limit) })
 
-  if limit == 0 or (residents > 0 and are_all_eaves(runs, limit)) { return 0 }
+  if limit == no_limit or (residents > 0 and are_all_eaves(runs, limit)) { return 0 }
   runs.sum(run => if 0 < run.area < limit { run.length } else { 0 })
 }
 

@@ -1,5 +1,6 @@
 // The command line.
 import cli
+import ./eaves
 import ./grid { CellArea, CellSize, Coordinate, Grid }
 import ./utm { Zone }
 
@@ -45,8 +46,9 @@ pub fn Options.grid(self) -> Grid {
   Grid { cell_size, origin_x: origin.x.units, origin_y: origin.y.units }
 }
 
-pub fn Options.eave_limit(self) -> CellArea? {
-  square_mm = (try @eave).units * 1000
+pub fn Options.eave_limit(self) -> CellArea {
+  area = @eave else return eaves.no_limit
+  square_mm = area.units * 1000
   i128(square_mm) * grid.area_per_square_mm
 }
 

@@ -85,7 +85,7 @@ pub fn add_roof(
   proof overlap.some_cell_has_roof(roof.edges, plan)
   proof eaves.limits_match(runs, roof.edges, plan, eave_limit)
   proof eaves.runs_match_cells(runs, roof.edges, plan, eave_limit)
-  proof eaves.runs_match_cells(runs, roof.edges, plan, 0)
+  proof eaves.runs_match_cells(runs, roof.edges, plan, eaves.no_limit)
   add_runs(edit cells, runs, residents, is_estimate, eave_limit)
   eaves.count_passed_over(residents, runs, eave_limit)
 }

@@ -38,7 +38,7 @@ pub type Survey {
   pub readonly grid: Grid,
   pub readonly max_width: Size,  // Of one outline, in millimetres.
   pub readonly area_per_person: AreaPerPerson?,
-  pub readonly eave_limit: CellArea?,  // Less roof than this in a cell is an eave.
+  pub readonly eave_limit: CellArea,  // Less roof than this in a cell is an eave.
   pub readonly cells: Tally,
   pub readonly counted: Totals = Totals {},
   pub readonly buildings_estimated: Int = 0,
@@ -58,7 +58,7 @@ pub fn Survey.new(
   max_span: Int? = none,
   max_width: Size = grid.max_width,
   area_per_person: AreaPerPerson? = none,
-  eave_limit: CellArea? = none,
+  eave_limit: CellArea = eaves.no_limit,
 ) -> Survey {
   claim result.eave_limit == eave_limit and result.eaves_passed_over == 0
   claim result.max_width == max_width and result.area_per_person == area_per_person
@@ -165,7 +165,7 @@ pub fn Survey.add(edit self, building: Building, outline: Outline) {
     == old @buildings_estimated + marked(@counted.buildings - old @counted.buildings, is_estimate)
   claim marks_gains(old @cells, @cells, is_estimate)
 
-  spec asked = old @eave_limit else 0
+  spec asked = old @eave_limit
   spec limit = eaves.limit_for(roof.edges, old @grid, asked)
 
   // Its shares reach their own cells once, and a cell that it doesn't overlap gets nothing.
@@ -257,7 +257,7 @@ fn Survey.count(edit self, building: Building, roof: Outline) {
     @grid,
     Int(residents),
     is_estimate,
-    @eave_limit else 0,
+    @eave_limit,
   )
   @counted.add(one_building(Int(residents), roof.area(), is_estimate))
   @buildings_estimated += Int(is_estimate)

@@ -1,5 +1,6 @@
 // Writes a survey's results as text.
 import csv
+import ./eaves
 import ./survey { Survey }
 import ./tally { Totals }
 
@@ -53,7 +54,9 @@ pub fn totals(survey: Survey) -> Text {
     text.add("residents estimated: {estimated}\n")
   }
 
-  if survey.eave_limit is not none { text.add("eaves passed over: {survey.eaves_passed_over}\n") }
+  if survey.eave_limit != eaves.no_limit {
+    text.add("eaves passed over: {survey.eaves_passed_over}\n")
+  }
 
   text
 }
