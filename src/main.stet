@@ -77,7 +77,7 @@ fn row_failure(cause: Cause, format: Format, line: Int, message: Str) -> Failure
 
 fn read_csv(take reader: io.Reader, edit rows: BuildingReader, zone: Zone?, edit survey: Survey) {
   reader.each_line(line => {
-    rows.add_line(line, (building, text) => survey.add_row(building, tracing.from_wkt(text, zone)))
+    rows.add_line(line, (building, text) => survey.add(building, tracing.from_wkt(text, zone)))
   })
 
   rows.finish()
@@ -88,7 +88,7 @@ fn read_geojson(take reader: io.Reader, given: Zone?, edit survey: Survey) {
     else fail Failure { cause: :bad_request, message: "GeoJSON is in degrees, so it needs --utm" }
 
   geojson.each_feature(reader, (building, shape) => {
-    survey.add_row(building, tracing.from_geojson(shape, zone))
+    survey.add(building, tracing.from_geojson(shape, zone))
   })
 }
 

@@ -71,7 +71,7 @@ test "a long file takes no more memory than a short one on the same cells" {
     var survey = Survey(Grid { cell_size: 25 }), reader = BuildingReader()
     for i in -1..buildings {
       line = if i < 0 { "id,residents,wkt" } else { lines[i % lines.size] }
-      reader.add_line(line, (building, text) => survey.add_row(building, tracing.from_wkt(text)))
+      reader.add_line(line, (building, text) => survey.add(building, tracing.from_wkt(text)))
     }
 
     expect survey.counted.residents == 7 * buildings
@@ -84,10 +84,10 @@ test "a large roof's scratch space isn't kept for the small ones after it" {
   small.add_ring(ring_of([(0, 0), (2, 0), (2, 2)]), :roof)
   with_memory(4_000_000, () => {
     var survey = Survey(Grid { cell_size: 1 })
-    survey.add(Building { id: "large", line: 2, residents: 7 }, large)
-    survey.add(Building { id: "small", line: 3, residents: 7 }, small)
+    survey.add(Building { id: "large", line: 2, residents: 7 }, :in_metres(large))
+    survey.add(Building { id: "small", line: 3, residents: 7 }, :in_metres(small))
     expect_room_for(3_900_000)
-    survey.add(Building { id: "small", line: 4, residents: 7 }, small)
+    survey.add(Building { id: "small", line: 4, residents: 7 }, :in_metres(small))
     expect survey.counted.residents == 21
   })
 }
@@ -114,11 +114,11 @@ test "no kind of large outline leaves more behind than the buffers for its line"
     var survey = Survey(Grid { cell_size: 5_000_000 }), reader = BuildingReader()
     reader.add_line("id,residents,wkt", (_, _) => {})
     for line in lines {
-      reader.add_line(line, (building, text) => survey.add_row(building, tracing.from_wkt(text)))
+      reader.add_line(line, (building, text) => survey.add(building, tracing.from_wkt(text)))
     }
 
     expect_room_for(8_000_000 - 20_000 - 3 * large.size)
-    reader.add_line(lines[1], (building, text) => survey.add_row(building, tracing.from_wkt(text)))
+    reader.add_line(lines[1], (building, text) => survey.add(building, tracing.from_wkt(text)))
     expect survey.counted.buildings + survey.left_out.size == 3
   })
 }
@@ -133,7 +133,7 @@ test "a second look takes memory that follows the outline, though every wall is 
 
   with_memory(20_000_000, () => {
     var survey = Survey(Grid { cell_size: 10_000 })
-    survey.add(Building { id: "stack", line: 2, residents: 7 }, traced)
+    survey.add(Building { id: "stack", line: 2, residents: 7 }, :in_metres(traced))
     expect survey.left_out.map(building => building.fault) == [:rings_clash]
   })
 }

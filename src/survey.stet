@@ -5,7 +5,7 @@ import ./eaves
 import ./estimates { AreaPerPerson }
 import ./faults { Fault }
 import ./grid { CellArea, Frame, Grid }
-import ./inspection { inspect }
+import ./inspection { Verdict, inspect }
 import ./outline { Outline }
 import ./overlap { Cell }
 import ./placement { Sharing, has_its_share, marked, marks_gains }
@@ -78,81 +78,76 @@ spec fn Survey.everyone(self) -> Int {
   @counted.residents + @left_out.sum(row => row.residents else 0)
 }
 
-// Takes a building whose outline may be unreadable, or outside the zone.
-pub fn Survey.add_row(edit self, building: Building, traced: Tracing) {
-  spec given = building.residents else 0
-  spec is_unknown = building.residents is none and old @area_per_person is none
+spec fn Survey.is_too_many(self, residents: Int) -> Bool {
+  residents > shares.max_residents or @everyone() + residents > Int.max_value()
+}
 
-  // Whatever was traced, the row is counted or listed once, unless it's refused.
+// Counts or lists a building, whose outline may be unreadable or outside the zone.
+pub fn Survey.add(edit self, building: Building, traced: Tracing) {
+  claim @grid == old @grid and @max_width == old @max_width
+  claim @area_per_person == old @area_per_person and @eave_limit == old @eave_limit
+
+  spec given = building.residents else 0
+  spec is_estimate = building.residents is none
+
+  // For these claims, a tracing that's unusable is an outline with a fault and no rings.
+  spec outline = if traced is :in_metres(usable) { usable } else { Outline() }
+  spec verdict = if traced is :unusable(fault) {
+    Verdict.faulty(fault)
+  } else {
+    inspect(outline, old @max_width)
+  }
+
+  spec roof = if verdict is :bent(bent) { bent } else { outline }
+  spec is_counted = succeeds and verdict is not :faulty(_)
+
+  // Whatever was traced, the building is counted or listed once, unless it's refused.
   claim if succeeds {
     @counted.buildings + @left_out.size == old @counted.buildings + old @left_out.size + 1
       and @everyone() == (old self).everyone() + given + @counted.estimated - old @counted.estimated
   }
 
+  // Blanks that can't be estimated are refused. Any other refusal is for going over a limit.
+  spec is_unknown = is_estimate and old @area_per_person is none
+  spec has_bad_count = is_unknown or (old self).is_too_many(given)
   claim if is_unknown { fails BadResidents { problem: :blank, .. } }
-  claim if fails {
-    fails TooWide
-      or is_unknown
-      or (old self).is_too_many(given)
-      or (traced is :in_metres(outline) and (old self).would_count_too_many(building, outline))
+  claim if fails and not has_bad_count {
+    verdict is not :faulty(_)
+      and (is_too_wide(roof.frame(@grid).join(old @span), old @max_span)
+        or (is_estimate
+          and @area_per_person is some(per_person)
+          and (old self).is_too_many(estimates.residents_under(roof.twice_area, per_person))))
   }
 
-  claim if @left_out != old @left_out { identical(@cells, old @cells) and @counted == old @counted }
-
-  if building.residents is some(residents) {
-    @check_limits(building.line, residents)
-  } else if @area_per_person is none {
-    fail BadResidents { line: building.line, problem: :blank }
-  }
-
-  match traced {
-    :in_metres(outline) => @add(building, outline)
-    :unusable(fault) => @leave_out(building, fault)
-  }
-}
-
-pub fn Survey.add(edit self, building: Building, outline: Outline) {
-  claim @grid == old @grid and @max_width == old @max_width
-  claim @area_per_person == old @area_per_person and @eave_limit == old @eave_limit
-
-  spec verdict = inspect(outline, old @max_width)
-  spec roof = if verdict is :bent(bent) { bent } else { outline }
-  spec is_estimate = building.residents is none
-
-  // A building with a fault is listed, and adds nothing to any cell or total.
-  claim if verdict is :faulty(fault) {
+  // A building with a fault is listed, unless it's refused.
+  claim if succeeds and verdict is :faulty(fault) {
     @left_out.size == old @left_out.size + 1
       and (old @left_out).is_prefix_of(@left_out)
       and @left_out[@left_out.size - 1].describes(building, fault)
-      and identical(@cells, old @cells)
-      and @counted == old @counted
   } else {
     @left_out == old @left_out
   }
 
   spec is_too_large = outline.spans_over(old @max_width)
-  claim if is_too_large or sweep.is_tangled(outline) { @left_out.size > old @left_out.size }
-  claim if sweep.is_ordinary(outline) and not is_too_large { @left_out == old @left_out }
-
-  // Only a building that would be counted is refused, and only for going over the limit.
-  claim if fails {
-    verdict is not :faulty(_)
-      and ((old self).is_too_many((old self).residents_of(building, roof))
-        or is_too_wide(roof.frame(@grid).join(old @span), old @max_span))
-      and identical(@cells, old @cells)
-      and @counted == old @counted
+  claim if (is_too_large or sweep.is_tangled(outline)) and not has_bad_count {
+    @left_out.size > old @left_out.size
   }
 
+  claim if sweep.is_ordinary(outline) and not is_too_large { @left_out == old @left_out }
+
+  // One that's listed or refused adds nothing to any cell or total.
+  claim if not is_counted { identical(@cells, old @cells) and @counted == old @counted }
+
   // Any other is counted once, with all of its roof.
-  claim if succeeds and @left_out == old @left_out {
+  claim if is_counted {
     @counted.buildings == old @counted.buildings + 1
       and @counted.area == old @counted.area + roof.twice_area * 500_000
   }
 
   // A given count is kept, and only a blank one is estimated.
-  claim if succeeds and @left_out == old @left_out {
+  claim if is_counted {
     match building.residents {
-      some(given) => @counted.residents == old @counted.residents + given
+      some(_) => @counted.residents == old @counted.residents + given
       none => @area_per_person is some(per_person)
         and @counted.residents
           == old @counted.residents + estimates.residents_under(roof.twice_area, per_person)
@@ -169,7 +164,7 @@ pub fn Survey.add(edit self, building: Building, outline: Outline) {
   spec limit = eaves.limit_for(roof.edges, old @grid, asked)
 
   // Its shares reach their own cells once, and a cell that it doesn't overlap gets nothing.
-  claim if succeeds and @left_out == old @left_out {
+  claim if is_counted {
     every cell: Cell {
       has_its_share(
         (old @cells).at(cell),
@@ -194,43 +189,48 @@ pub fn Survey.add(edit self, building: Building, outline: Outline) {
 
   // Each of a counted building's eaves is counted once, unless they have to hold its residents.
   claim @eaves_passed_over - old @eaves_passed_over
-    == if succeeds and @left_out == old @left_out {
+    == if is_counted {
       eaves.eaves_of(roof.edges, @grid, if building.residents == 0 { asked } else { limit })
     } else {
       0
     }
 
-  match inspect(outline, @max_width) {
-    :sound => @count(building, outline)
-    :bent(bent) => @count(building, bent)
-    :faulty(fault) => @leave_out(building, fault)
+  headcount = @headcount_of(building)
+  match traced {
+    :unusable(fault) => @leave_out(building, fault)
+    :in_metres(usable) => match inspect(usable, @max_width) {
+      :sound => @count(building.line, headcount, usable)
+      :bent(bent) => @count(building.line, headcount, bent)
+      :faulty(fault) => @leave_out(building, fault)
+    }
   }
 }
 
-// The count that was given, even if it's 0, or else an estimate.
-fn Survey.residents_of(self, building: Building, roof: Outline) -> i128 {
-  if building.residents is some(given) { return given }
-  per_person = @area_per_person else panic("add_row refuses blanks that can't be estimated")
-  estimates.residents_under(roof.twice_area, per_person)
-}
+// An estimate has to wait until it's known that the building is counted, and with which roof.
+type Headcount = given(Residents) | estimated(AreaPerPerson)
 
-spec fn Survey.is_too_many(self, residents: Int) -> Bool {
-  residents > shares.max_residents or @everyone() + residents > Int.max_value()
-}
-
-spec fn Survey.would_count_too_many(self, building: Building, outline: Outline) -> Bool {
-  match inspect(outline, @max_width) {
-    :sound => @is_too_many(@residents_of(building, outline))
-    :bent(roof) => @is_too_many(@residents_of(building, roof))
-    :faulty(_) => false
+// What's refused here is refused even in a building that would be listed.
+fn Survey.headcount_of(self, building: Building) -> Headcount {
+  Building { line, residents, .. } = building
+  match residents {
+    some(given) => :given(@within_total(line, given))
+    none => :estimated(@area_per_person else fail BadResidents { line, problem: :blank })
   }
 }
 
-fn Survey.check_limits(self, line: Int, residents: i128) {
-  if residents > shares.max_residents { fail BadResidents { line, problem: :large_estimate } }
-  if @all_residents + residents > Int.max_value() {
+fn Survey.estimate(self, line: Int, roof: Outline, per_person: AreaPerPerson) -> Residents {
+  residents = Residents.of(estimates.residents_under(roof.twice_area, per_person))
+    else fail BadResidents { line, problem: :large_estimate }
+  @within_total(line, residents)
+}
+
+// Returns the residents, if the total has room for them.
+fn Survey.within_total(self, line: Int, residents: Residents) -> Residents {
+  if @all_residents > Int.max_value() - residents {
     fail BadResidents { line, problem: :large_total }
   }
+
+  residents
 }
 
 fn Survey.leave_out(edit self, building: Building, fault: Fault) {
@@ -239,29 +239,31 @@ fn Survey.leave_out(edit self, building: Building, fault: Fault) {
   if residents is some(given) { @all_residents += given }
 }
 
-fn Survey.count(edit self, building: Building, roof: Outline) {
+fn Survey.count(edit self, line: Int, headcount: Headcount, roof: Outline) {
   proved require roof.twice_area > 0
 
-  residents = @residents_of(building, roof)
-  @check_limits(building.line, residents)
+  residents = match headcount {
+    :given(given) => given
+    :estimated(per_person) => @estimate(line, roof, per_person)
+  }
 
   // This comes before the walk, which a stray corner could make fill the memory.
   span = roof.frame(@grid).join(@span)
-  if is_too_wide(span, @max_span) { fail TooWide { line: building.line, span } }
+  if is_too_wide(span, @max_span) { fail TooWide { line, span } }
   @span = span
 
-  is_estimate = building.residents is none
+  is_estimate = headcount is :estimated(_)
   @eaves_passed_over += placement.add_roof(
     edit @cells,
     roof,
     @grid,
-    Int(residents),
+    residents,
     is_estimate,
     @eave_limit,
   )
-  @counted.add(one_building(Int(residents), roof.area(), is_estimate))
+  @counted.add(one_building(residents, roof.area(), is_estimate))
   @buildings_estimated += Int(is_estimate)
-  @all_residents += Int(residents)
+  @all_residents += residents
 }
 
 fn is_too_wide(span: Frame, max_span: Int?) -> Bool {

@@ -16,7 +16,7 @@ fn scaled(corners: Corners, east: Int = 1, north: Int = 1) -> List<Point> {
 fn Survey.add_ring(edit self, line: Int, corners: Corners, residents: Residents) {
   var traced = Outline()
   traced.add_ring(scaled(corners), :roof)
-  @add(Building { id: "home", line, residents }, traced)
+  @add(Building { id: "home", line, residents }, :in_metres(traced))
 }
 
 fn Survey.all_cells(self) -> List<(Int, Int, Totals)> {
@@ -112,7 +112,7 @@ test "buildings with parts and courtyards reach just the cells under their roofs
 
     before = copy survey
     traced = wkt.parse(drawing.as_wkt(parts))
-    survey.add(Building { id: "home", line, residents }, traced)
+    survey.add(Building { id: "home", line, residents }, :in_metres(traced))
     if is_tangled {
       listed = LeftOut { id: "home", line, residents, fault: :crosses_itself }
       expect survey.left_out == before.left_out + [listed]
@@ -184,7 +184,7 @@ test "a house is counted at any bearing, whatever is snapped to its wall" (seed:
 
   var survey = Survey(Grid { cell_size: 3000 })
   traced = wkt.parse("MULTIPOLYGON (({own.join(",")}){lean_tos})")
-  survey.add(Building { id: "home", line: 2, residents: 9 }, traced)
+  survey.add(Building { id: "home", line: 2, residents: 9 }, :in_metres(traced))
   expect survey.left_out.is_empty() and survey.counted.residents == 9
 
   // Rounding moves under 72 m of walls by under 0.71 mm, and bending moves 10 m by up to 2 mm.
@@ -195,10 +195,10 @@ test "the bent outline is the roof for every area and share" {
   courtyard = "(0.005 -0.002,0.007 0.004,0.003 0.004,0.005 -0.002)"
   var snapped = Survey(Grid { cell_size: 3 }), by_hand = copy snapped
   home = Building { id: "home", line: 2, residents: 1000 }
-  snapped.add(home, wkt.parse("POLYGON ((0 0,0.01 0,0.01 0.01,0 0.01,0 0),{courtyard})"))
+  snapped.add(home, tracing.from_wkt("POLYGON ((0 0,0.01 0,0.01 0.01,0 0.01,0 0),{courtyard})"))
   by_hand.add(
     home,
-    wkt.parse("POLYGON ((0 0,0.005 -0.002,0.01 0,0.01 0.01,0 0.01,0 0),{courtyard})"),
+    tracing.from_wkt("POLYGON ((0 0,0.005 -0.002,0.01 0,0.01 0.01,0 0.01,0 0),{courtyard})"),
   )
   expect snapped.counted.area == 98_000_000 and snapped.counted == by_hand.counted
   expect snapped.all_cells() == by_hand.all_cells()
@@ -208,8 +208,8 @@ test "a total that would overflow is refused" {
   var survey = Survey(Grid { cell_size: 1000 })
   survey.all_residents = Int.max_value() - 1
   traced = tracing.from_wkt(each("POLYGON ((0 0,4 0,4 3,0 0))", "POINT (1 2)"))
-  survey.add_row(Building { id: "a", line: 2, residents: 1 }, traced)
-  expect survey.add_row(Building { id: "b", line: 3, residents: 1 }, traced) fails BadResidents {
+  survey.add(Building { id: "a", line: 2, residents: 1 }, traced)
+  expect survey.add(Building { id: "b", line: 3, residents: 1 }, traced) fails BadResidents {
     line: 3,
     problem: :large_total,
   }
@@ -225,13 +225,13 @@ test "an estimate is shared as a given count is, and its cells are those that it
   for line, (corners, given) in buildings {
     var traced = Outline()
     traced.add_ring(scaled(corners, east: 7001, north: 9001), :roof)
-    survey.add_row(Building { id: "home", line, residents: given }, :in_metres(traced))
+    survey.add(Building { id: "home", line, residents: given }, :in_metres(traced))
 
     people = F64(traced.twice_area) / (2000.0 * F64(per_person))
     guess = max(people.round().to_int() else panic("it's small"), 1)
     building = Building { id: "home", line, residents: given else guess }
-    filled_in.add(building, traced)
-    if given is none { blanks.add(building, traced) }
+    filled_in.add(building, :in_metres(traced))
+    if given is none { blanks.add(building, :in_metres(traced)) }
   }
 
   var expected = filled_in.by_cell()
@@ -246,7 +246,7 @@ test "an estimate is shared as a given count is, and its cells are those that it
 }
 
 fn Survey.add_blank(edit self, text: Str) {
-  @add_row(Building { id: "home", line: 2, residents: none }, tracing.from_wkt(text))
+  @add(Building { id: "home", line: 2, residents: none }, tracing.from_wkt(text))
 }
 
 test "an estimate goes by the bent roof" {
@@ -321,7 +321,7 @@ test "the largest remainders are rounded up, and ties are spaced evenly from the
   residents = rng.below([10, 500, shares.max_residents][rng.below(3)] + 1)
 
   var survey = Survey(plan)
-  survey.add(Building { id: "home", line: 2, residents }, wkt.parse(drawing.as_wkt(parts)))
+  survey.add(Building { id: "home", line: 2, residents }, tracing.from_wkt(drawing.as_wkt(parts)))
   expect Map.of(survey.all_cells(), ((column, row, totals)) => ((column, row), totals.residents))
     == plain_shares(clipped_areas(parts, plan), residents)
 }
@@ -353,8 +353,8 @@ test "each building's eaves are passed over, and nothing but its shares changes"
   for line, parts in buildings {
     residents = rng.below([3, 500, shares.max_residents][rng.below(3)] + 1)
     traced = wkt.parse(drawing.as_wkt(parts))
-    survey.add(Building { id: "home", line, residents }, traced)
-    plain.add(Building { id: "home", line, residents }, traced)
+    survey.add(Building { id: "home", line, residents }, :in_metres(traced))
+    plain.add(Building { id: "home", line, residents }, :in_metres(traced))
 
     areas = clipped_areas(parts, plan)
     people = shares_without_eaves(areas, residents, limit)
@@ -386,7 +386,7 @@ test "an eave is judged by the bent roof" {
   var survey = Survey(Grid { cell_size: 10 }, eave_limit: 10_000_001)
   courtyard = "(0.005 -0.002,0.007 0.004,0.003 0.004,0.005 -0.002)"
   traced = wkt.parse("POLYGON ((0 0,0.01 0,0.01 0.01,0 0.01,0 0),{courtyard})")
-  survey.add(Building { id: "home", line: 2, residents: 1000 }, traced)
+  survey.add(Building { id: "home", line: 2, residents: 1000 }, :in_metres(traced))
   expect survey.all_cells().map(cell => (cell.1, cell.2.residents)) == [(0, 1000), (-1, 0)]
   expect survey.eaves_passed_over == 1
 }
