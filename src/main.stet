@@ -39,19 +39,19 @@ fn open_input(path: Path?) -> (io.Reader, io.Stat?) {
 const max_cells_without_window: png.Side = 1_000_000_000
 
 fn read_survey(options: Options) -> (Survey, io.Stat?) {
-  var (reader, source) = open_input(options.file.path())
+  var (reader, source) = open_input(options.input)
   max_span: Int? = if options.window is none { max_cells_without_window } else { none }
-  area_per_person = options.m2_per_person?.units
+  area_per_person = options.area_per_person
   var survey =
-    Survey(options.grid(), max_span, options.max_width.units, area_per_person, options.eave_limit())
+    Survey(options.grid, max_span, options.max_width, area_per_person, options.eave_limit)
   var rows = BuildingReader(needs_residents: area_per_person is none)
   format = formats.detect(edit reader, edit rows) catch BadInput(bad) {
     fail row_failure(:bad_input, :csv, bad.line, bad.message)
   }
 
   match format {
-    :csv => read_csv(reader, edit rows, options.utm, edit survey)
-    :geojson => read_geojson(reader, options.utm, edit survey)
+    :csv => read_csv(reader, edit rows, options.zone, edit survey)
+    :geojson => read_geojson(reader, options.zone, edit survey)
   } catch e {
     fail match e {
       BadInput(bad) => row_failure(:bad_input, format, bad.line, bad.message)
@@ -116,13 +116,13 @@ fn choose_frame(survey: Survey, window: Window?) -> Frame {
 fn size_of(frame: Frame) -> Text { "{frame.columns()} by {frame.rows()} cells" }
 
 fn write_results(options: Options, survey: Survey, source: io.Stat?) {
-  folder = options.out.path()
-  if source is some(file) and output.would_replace(folder, options.utm, file) {
+  folder = options.folder
+  if source is some(file) and output.would_replace(folder, options.zone, file) {
     fail Failure { cause: :bad_request, message: "the results would replace the input" }
   }
 
   picture = Picture(choose_frame(survey, options.window), survey.cells)
-  output.save(folder, survey, picture, options.utm, source)
+  output.save(folder, survey, picture, options.zone, source)
   io.with_stdout(write => write(tables.totals(survey)))
 
   // Counts under a misspelled name aren't read.
@@ -132,14 +132,14 @@ fn write_results(options: Options, survey: Survey, source: io.Stat?) {
 
   // Degrees that are read as metres shrink most roofs to nothing.
   shrunk = survey.left_out.count(building => building.fault is :no_area)
-  if options.utm is none and shrunk > survey.counted.buildings {
+  if options.zone is none and shrunk > survey.counted.buildings {
     io.print_error("roof-area: most outlines have no area. Are they in degrees instead of metres?")
   }
 }
 
 fn main() -> u8 {
-  options = cli.read<Options>("roof-area") catch e { return cli.report(e) }
-  run(options) catch failure {
+  chosen = options.read() catch e { return cli.report(e) }
+  run(chosen) catch failure {
     return io.report(failure.cause.exit_code, "roof-area: {system.unquoted_line(failure.message)}")
   }
 

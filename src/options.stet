@@ -1,12 +1,25 @@
 // The command line.
 import cli
 import ./eaves
+import ./estimates { AreaPerPerson }
 import ./grid { CellArea, CellSize, Coordinate, Grid }
 import ./utm { Zone }
 
+// What the arguments ask for, once they're checked and in the program's own units.
+pub data Options {
+  input: Path?,  // It's none for standard input.
+  folder: Path,
+  grid: Grid,
+  window: Window?,
+  max_width: Size,
+  zone: Zone?,
+  area_per_person: AreaPerPerson?,
+  eave_limit: CellArea,
+}
+
 // Shares each building's residents among the grid cells that its roof covers. FILE is GeoJSON, or
 // CSV with the columns id, residents and wkt. It's in degrees with --utm, and otherwise in metres.
-pub data Options {
+data Arguments {
   file: cli.FileOrDash,
   out: cli.File,                 // the folder to write to
   cell: Text,                    // the length of a cell's side
@@ -14,21 +27,11 @@ pub data Options {
   window: Window?,               // what the images show, if it isn't every roof
   max_width: WidthMetres = 500,  // list an outline that spans more than this
   utm: Zone?,                    // read degrees, and project them to this zone, such as 37S
-  m2_per_person: SquareMetres?,  // estimate blank residents, at this much roof each
+  m2_per_person: M2PerPerson?,   // estimate blank residents, at this much roof each
   eave: EaveSquareMetres?,       // put nobody where a building has less roof than this
 }
-  // The cell is kept as text because a size in degrees, such as 0.0001, often has too many places
-  // to be read as metres, and its user most needs to be told the unit.
-  where utm is none or not is_like_degrees(cell),
-    "--cell is in metres, and not degrees. With --utm it must be at least 0.1",
-    Metres.read(cell) is not none, "--cell has to be a number with at most 3 decimal places",
-    cell_size_of(cell) is not none, "--cell: must be from 0.001 to 10000"
 
-fn is_like_degrees(cell: Str) -> Bool { cell.to_float() is some(side) and side < 0.1 }
-
-fn cell_size_of(cell: Str) -> CellSize? { CellSize.of((try Metres.read(cell)).units) }
-
-pub Options is cli.Cli {
+Arguments is cli.Cli {
   file as "FILE",
   out as "--out FOLDER",
   cell as "--cell METRES",
@@ -40,35 +43,59 @@ pub Options is cli.Cli {
   eave as "--eave AREA"
 }
 
-pub fn Options.grid(self) -> Grid {
-  origin = @origin else Origin { x: 0, y: 0 }
-  cell_size = cell_size_of(@cell) else panic("it was checked with the other options")
-  Grid { cell_size, origin_x: origin.x.units, origin_y: origin.y.units }
+pub fn read() -> Options {
+  given = cli.read<Arguments>("roof-area")
+  origin = given.origin else Origin { x: 0, y: 0 }
+  cell_size = read_cell_size(given.cell, given.utm)
+  Options {
+    input: given.file.path(),
+    folder: given.out.path(),
+    grid: Grid { cell_size, origin_x: origin.x.units, origin_y: origin.y.units },
+    window: given.window,
+    max_width: given.max_width.units,
+    zone: given.utm,
+    area_per_person: given.m2_per_person?.units,
+    eave_limit: given.eave.map(cell_area_of) else eaves.no_limit,
+  }
 }
 
-pub fn Options.eave_limit(self) -> CellArea {
-  area = @eave else return eaves.no_limit
+// This is read from its text, and with the zone in hand. A size in degrees, such as 0.0001, often
+// has too many places to be read as metres, and its user most needs to be told the unit.
+fn read_cell_size(text: Str, zone: Zone?) -> CellSize {
+  if zone is not none and text.to_float() is some(side) and side < 0.1 {
+    fail invalid("--cell is in metres, and not degrees. With --utm it must be at least 0.1")
+  }
+
+  metres =
+    Metres.read(text) else fail invalid("--cell has to be a number with at most 3 decimal places")
+  CellSize.of(metres.units) else fail invalid("--cell: must be from 0.001 to 10000")
+}
+
+fn invalid(message: LogLine) -> cli.Error { cli.invalid("roof-area", message) }
+
+fn cell_area_of(area: SquareMetres) -> CellArea {
   square_mm = area.units * 1000
   i128(square_mm) * grid.area_per_square_mm
 }
 
 pub type Metres = Decimal(3)
+type SquareMetres = Decimal(3)
 
-pub type WidthMetres = Metres
-  where 1 <= it.units <= grid.max_width, "must be from 0.001 to 200000000"
+type WidthMetres = Metres where 1 <= it.units <= grid.max_width, "must be from 0.001 to 200000000"
 
-pub type SquareMetres = Decimal(3) where 100 <= it.units <= 10_000_000, "must be from 0.1 to 10000"
+type M2PerPerson = SquareMetres
+  where AreaPerPerson.of(it.units) is not none, "must be from 0.1 to 10000"
 
-pub type EaveSquareMetres = Decimal(3)
+type EaveSquareMetres = SquareMetres
   where 1 <= it.units <= 10_000_000, "must be from 0.001 to 10000"
 
-pub data Origin { x: Metres, y: Metres }
+data Origin { x: Metres, y: Metres }
 
-pub Origin is Shown {
+Origin is Shown {
   fn text(self) -> Text { "{@x},{@y}" }
 }
 
-pub Origin is FromText {
+Origin is FromText {
   misfit = "must be X,Y in metres, with at most three decimal places"
 
   fn read(text: Str) -> Origin? {
