@@ -8,6 +8,7 @@ import ./formats { Format }
 import ./geojson { BadCollection }
 import ./grid { Frame }
 import ./images { Picture }
+import ./input_file { InputFile }
 import ./json_stream { BrokenJson }
 import ./options { Options, Window }
 import ./output
@@ -25,21 +26,11 @@ table Cause    | exit_code: u8 {
 
 data Failure { cause: Cause, message: Text }
 
-// Also returns which file the input is, if it's one. Standard input is after `< file`.
-fn open_input(path: Path?) -> (io.Reader, io.Stat?) {
-  if path is some(named) { return (io.reader(named), io.stat(named)) }
-  if Stdin.stat_file() is :ok(source) { return (io.stdin(), source) }
-
-  // A file passes for a stream if some of it has been read, or if it's open for writing too.
-  found = io.stat("/dev/stdin")
-  (io.stdin(), if found?.kind == :file { found } else { none })
-}
-
 // One stray outline, far from the rest, would otherwise make images that no viewer can open.
 const max_cells_without_window: png.Side = 1_000_000_000
 
-fn read_survey(options: Options) -> (Survey, io.Stat?) {
-  var (reader, source) = open_input(options.input)
+fn read_survey(options: Options) -> (Survey, InputFile) {
+  var (reader, input) = input_file.open(options.input)
   max_span: Int? = if options.window is none { max_cells_without_window } else { none }
   area_per_person = options.area_per_person
   var survey =
@@ -68,7 +59,7 @@ fn read_survey(options: Options) -> (Survey, io.Stat?) {
     }
   }
 
-  (survey, source)
+  (survey, input)
 }
 
 fn row_failure(cause: Cause, format: Format, line: Int, message: Str) -> Failure {
@@ -93,11 +84,11 @@ fn read_geojson(take reader: io.Reader, given: Zone?, edit survey: Survey) {
 }
 
 fn run(options: Options) {
-  (survey, source) = read_survey(options) catch io.Error(error) {
+  (survey, input) = read_survey(options) catch io.Error(error) {
     fail Failure { cause: :bad_request, message: "{error}" }
   }
 
-  write_results(options, survey, source) catch io.Error(error) {
+  write_results(options, survey, input) catch io.Error(error) {
     fail Failure { cause: :write_failed, message: "{error}" }
   }
 }
@@ -115,14 +106,14 @@ fn choose_frame(survey: Survey, window: Window?) -> Frame {
 
 fn size_of(frame: Frame) -> Text { "{frame.columns()} by {frame.rows()} cells" }
 
-fn write_results(options: Options, survey: Survey, source: io.Stat?) {
+fn write_results(options: Options, survey: Survey, input: InputFile) {
   folder = options.folder
-  if source is some(file) and output.would_replace(folder, options.zone, file) {
+  if output.would_replace(folder, options.zone, input) {
     fail Failure { cause: :bad_request, message: "the results would replace the input" }
   }
 
   picture = Picture(choose_frame(survey, options.window), survey.cells)
-  output.save(folder, survey, picture, options.zone, source)
+  output.save(folder, survey, picture, options.zone, input)
   io.with_stdout(write => write(tables.totals(survey)))
 
   // Counts under a misspelled name aren't read.

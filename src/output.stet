@@ -1,6 +1,7 @@
 // Saves a survey's results in a folder.
 import io
 import ./images { Picture }
+import ./input_file { InputFile }
 import ./survey { Survey }
 import ./tables
 import ./utm { Zone }
@@ -25,17 +26,13 @@ fn Product.is_saved(self, zone: Zone?) -> Bool {
   zone is not none or self is not :residents_zone | :roof_zone
 }
 
-pub fn would_replace(folder: Path, zone: Zone?, file: io.Stat) -> Bool {
-  Product.all.any(product => {
-    product.is_saved(zone)
-      and io.stat(product.path(folder)) is some(found)
-      and found.is_same_file(file)
-  })
+pub fn would_replace(folder: Path, zone: Zone?, input: InputFile) -> Bool {
+  Product.all.any(product => product.is_saved(zone) and input.is_at(product.path(folder)))
 }
 
 // The totals are removed first and saved last. So if they're there, every file is from the same
 // run.
-pub fn save(folder: Path, survey: Survey, picture: Picture, zone: Zone?, input: io.Stat?) {
+pub fn save(folder: Path, survey: Survey, picture: Picture, zone: Zone?, input: InputFile) {
   io.make_folders(folder)
   _lock = io.lock("{folder}/")
   io.remove(Product.totals.path(folder))
@@ -59,8 +56,6 @@ pub fn save(folder: Path, survey: Survey, picture: Picture, zone: Zone?, input: 
   }
 }
 
-fn remove_old(path: Path, input: io.Stat?) {
-  found = io.stat(path) else return
-  is_input = input is some(file) and found.is_same_file(file)
-  if found.kind is :file and not is_input { io.remove(path) }
+fn remove_old(path: Path, input: InputFile) {
+  if io.stat(path)?.kind == :file and not input.is_at(path) { io.remove(path) }
 }
