@@ -7,7 +7,7 @@ import ./utm { Zone }
 
 // What the arguments ask for, once they're checked and in the program's own units.
 pub data Options {
-  input: Path?,  // It's none for standard input.
+  path: Path?,  // Of the input, unless that's standard input.
   folder: Path,
   grid: Grid,
   window: Window?,
@@ -48,7 +48,7 @@ pub fn read() -> Options {
   origin = given.origin else Origin { x: 0, y: 0 }
   cell_size = read_cell_size(given.cell, given.utm)
   Options {
-    input: given.file.path(),
+    path: given.file.path(),
     folder: given.out.path(),
     grid: Grid { cell_size, origin_x: origin.x.units, origin_y: origin.y.units },
     window: given.window,

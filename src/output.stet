@@ -1,5 +1,6 @@
 // Saves a survey's results in a folder.
 import io
+import ./failures { bad_request }
 import ./images { Picture }
 import ./input_file { InputFile }
 import ./survey { Survey }
@@ -26,8 +27,10 @@ fn Product.is_saved(self, zone: Zone?) -> Bool {
   zone is not none or self is not :residents_zone | :roof_zone
 }
 
-pub fn would_replace(folder: Path, zone: Zone?, input: InputFile) -> Bool {
-  Product.all.any(product => product.is_saved(zone) and input.is_at(product.path(folder)))
+pub fn check_input_is_kept(folder: Path, zone: Zone?, input: InputFile) {
+  if Product.all.any(product => product.is_saved(zone) and input.is_at(product.path(folder))) {
+    fail bad_request("the results would replace the input")
+  }
 }
 
 // The totals are removed first and saved last. So if they're there, every file is from the same
