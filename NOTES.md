@@ -40,3 +40,4 @@
 - A run that's refused for too wide a map names the line or feature that made it so, and writes nothing. A spike with no width is part of the map's span. A window is limited only by the PNG format.
 - A small map is drawn with up to 32 pixels to a cell's side. With no roofs, the images show one transparent cell.
 - In left-out.csv, an id that a spreadsheet would run as a formula gets a `'` in front.
+- Two runs into one folder take turns.
