@@ -63,8 +63,9 @@ fn Parser.corners<T>(edit self, read_corner: fn(edit Parser) -> T fails Unreadab
   var corners = List<T>()
   @open_list()
   loop {
-    corners.push(read_corner(edit self))
+    corner = read_corner(edit self)
     if @has_heights { @skip_height() }
+    corners.push(corner)
     if @ends_list() { return corners }
   }
 }
