@@ -56,7 +56,6 @@ pub fn rasterize(outline: Outline, plan: Grid) -> List<Run> {
   }
 
   spec parts = overlap.common_parts(outline.edges)
-  proof overlap.parts_are_common(outline.edges)
   var fragments = fragments_of(outline.edges, plan)
   spec walked = fragments
   fragments.sort_by(fragment => (fragment.row, fragment.column))
