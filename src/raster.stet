@@ -95,6 +95,7 @@ fn fragments_of(edges: [Edge], plan: Grid) -> List<Fragment> {
 
   proof overlap.parts_are_common(edges)
   var fragments = List<Fragment>()
+  fragments.reserve(16)  // That's enough for most homes.
   for at, edge in edges {
     // Each cell has been given what lies east of the edges so far.
     invariant are_from(fragments, edges[..at], plan, parts)

@@ -61,6 +61,7 @@ fn Parser.polygon(edit self, read_ring: fn(edit Parser, RingKind) fails Unreadab
 // Reads one ring. `read_corner` takes the two numbers that come before any height.
 fn Parser.corners<T>(edit self, read_corner: fn(edit Parser) -> T fails Unreadable) -> List<T> {
   var corners = List<T>()
+  corners.reserve(8)  // Most rings then never have to grow.
   @open_list()
   loop {
     corner = read_corner(edit self)
